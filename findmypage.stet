@@ -1,0 +1,1 @@
+// Finds where a passage of a book is read in its recording.
