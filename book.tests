@@ -1,0 +1,13 @@
+test "a word has one id, however it's written" {
+  book = Book.new("The tide, the TIDE! Gone.")
+  expect book.ids == [0, 1, 0, 1, 2]
+  expect book.ids_of("gone tide-table") == [2, 1, unknown_word]
+}
+
+test "an offset leads to the word that a reader would read next" {
+  book = Book.new("One. “Two” three.")
+  expect [0, 1, 5, 8, 9].map(offset => book.word_from(offset)) == [0, 1, 1, 1, 2]
+  expect book.word_from(21) == 2
+  expect book.word_from(22) is none
+  expect Book.new("...").word_from(0) is none
+}

@@ -1,0 +1,28 @@
+fn keys(text: Str) -> Text { split(text).map(word => word.key).join(" ") }
+
+test "case and punctuation don't count" {
+  expect keys("“Well—who's THERE?” said the ferry-man.") == "well whos there said the ferry man"
+  expect keys("don’t") == keys("'Don't'")
+  expect keys("Chapter 12") == "chapter 12"
+  expect split(" * * * … '' ").is_empty()
+}
+
+test "accents, ligatures and soft hyphens don't count" {
+  expect keys("Café cafe\u{301} ﬁne har\u{ad}bor Straße") == "cafe cafe fine harbor strasse"
+}
+
+test "other scripts have words too" {
+  expect keys("Война и мир") == "воина и мир"
+  expect keys("हिन्दी भाषा") == "हिन्दी भाषा"
+  expect keys("吾輩はcatである。") == "吾 輩 は cat で あ る"
+}
+
+test "a word starts at its first letter" {
+  expect split("“Oh, é no").map(word => word.start) == [3, 7, 10]
+}
+
+test "words start in order, inside the text" (text: Text) {
+  words = split(text)
+  expect words.all(word => word.start < text.size)
+  for at in 1..words.size { expect words[at - 1].start < words[at].start }
+}
