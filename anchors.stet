@@ -1,0 +1,105 @@
+// Keeps the places where a book and its recording are known to meet.
+
+pub type Millis = Int where it >= 0
+
+// The narrator starts to say the book's word number `word`, counted from 0, at `time_ms`.
+pub data Anchor { word: Size, time_ms: Millis }
+
+pub fn Anchor.precedes(self, other: Anchor) -> Bool {
+  @word < other.word and @time_ms < other.time_ms
+}
+
+// The trusted anchors of a recording.
+pub type Anchors {
+  pub readonly word_count: Size,
+  pub readonly duration_ms: Millis,
+  pub readonly all: List<Anchor> = [],
+}
+  // **Order.**
+  claim every i in 0..@all.size {
+    every j in 0..i {
+      @all[j].word < @all[i].word and @all[j].time_ms < @all[i].time_ms
+    }
+  }
+  claim every anchor in @all { anchor.word < @word_count and anchor.time_ms < @duration_ms }
+
+pub fn Anchors.new(word_count: Size, duration_ms: Millis) -> Anchors {
+  Anchors { word_count, duration_ms }
+}
+
+// Returns the index in `all` of the first anchor at or after a word.
+pub fn Anchors.index_from(self, word: Int) -> Size {
+  claim result <= @all.size
+  claim every i in 0..@all.size { (i < result) == (@all[i].word < word) }
+
+  @all.partition_point(anchor => anchor.word < word)
+}
+
+// Adds an anchor, unless it's outside the book or the recording, or out of order with another.
+pub fn Anchors.add(edit self, anchor: Anchor) -> Bool {
+  claim result
+    == (anchor.word < @word_count
+      and anchor.time_ms < @duration_ms
+      and every other in old @all { other.precedes(anchor) or anchor.precedes(other) })
+
+  // **Memory.**
+  claim every other: Anchor {
+    @all.has(other) == ((old @all).has(other) or (result and other == anchor))
+  }
+
+  if anchor.word >= @word_count or anchor.time_ms >= @duration_ms { return false }
+
+  at = @index_from(anchor.word)
+  if at > 0 and not @all[at - 1].precedes(anchor) { return false }
+  if at < @all.size and not anchor.precedes(@all[at]) { return false }
+  @all.insert(at, anchor)
+  true
+}
+
+// The nearest anchors on each side of a word. They're the same one if the word is an anchor.
+pub data Bracket { lower: Anchor?, upper: Anchor? }
+
+pub fn Anchors.around(self, word: Size) -> Bracket {
+  claim if result.lower is some(lower) { @all.has(lower) and lower.word <= word }
+  claim if result.upper is some(upper) { @all.has(upper) and upper.word >= word }
+  claim every anchor in @all {
+    if anchor.word <= word { result.lower is some(lower) and anchor.word <= lower.word }
+  }
+
+  claim every anchor in @all {
+    if anchor.word >= word { result.upper is some(upper) and upper.word <= anchor.word }
+  }
+
+  Bracket { lower: @all.get(@index_from(word + 1) - 1), upper: @all.get(@index_from(word)) }
+}
+
+// A stretch of the recording, including both ends.
+pub data Span { from_ms: Millis, to_ms: Millis } where from_ms <= to_ms
+
+pub fn Span.has(self, time_ms: Int) -> Bool { @from_ms <= time_ms <= @to_ms }
+
+// How far a transcript's times may be from the truth.
+pub const timing_margin_ms = 1000
+
+// Returns the stretch in which a word has to be read, if the anchors are right.
+pub fn Anchors.range_of(self, word: Size) -> Span {
+  bracket = @around(word)
+  from_ms = bracket.lower?.time_ms else 0
+  to_ms = bracket.upper?.time_ms else @duration_ms
+  Span {
+    from_ms: max(from_ms - timing_margin_ms, 0),
+    to_ms: to_ms + min(timing_margin_ms, @duration_ms - to_ms),
+  }
+}
+
+// A transcriber may never get a certain word right, so anchors this close confirm those between.
+const confirming_gap_words = 8
+const confirming_gap_ms = 5000
+
+pub fn Anchors.confirms(self, word: Size) -> Bool {
+  bracket = @around(word)
+  lower = bracket.lower else return false
+  upper = bracket.upper else return false
+  upper.word - lower.word <= confirming_gap_words
+    and upper.time_ms - lower.time_ms <= confirming_gap_ms
+}
