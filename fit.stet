@@ -37,6 +37,33 @@ pub spec fn fit_at(clip: [WordId], book: [WordId], place: Int) -> Int {
   best_chain_score(clip, book, clip.size, place)
 }
 
+// The book has the clip's very words, from `start` on.
+pub spec fn is_at(clip: [WordId], book: [WordId], start: Int) -> Bool {
+  every at in 0..clip.size { book.get(start + at) == clip[at] }
+}
+
+pub proof fn a_copy_fits_best(clip: [WordId], book: [WordId], start: Size) {
+  require is_at(clip, book, start), clip.size > 0
+  claim start < book.size
+  claim every place: Int {
+    fit_at(clip, book, place) <= fit_at(clip, book, start + clip.size - 1)
+  }
+
+  prove book.get(start + 0) == clip[0]
+
+  a_copy_scores_in_full(clip, book, start, clip.size)
+}
+
+proof fn a_copy_scores_in_full(clip: [WordId], book: [WordId], start: Size, heard: Int) {
+  require is_at(clip, book, start), start < book.size, 0 <= heard <= clip.size
+  claim chain_score(clip, book, heard, start + clip.size - 1) == heard_right * heard
+
+  if heard > 0 {
+    a_copy_scores_in_full(clip, book, start, heard - 1)
+    prove book.get(start + (heard - 1)) == clip[heard - 1]
+  }
+}
+
 // Returns how well a clip fits each place. The places run on past the end of the book, since a clip
 // may run on into the closing credits.
 pub fn fits(clip: [WordId], book: [WordId]) -> List<Int> {

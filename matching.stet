@@ -1,0 +1,92 @@
+// Decides whether a clip belongs to just one passage, and which of its words can anchor it.
+
+import ./anchors { Anchor }
+import ./book { WordId }
+import ./fit { Pair, fit_at, heard_right }
+import ./transcript { Transcript }
+
+// Stock phrases of up to six or seven words turn up in introductions too.
+const least_fit = 8 * heard_right
+
+// A chain can move this far for the price of a few dropped words, so such places are one passage.
+const same_passage_words = 3
+
+// Another passage has to fit worse by more than a lucky mishearing would explain.
+const least_lead = 3 * heard_right
+
+// A word or two can be paired by chance, so only the words of a longer run become anchors.
+const least_run = 3
+
+// A clip that fits one passage clearly. Only `Match.find` makes one.
+pub type Match { pub readonly place: Size, pub readonly anchors: List<Anchor> }
+  where anchors.size >= least_run
+
+pub fn Match.first(self) -> Anchor { @anchors[0] }
+pub fn Match.last(self) -> Anchor { @anchors[@anchors.size - 1] }
+
+pub fn Match.find(heard: Transcript, book: [WordId]) -> Match? {
+  // **No coin tosses.**
+  claim if result is some(found) { stands_out(heard.ids, book, found.place) }
+
+  place = try clear_winner(fit.fits(heard.ids, book))
+  anchors = solid_anchors(heard, fit.pairs_at(heard.ids, book, place))
+  if anchors.size < least_run { return none }
+
+  // A transcript whose clock jumps back can't say which of its times are right.
+  for at in 1..anchors.size {
+    if not anchors[at - 1].precedes(anchors[at]) { return none }
+  }
+
+  Match { place, anchors }
+}
+
+// A clip fits this place better than any other, and far better than any other passage.
+spec fn stands_out(clip: [WordId], book: [WordId], place: Int) -> Bool {
+  every other in 0..book.size + clip.size {
+    lead = fit_at(clip, book, place) - fit_at(clip, book, other)
+    (other == place or lead > 0) and ((other - place).abs() <= 3 or lead >= 30)
+  }
+}
+
+// **No coin tosses,** without the scores: a clip that's in the book twice, word for word, is
+// refused.
+pub proof fn a_repeat_never_matches(heard: Transcript, book: [WordId], one: Size, other: Size) {
+  require one != other, not heard.ids.is_empty()
+  require fit.is_at(heard.ids, book, one), fit.is_at(heard.ids, book, other)
+  claim Match.find(heard, book) is none
+
+  fit.a_copy_fits_best(heard.ids, book, one)
+  fit.a_copy_fits_best(heard.ids, book, other)
+}
+
+fn clear_winner(fits: [Int]) -> Size? {
+  best = try fits.find_max_by(score => score)
+  top = fits[best]
+  if top < least_fit { return none }
+
+  for place, score in fits {
+    lead = if (place - best).abs() <= same_passage_words { 1 } else { least_lead }
+    if place != best and score > top - lead { return none }
+  }
+
+  best
+}
+
+fn solid_anchors(heard: Transcript, pairs: [Pair]) -> List<Anchor> {
+  var anchors = List<Anchor>(), run_start = 0
+  for at, pair in pairs {
+    if pairs.get(at + 1) == Pair { heard: pair.heard + 1, word: pair.word + 1 } { continue }
+
+    run = pairs[run_start..at + 1]
+    run_start = at + 1
+    if run.size < least_run { continue }
+
+    for each_pair in run {
+      if heard.times[each_pair.heard] is some(time_ms) {
+        anchors.push(Anchor { word: each_pair.word, time_ms })
+      }
+    }
+  }
+
+  anchors
+}

@@ -1,0 +1,70 @@
+import ./anchors { Millis }
+import ./book { Book }
+import ./transcript { Clip, HeardWord }
+
+const refrain = "row on my friends row on for the tide will not wait for us"
+const first_verse = "at dusk the old ferry left the north pier with nine sheep and one lamp"
+const second_verse = "by midnight a fog had hidden every star and both the shores"
+const song = "{first_verse} {refrain} {second_verse} {refrain} and so they came home"
+
+// Matches a clip that has a word every 100 ms, and returns the words that it anchors.
+fn anchored(text: Str, clip: Str) -> List<Size>? {
+  book = Book.new(text)
+  said = clip.split(' ').list()
+  heard = List.filled_by(said.size, at => HeardWord { text: said[at], offset_ms: 100 * at })
+  transcript = Transcript.new(book, Clip { start_ms: 0, length_ms: 60_000 }, heard)
+  Match.find(transcript, book.ids).map(found => found.anchors.map(anchor => anchor.word))
+}
+
+test "a clip anchors the words that were heard right in runs" {
+  expect anchored(song, "at dusk the old fairy left the north pier with mine sheep und one lamp")
+    == [0, 1, 2, 3, 5, 6, 7, 8, 9]
+}
+
+test "a short phrase or other speech matches nothing" {
+  expect anchored(song, "welcome back at dusk the old ferry left the studio") is none
+  expect anchored(song, "this recording is in the public domain and read by a volunteer") is none
+  expect anchored(song, "") is none
+}
+
+test "a refrain matches nothing, however it's misheard" {
+  expect anchored(song, refrain) is none
+  expect anchored(song, "row on my friend row on for the tide will not wait for us") is none
+}
+
+test "a refrain matches once three words beside it say which one it is" {
+  expect anchored(song, "the shores {refrain}") is none
+  expect anchored(song, "both the shores {refrain}")?.first() == 38
+  expect anchored(song, "and one lamp {refrain}")?.first() == 12
+}
+
+test "a chant that overlaps its own repeats matches nothing" {
+  chant = each("ho ", "heave ho ", "heave away ho ")
+  expect anchored("{first_verse} {chant.repeat(11)}{second_verse}", chant.repeat(10)) is none
+}
+
+test "a transcript whose clock jumps back matches nothing" {
+  ids = List.filled_by(12, at => at)
+  times: List<Millis?> = ids.map(at => some(100 * (at % 6)))
+  expect Match.find(Transcript { ids, times }, ids) is none
+}
+
+type Slip = keep | keep_too | mishear | drop | add
+
+test "no clip of a passage that's printed twice matches, whatever its mistakes" (
+  slips: List<Slip>,
+) {
+  var clip = ""
+  for at, word in "{first_verse} {second_verse}".split(' ').list() {
+    clip.add(match slips.get(at) else :keep {
+      :keep | :keep_too => "{word} "
+      :mishear => "fog "
+      :drop => ""
+      :add => "the {word} "
+    })
+  }
+
+  gap = "la ".repeat(40)
+  passage = "{gap}{first_verse} {second_verse} {gap}"
+  expect anchored(passage.repeat(2), clip) is none
+}

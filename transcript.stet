@@ -1,0 +1,42 @@
+// Turns what a transcriber says of a clip into words that can be matched, and times that make
+// sense.
+
+import ./anchors { Millis }
+import ./book { Book, WordId }
+
+// A part of the recording.
+pub data Clip { start_ms: Millis, length_ms: Millis }
+
+// A word of a transcript. `offset_ms` is when it starts, counted from the start of its clip.
+pub data HeardWord { text: Text, offset_ms: Int }
+
+// A word's time is in the whole recording, and is none if it's unknown or can't be believed.
+pub data Transcript { ids: List<WordId> = [], times: List<Millis?> = [] }
+  where ids.size == times.size
+
+// Nobody speaks faster than this, but a transcriber that's stuck in a loop may say so.
+const shortest_word_ms = 50
+
+pub fn Transcript.new(book: Book, clip: Clip, heard: [HeardWord]) -> Transcript {
+  var ids = List<WordId>(), times = List<Millis?>()
+  for at, word in heard {
+    // Text such as "ferry-man" is several words of the book, and only the first has a time.
+    for part, id in book.ids_of(word.text) {
+      is_timed = part == 0 and is_well_timed(heard, at, clip)
+      ids.push(id)
+      times.push(if is_timed { clip.start_ms.checked_add(word.offset_ms) } else { none })
+    }
+  }
+
+  if ids.size > clip.length_ms / shortest_word_ms { return Transcript {} }
+  Transcript { ids, times }
+}
+
+fn is_well_timed(heard: [HeardWord], at: Size, clip: Clip) -> Bool {
+  require at < heard.size
+
+  offset_ms = heard[at].offset_ms
+  0 <= offset_ms < clip.length_ms
+    and (at == 0 or heard[at - 1].offset_ms < offset_ms)
+    and (at == heard.size - 1 or offset_ms < heard[at + 1].offset_ms)
+}

@@ -1,0 +1,19 @@
+fn times_of(words: [(Str, Int)]) -> List<Millis?> {
+  heard = words.map(((text, offset_ms)) => HeardWord { text, offset_ms })
+  Transcript.new(Book.new("a b c"), Clip { start_ms: 7000, length_ms: 1000 }, heard).times
+}
+
+test "times count from the start of the recording" {
+  expect times_of([("a", 0), ("b-c", 300), ("...", 500), ("d", 999)]) == [7000, 7300, none, 7999]
+}
+
+test "a time outside the clip or out of order isn't believed" {
+  expect times_of([("a", -1), ("b", 5), ("c", 1000)]) == [none, 7005, none]
+  expect times_of([("a", 1), ("b", 900), ("c", 3), ("d", 4)]) == [7001, none, none, 7004]
+  expect times_of([("a", 5), ("b", 5)]) == [none, none]
+}
+
+test "more words than anyone could say are no transcript at all" {
+  expect times_of([("a ".repeat(20), 0)]).size == 20
+  expect times_of([("a ".repeat(21), 0)]).is_empty()
+}
