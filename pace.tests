@@ -1,0 +1,30 @@
+// A book of 10,000 words and 4,000 s. Each clip anchors 30 words, at 400 ms a word.
+fn with_clips(starts: [(Size, Millis)]) -> Anchors {
+  var anchors = Anchors.new(10_000, 4_000_000)
+  for (word, time_ms) in starts {
+    for at in 0..30 {
+      expect anchors.add(Anchor { word: word + at, time_ms: time_ms + 400 * at })
+    }
+  }
+
+  anchors
+}
+
+test "with no anchors, the guess is in proportion" {
+  expect guesses(with_clips([]), 2500) == [1_000_000]
+}
+
+test "an anchor is its own guess" { expect guesses(with_clips([(100, 90_000)]), 101) == [90_400] }
+
+test "between anchors at a steady pace, the first guess is interpolated" {
+  anchors = with_clips([(971, 388_400), (2000, 840_000)])
+  expect guesses(anchors, 1250) == [510_000, 500_000, 540_000]
+}
+
+test "after a long introduction, the first guess counts back from the anchor" {
+  expect guesses(with_clips([(100, 600_000)]), 50) == [580_000, 300_000]
+}
+
+test "where text was skipped, no guess passes an anchor" {
+  expect guesses(with_clips([(971, 388_400), (2000, 402_000)]), 1500) == [401_000]
+}
