@@ -3,6 +3,15 @@
 import ./anchors { Anchors, Millis }
 import ./book { Book }
 import ./pace
+import ./search { Search }
+import ./transcript { Clip, HeardWord }
+
+// The server's speech recognition, for the recording of the book that's being searched.
+pub port Transcriber {
+  // Returns a clip's words in the order that they're spoken, which is none at all for music. If the
+  // service fails, answer `unavailable`: an error in its place closes the Finder.
+  transcribe(clip: Clip) -> heard(List<HeardWord>) | unavailable
+}
 
 pub type Problem = no_words | no_audio | outside_book
 
@@ -22,6 +31,22 @@ pub data Timing { time_ms: Millis, earliest_ms: Millis, latest_ms: Millis }
 
 // Whether a time was heard in the recording, or only worked out from the narrator's pace.
 pub type Position = confirmed(Timing) | estimate(Timing)
+
+// A shorter clip seldom has enough words to match.
+const shortest_clip_ms = 5000
+const longest_clip_ms = 60_000
+
+pub type ClipLength = Int where shortest_clip_ms <= it <= longest_clip_ms
+
+// How much audio one search may request in all, and how much at a time.
+pub data Allowance { total_ms: Millis, clip_ms: ClipLength = 15_000 }
+
+// Why a search ended. With `no_clear_match`, more audio isn't likely to help: the passage may be
+// repeated, left out of the recording or hard to make out.
+pub type Ending = found | allowance_spent | transcriber_unavailable | no_clear_match
+
+// `requested_ms` counts every clip that was asked for, whether or not its transcript came.
+pub data Answer { position: Position, ending: Ending, requested_ms: Millis }
 
 // A book, and what's been learned about one recording of it.
 pub type Finder { book: Book, anchors: Anchors }
@@ -50,4 +75,34 @@ export fn Finder.recall(self, word: Size) -> Position fails Problem {
   time_ms = pace.guesses(@anchors, word)[0]
   timing = Timing { time_ms, earliest_ms: range.from_ms, latest_ms: range.to_ms }
   if @anchors.confirms(word) { :confirmed(timing) } else { :estimate(timing) }
+}
+
+// Finds when a word is read, by requesting clips until it's confirmed or the search can't go on.
+// Reliable matches are remembered either way, so a later search carries on from them.
+export fn Finder.locate(edit self, word: Size, allowance: Allowance) -> Answer fails Problem {
+  if word >= @word_count() { fail :outside_book }
+
+  var search = Search.new(word), left_ms = allowance.total_ms, ending = Ending.found
+  while not @anchors.confirms(word) {
+    length_ms = min(min(allowance.clip_ms, left_ms), @anchors.duration_ms)
+    if length_ms < min(shortest_clip_ms, @anchors.duration_ms) {
+      ending = :allowance_spent
+      break
+    }
+
+    clip = search.next_clip(@anchors, length_ms) else {
+      ending = :no_clear_match
+      break
+    }
+
+    left_ms -= clip.length_ms
+    :heard(words) = Transcriber.transcribe(clip) else {
+      ending = :transcriber_unavailable
+      break
+    }
+
+    search.hear(edit @anchors, @book, clip, words)
+  }
+
+  Answer { position: @recall(word), ending, requested_ms: allowance.total_ms - left_ms }
 }

@@ -8,8 +8,8 @@ import ./transcript { Transcript }
 // Stock phrases of up to six or seven words turn up in introductions too.
 const least_fit = 8 * heard_right
 
-// A chain can move this far for the price of a few dropped words, so such places are one passage.
-const same_passage_words = 3
+// A few dropped or added words move a chain this far, so places this close are one passage.
+const same_passage_words = 5
 
 // Another passage has to fit worse by more than a lucky mishearing would explain.
 const least_lead = 3 * heard_right
@@ -44,7 +44,7 @@ pub fn Match.find(heard: Transcript, book: [WordId]) -> Match? {
 spec fn stands_out(clip: [WordId], book: [WordId], place: Int) -> Bool {
   every other in 0..book.size + clip.size {
     lead = fit_at(clip, book, place) - fit_at(clip, book, other)
-    (other == place or lead > 0) and ((other - place).abs() <= 3 or lead >= 30)
+    (other == place or lead > 0) and ((other - place).abs() <= 5 or lead >= 30)
   }
 }
 

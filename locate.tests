@@ -1,0 +1,108 @@
+// Whole searches, on recordings whose true times are known.
+
+import ./findmypage { Allowance, Answer, Finder, Position, Timing, Transcriber }
+import ./studio { Studio, story }
+
+const plenty = Allowance { total_ms: 300_000 }
+
+fn plain_reading(seed: Int = 0) -> Studio {
+  var studio = Studio.new(story(seed, 6000), seed)
+  studio.read(0, 6000)
+  studio
+}
+
+fn timing_of(position: Position) -> Timing {
+  match position {
+    :confirmed(timing) | :estimate(timing) => timing
+  }
+}
+
+// Searches, and checks what has to be true of every answer.
+fn locate(
+  edit studio: Studio,
+  edit finder: Finder,
+  word: Size,
+  allowance: Allowance = plenty,
+) -> Answer {
+  calls_before = Transcriber.transcribe.calls.size
+  answer = with Transcriber = edit studio { finder.locate(word, allowance) }
+  requested_ms = Transcriber.transcribe.calls[calls_before..].sum(call => call.args.clip.length_ms)
+  expect answer.requested_ms == requested_ms and requested_ms <= allowance.total_ms
+
+  timing = timing_of(answer.position)
+  if studio.true_ms.get(word) is some(true_ms) {
+    expect timing.earliest_ms <= true_ms <= timing.latest_ms
+    if answer.position is :confirmed(_) { expect (timing.time_ms - true_ms).abs() <= 1500 }
+  }
+
+  answer
+}
+
+test "a word is confirmed within a few clips" {
+  var studio = plain_reading(each(0..4))
+  var finder = studio.finder()
+  answer = locate(edit studio, edit finder, each(20, 1500, 3000, 5980))
+  expect answer.position is :confirmed(_) and answer.ending is :found
+  expect answer.requested_ms <= 60_000
+}
+
+test "a confirmed word costs nothing the next time, even after other searches" {
+  var studio = plain_reading()
+  var finder = studio.finder()
+  first = locate(edit studio, edit finder, 2000)
+  _ = locate(edit studio, edit finder, 2040)
+  expect locate(edit studio, edit finder, 2000) == Answer { ..first, requested_ms: 0 }
+  expect finder.recall(2000) == first.position
+}
+
+test "a search that runs out of allowance gives an estimate, and the next carries on from it" {
+  // The narrator slows down, so the first guess is minutes late.
+  var studio = Studio.new(story(0, 6000))
+  studio.read(0, 3000)
+  studio.word_ms = 400
+  studio.read(3000, 6000)
+  var finder = studio.finder()
+  one_clip = Allowance { total_ms: 19_999 }
+  first = locate(edit studio, edit finder, 3000, one_clip)
+  expect first.position is :estimate(_) and first.ending is :allowance_spent
+  expect first.requested_ms == 15_000
+  expect timing_of(first.position).latest_ms < studio.duration_ms
+
+  second = locate(edit studio, edit finder, 3000)
+  var fresh = studio.finder()
+  expect second.ending is :found
+  expect second.requested_ms < locate(edit studio, edit fresh, 3000).requested_ms
+}
+
+test "an allowance that's too small for a useful clip isn't spent" {
+  var studio = plain_reading()
+  var finder = studio.finder()
+  expect locate(edit studio, edit finder, 9, Allowance { total_ms: each(0, 4999) }).requested_ms
+    == 0
+  expect locate(edit studio, edit finder, 9, Allowance { total_ms: 5000 }).requested_ms == 5000
+}
+
+test "a search stops when the transcriber is unavailable, and counts that clip" {
+  var studio = plain_reading()
+  var finder = studio.finder()
+  Transcriber.transcribe.answer_next(:unavailable)
+  answer = locate(edit studio, edit finder, 3000)
+  expect answer.position is :estimate(_) and answer.ending is :transcriber_unavailable
+  expect answer.requested_ms == 15_000
+}
+
+test "a recording that's shorter than a clip is requested whole" {
+  var studio = Studio.new(story(0, 10))
+  studio.error_rate = 0.0
+  studio.read(0, 10)
+  var finder = studio.finder()
+  answer = locate(edit studio, edit finder, 5)
+  expect answer.ending is :found and answer.requested_ms == studio.duration_ms
+}
+
+test "a word outside the book is refused before any audio is requested" {
+  var studio = plain_reading()
+  var finder = studio.finder()
+  expect locate(edit studio, edit finder, 6000) fails :outside_book
+  expect Transcriber.transcribe never called
+}

@@ -1,0 +1,65 @@
+// Makes up books and records them, so that a test knows when each word is really read.
+
+import random
+import ./findmypage { Finder, Transcriber }
+import ./transcript { Clip, HeardWord }
+
+// As in real prose, a few words are very common and most are rare.
+fn any_word(edit rng: random.Rng) -> Text { "w{(8.5 * rng.float()).exp().floor()}" }
+
+pub fn story(seed: Int, size: Size) -> List<Text> {
+  var rng = random.new(seed)
+  List.filled_by(size, _ => any_word(edit rng))
+}
+
+pub type Studio {
+  book: List<Text>,
+  rng: random.Rng,
+  // The share of words that a transcript gets wrong.
+  pub error_rate: F64 = 0.15,
+  pub word_ms: Int = 330,
+  pub readonly true_ms: Map<Size, Int> = Map(),
+  pub readonly duration_ms: Int = 0,
+  spoken: List<HeardWord> = [],
+}
+
+pub fn Studio.new(take book: List<Text>, seed: Int = 0) -> Studio {
+  Studio { book, rng: random.stream(seed, 1) }
+}
+
+fn Studio.say(edit self, text: Str) {
+  @spoken.push(HeardWord { text, offset_ms: @duration_ms })
+  breath_ms = if @rng.chance(0.08) { 700 } else { 0 }
+  @duration_ms += @rng.between(@word_ms / 2, @word_ms * 3 / 2) + breath_ms
+}
+
+pub fn Studio.read(edit self, from: Size, to: Size) {
+  for word in from..to {
+    @true_ms[word] = @duration_ms
+    @say(@book[word])
+  }
+}
+
+pub fn Studio.finder(self) -> Finder { Finder.new(@book.join(" "), @duration_ms) }
+
+pub Studio is Transcriber {
+  fn transcribe(edit self, clip: Clip) -> Transcriber.transcribe {
+    first = @spoken.partition_point(word => word.offset_ms < clip.start_ms)
+    end = @spoken.partition_point(word => word.offset_ms < clip.start_ms + clip.length_ms)
+    var heard = List<HeardWord>()
+    for word in @spoken[first..end] {
+      offset_ms = word.offset_ms - clip.start_ms + @rng.between(-50, 50)
+      right = HeardWord { text: word.text, offset_ms }
+      wrong = HeardWord { text: any_word(edit @rng), offset_ms: offset_ms + 30 }
+      if not @rng.chance(@error_rate) {
+        heard.push(right)
+      } else if @rng.chance(0.6) {
+        heard.push(wrong)
+      } else if @rng.chance(0.5) {
+        heard.extend([right, wrong])
+      }
+    }
+
+    :heard(heard)
+  }
+}
