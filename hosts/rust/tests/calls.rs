@@ -1,0 +1,78 @@
+use caller::Recording;
+use std::{sync::Mutex, thread};
+use stet_findmypage::*;
+
+const BOOK: &str = include_str!("../ferry.txt");
+const ALLOWANCE: Allowance = Allowance { total_ms: 180_000, clip_ms: 15_000 };
+
+fn start() -> (Finder, Recording) {
+    let recording = Recording::of(BOOK);
+    (Finder::new(BOOK, recording.duration_ms).unwrap(), recording)
+}
+
+/// Finds a passage, and checks the answer against the true time and the bill.
+fn find(finder: &mut Finder, recording: &mut Recording, offset: usize) -> Answer {
+    let billed_before = recording.billed_ms;
+    let answer = finder.locate(finder.word_from(offset).unwrap(), &ALLOWANCE, recording).unwrap();
+    assert_eq!(answer.requested_ms, recording.billed_ms - billed_before);
+    assert!(answer.requested_ms <= ALLOWANCE.total_ms);
+
+    let (Position::Confirmed(timing) | Position::Estimate(timing)) = &answer.position;
+    let true_ms = recording.true_ms(offset).unwrap();
+    assert!((timing.earliest_ms..=timing.latest_ms).contains(&true_ms), "{answer:?} {true_ms}");
+    answer
+}
+
+#[test]
+fn a_passage_is_confirmed_and_then_remembered() {
+    let (mut finder, mut recording) = start();
+    let offset = BOOK.find("Marta told him").unwrap();
+    let first = find(&mut finder, &mut recording, offset);
+    assert!(matches!(first.position, Position::Confirmed(_)));
+    assert_eq!(find(&mut finder, &mut recording, offset), Answer { requested_ms: 0, ..first });
+}
+
+#[test]
+fn members_who_ask_at_once_pay_for_one_search() {
+    let offset = BOOK.find("Marta told him").unwrap();
+    let (mut alone, mut recording) = start();
+    let one_search_ms = find(&mut alone, &mut recording, offset).requested_ms;
+
+    let shared = Mutex::new(start().0);
+    let paid_ms: i64 = thread::scope(|scope| {
+        let ask = || find(&mut shared.lock().unwrap(), &mut recording.clone(), offset);
+        let members: Vec<_> = (0..8).map(|_| scope.spawn(ask)).collect();
+        members.into_iter().map(|member| member.join().unwrap().requested_ms).sum()
+    });
+    assert_eq!(paid_ms, one_search_ms);
+}
+
+struct Down;
+
+impl Transcriber for Down {
+    fn transcribe(&mut self, _: Clip) -> Result<TranscriberTranscribe, stet::BoxError> {
+        Ok(TranscriberTranscribe::Unavailable)
+    }
+}
+
+#[test]
+fn an_outage_gives_an_estimate_and_the_finder_still_works() {
+    let (mut finder, mut recording) = start();
+    let answer = finder.locate(200, &ALLOWANCE, &mut Down).unwrap();
+    assert!(matches!(answer.position, Position::Estimate(_)));
+    assert_eq!(answer.ending, Ending::TranscriberUnavailable);
+    assert_eq!(finder.locate(200, &ALLOWANCE, &mut recording).unwrap().ending, Ending::Found);
+}
+
+#[test]
+fn bad_arguments_are_refused_and_cost_nothing() {
+    let (mut finder, mut recording) = start();
+    let outside = finder.locate(9999, &ALLOWANCE, &mut recording);
+    assert!(matches!(outside, Err(stet::Error::Failed(Problem::OutsideBook))));
+    for (total_ms, clip_ms) in [(-1, 15_000), (60_000, 4999), (60_000, 60_001)] {
+        let refused = finder.locate(0, &Allowance { total_ms, clip_ms }, &mut recording);
+        assert!(matches!(refused, Err(stet::Error::Call(_))));
+    }
+    assert_eq!(recording.billed_ms, 0);
+    assert!(finder.recall(0).is_ok());
+}

@@ -1,0 +1,8 @@
+#!/bin/sh
+# Builds the crate, and runs the Rust caller and its tests. It runs in the package's folder.
+set -eu
+
+stet build --lib rust findmypage.stet -o dist/rust
+cd hosts/rust
+cargo test --offline --quiet
+cargo run --offline --quiet -- ferry.txt "Marta told him" | grep confirmed
