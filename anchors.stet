@@ -73,6 +73,15 @@ pub fn Anchors.around(self, word: Size) -> Bracket {
   Bracket { lower: @all.get(@index_from(word + 1) - 1), upper: @all.get(@index_from(word)) }
 }
 
+// Returns the anchors around a word. Where there's none, the start or the end of both the book and
+// the recording stands in for it.
+pub fn Anchors.limits_of(self, word: Size) -> (Anchor, Anchor) {
+  bracket = @around(word)
+  lower = bracket.lower else Anchor { word: 0, time_ms: 0 }
+  upper = bracket.upper else Anchor { word: @word_count, time_ms: @duration_ms }
+  (lower, upper)
+}
+
 // A stretch of the recording, including both ends.
 pub data Span { from_ms: Millis, to_ms: Millis } where from_ms <= to_ms
 
@@ -83,12 +92,10 @@ pub const timing_margin_ms = 1000
 
 // Returns the stretch in which a word has to be read, if the anchors are right.
 pub fn Anchors.range_of(self, word: Size) -> Span {
-  bracket = @around(word)
-  from_ms = bracket.lower?.time_ms else 0
-  to_ms = bracket.upper?.time_ms else @duration_ms
+  (lower, upper) = @limits_of(word)
   Span {
-    from_ms: max(from_ms - timing_margin_ms, 0),
-    to_ms: to_ms + min(timing_margin_ms, @duration_ms - to_ms),
+    from_ms: max(lower.time_ms - timing_margin_ms, 0),
+    to_ms: upper.time_ms + min(timing_margin_ms, @duration_ms - upper.time_ms),
   }
 }
 

@@ -106,3 +106,57 @@ test "a word outside the book is refused before any audio is requested" {
   expect locate(edit studio, edit finder, 6000) fails :outside_book
   expect Transcriber.transcribe never called
 }
+
+test "the first page is found after an introduction, and the last before the credits" {
+  var studio = Studio.new(story(0, 6000))
+  studio.play_music(20_000)
+  studio.talk(each(30, 300, 3000))
+  studio.read(0, 6000)
+  studio.talk(800)
+  var finder = studio.finder()
+  expect locate(edit studio, edit finder, each(8, 200, 5990)).ending is :found
+}
+
+test "a word is found on either side of an interlude" {
+  var studio = Studio.new(story(0, 6000))
+  studio.read(0, 3000)
+  studio.play_music(600_000)
+  studio.read(3000, 6000)
+  var finder = studio.finder()
+  expect locate(edit studio, edit finder, each(2990, 3010)).ending is :found
+}
+
+test "a place inside a refrain is a close estimate" {
+  refrain = story(1, 200)
+  var studio = Studio.new(story(2, 2000) + refrain + story(3, 2000) + refrain + story(4, 500))
+  studio.read(0, 4900)
+  var finder = studio.finder()
+  word = each(2100, 4300)
+  answer = locate(edit studio, edit finder, word)
+  :estimate(timing) = answer.position else panic("a refrain can't be confirmed")
+  expect answer.ending is :no_clear_match
+  expect timing.latest_ms - timing.earliest_ms <= 90_000
+  expect studio.true_ms.get(word) is some(true_ms) and (timing.time_ms - true_ms).abs() <= 5000
+}
+
+test "a footnote that isn't read is an estimate of where it was left out" {
+  var studio = Studio.new(story(0, 6000))
+  studio.read(0, 3000)
+  left_out_ms = studio.duration_ms
+  studio.read(3400, 6000)
+  var finder = studio.finder()
+  answer = locate(edit studio, edit finder, each(3010, 3200, 3390))
+  :estimate(timing) = answer.position else panic("what isn't read can't be confirmed")
+  expect left_out_ms - 10_000 <= timing.earliest_ms <= left_out_ms
+  expect left_out_ms <= timing.latest_ms <= left_out_ms + 10_000
+}
+
+test "a recording of some other book confirms nothing, and the search gives up by itself" {
+  var studio = Studio.new(story(0, 6000))
+  studio.talk(6000)
+  var finder = studio.finder()
+  answer = locate(edit studio, edit finder, 3000, Allowance { total_ms: Int.max_value() })
+  :estimate(timing) = answer.position else panic("nothing matched")
+  expect timing.earliest_ms == 0 and timing.latest_ms == studio.duration_ms
+  expect answer.ending is :no_clear_match and answer.requested_ms <= 300_000
+}

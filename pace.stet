@@ -30,13 +30,12 @@ const steady_factor = 1.3
 pub fn guesses(anchors: Anchors, word: Size) -> List<Millis> {
   require word < anchors.word_count
 
-  bracket = anchors.around(word)
-  lower = bracket.lower else Anchor { word: 0, time_ms: 0 }
-  upper = bracket.upper else Anchor { word: anchors.word_count, time_ms: anchors.duration_ms }
+  (lower, upper) = anchors.limits_of(word)
   if lower.word == upper.word { return [upper.time_ms] }
 
   // Counting on from an anchor is still right if something was added or skipped beyond the word.
   pace = measure(anchors, word)
+  bracket = anchors.around(word)
   var sides = [bracket.lower, bracket.upper].filter_map(side => side)
   sides.sort_by(side => (side.word - word).abs())
   var times = sides.map(side => F64(side.time_ms) + F64(word - side.word) * pace)

@@ -13,18 +13,46 @@ pub fn Search.new(word: Size) -> Search { Search { word } }
 
 // Returns the most promising clip that hasn't been heard, or none if no more audio would help.
 pub fn Search.next_clip(self, anchors: Anchors, length_ms: Millis) -> Clip? {
-  require length_ms <= anchors.duration_ms
+  require 0 < length_ms <= anchors.duration_ms
   claim if result is some(clip) {
     clip.length_ms == length_ms and clip.start_ms + length_ms <= anchors.duration_ms
   }
 
-  for time_ms in pace.guesses(anchors, @word) {
+  for time_ms in @times_to_try(anchors, length_ms) {
     start_ms = (time_ms - length_ms / 2).clamp(0, anchors.duration_ms - length_ms)
     clip = Clip { start_ms, length_ms }
     if not @heard.any(earlier => is_much_the_same(earlier, clip)) { return clip }
   }
 
   none
+}
+
+// With this few words between the anchors, there's nothing to match away from the guesses.
+const too_few_words = 8
+
+// The guesses may all land in an introduction, an interlude or a refrain. After them come steps to
+// either side, which grow fourfold to get clear of it quickly, and then the steps in between.
+fn Search.times_to_try(self, anchors: Anchors, length_ms: Millis) -> List<Millis> {
+  var times = pace.guesses(anchors, @word)
+  (lower, upper) = anchors.limits_of(@word)
+  if upper.word - lower.word <= too_few_words { return times }
+
+  guess_ms = times[0]
+  for first_step_ms in [length_ms, 2 * length_ms] {
+    var step_ms = first_step_ms
+    while step_ms < upper.time_ms - lower.time_ms {
+      if step_ms < upper.time_ms - guess_ms { times.push(guess_ms + step_ms) }
+      if step_ms < guess_ms - lower.time_ms { times.push(guess_ms - step_ms) }
+      step_ms = step_ms.checked_mul(4) else break
+    }
+  }
+
+  // Last, a clip that overlaps an anchor may reach further in, which narrows an estimate's range.
+  bracket = anchors.around(@word)
+  inward_ms = min(length_ms / 4, upper.time_ms - lower.time_ms)
+  if bracket.lower is not none { times.push(lower.time_ms + inward_ms) }
+  if bracket.upper is not none { times.push(upper.time_ms - inward_ms) }
+  times
 }
 
 // Clips may overlap a good deal, since a word at the edge of one is often heard better in the

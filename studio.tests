@@ -40,6 +40,13 @@ pub fn Studio.read(edit self, from: Size, to: Size) {
   }
 }
 
+// Says words that aren't the book's, as in an introduction.
+pub fn Studio.talk(edit self, word_count: Size) {
+  for _ in 0..word_count { @say(any_word(edit @rng)) }
+}
+
+pub fn Studio.play_music(edit self, length_ms: Size) { @duration_ms += length_ms }
+
 pub fn Studio.finder(self) -> Finder { Finder.new(@book.join(" "), @duration_ms) }
 
 pub Studio is Transcriber {

@@ -1,6 +1,10 @@
 //! Stands in for a server's recording and its speech recognition, so that no audio is needed.
 use stet_findmypage::{stet::BoxError, Clip, HeardWord, Transcriber, TranscriberTranscribe};
 
+const OPENING_MUSIC_MS: i64 = 20_000;
+const INTRODUCTION: &str = "Welcome to another evening of stories from the members' library. \
+    This one was recorded by a volunteer, who thanks you for listening. Settle in, and we'll begin.";
+
 #[derive(Clone)]
 struct Spoken {
     text: String,
@@ -19,7 +23,10 @@ pub struct Recording {
 
 impl Recording {
     pub fn of(book: &str) -> Self {
-        let mut recording = Self::default();
+        let mut recording = Self { duration_ms: OPENING_MUSIC_MS, ..Self::default() };
+        for word in INTRODUCTION.split_whitespace() {
+            recording.say(word, None);
+        }
         for word in book.split_whitespace() {
             recording.say(word, Some(word.as_ptr() as usize - book.as_ptr() as usize));
         }

@@ -33,6 +33,25 @@ fn a_passage_is_confirmed_and_then_remembered() {
 }
 
 #[test]
+fn every_word_of_the_story_is_inside_its_range() {
+    for word in BOOK.split_whitespace() {
+        let (mut finder, mut recording) = start();
+        find(&mut finder, &mut recording, word.as_ptr() as usize - BOOK.as_ptr() as usize);
+    }
+}
+
+#[test]
+fn the_middle_of_the_song_is_an_estimate_if_no_clip_reaches_the_prose() {
+    let short_clips = Allowance { clip_ms: 8000, ..ALLOWANCE };
+    for (offset, _) in BOOK.match_indices("the longest way across") {
+        let (mut finder, mut recording) = start();
+        let word = finder.word_from(offset).unwrap();
+        let answer = finder.locate(word, &short_clips, &mut recording).unwrap();
+        assert!(matches!(answer.position, Position::Estimate(_)), "{answer:?}");
+    }
+}
+
+#[test]
 fn members_who_ask_at_once_pay_for_one_search() {
     let offset = BOOK.find("Marta told him").unwrap();
     let (mut alone, mut recording) = start();
