@@ -160,3 +160,29 @@ test "a recording of some other book confirms nothing, and the search gives up b
   expect timing.earliest_ms == 0 and timing.latest_ms == studio.duration_ms
   expect answer.ending is :no_clear_match and answer.requested_ms <= 300_000
 }
+
+test "a passage that's quoted in the introduction or the credits doesn't mislead any search" {
+  var studio = Studio.new(story(0, 6000))
+  quoted = each(700, 3000)
+  studio.quote(quoted, quoted + 150)
+  studio.read(0, 6000)
+  studio.quote(4000, 4150)
+  var finder = studio.finder()
+  for word in [each(10, 5990), 10, 5990, quoted + 20, 4020] {
+    expect locate(edit studio, edit finder, word).ending is :found
+  }
+}
+
+test "the first and last pages are found when the preface and the index aren't read" {
+  var studio = Studio.new(story(0, 9000))
+  studio.read(1500, 7000)
+  var finder = studio.finder()
+  expect locate(edit studio, edit finder, each(1510, 1900, 6600, 6990)).ending is :found
+}
+
+test "a short recording can skip its preface too" {
+  var studio = Studio.new(story(0, 700))
+  studio.read(400, 700)
+  var finder = studio.finder()
+  expect locate(edit studio, edit finder, 420).ending is :found
+}

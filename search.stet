@@ -6,8 +6,10 @@ import ./book { Book }
 import ./matching { Match }
 import ./pace
 import ./transcript { Clip, HeardWord, Transcript }
+import ./trust
 
-pub type Search { word: Size, heard: List<Clip> = [] }
+// The `doubtful` matches, newest first, aren't anchors unless a witness turns up.
+pub type Search { word: Size, heard: List<Clip> = [], doubtful: List<Match> = [] }
 
 pub fn Search.new(word: Size) -> Search { Search { word } }
 
@@ -18,7 +20,8 @@ pub fn Search.next_clip(self, anchors: Anchors, length_ms: Millis) -> Clip? {
     clip.length_ms == length_ms and clip.start_ms + length_ms <= anchors.duration_ms
   }
 
-  for time_ms in @times_to_try(anchors, length_ms) {
+  witness_times = @doubtful.flat_map(found => trust.witness_times(anchors, found, length_ms))
+  for time_ms in witness_times + @times_to_try(anchors, length_ms) {
     start_ms = (time_ms - length_ms / 2).clamp(0, anchors.duration_ms - length_ms)
     clip = Clip { start_ms, length_ms }
     if not @heard.any(earlier => is_much_the_same(earlier, clip)) { return clip }
@@ -64,13 +67,20 @@ fn is_much_the_same(earlier: Clip, clip: Clip) -> Bool {
 // Adds whatever anchors a clip's transcript can be trusted for.
 pub fn Search.hear(edit self, edit anchors: Anchors, book: Book, clip: Clip, words: [HeardWord]) {
   @heard.push(clip)
-  found = Match.find(Transcript.new(book, clip, words), book.ids) else return
-  if not agrees(anchors, found) { return }
+  newest = Match.find(Transcript.new(book, clip, words), book.ids) else return
+  @doubtful.insert(0, newest)
 
-  // Where clips overlap, the word keeps the time that it was first given.
-  for anchor in found.anchors { _ = anchors.add(anchor) }
+  waiting = replace(edit @doubtful, [])
+  for found in waiting {
+    match trust.judge(anchors, found, waiting) {
+      :trusted => add_match(edit anchors, found)
+      :doubtful => @doubtful.push(found)
+      :contradicted => {}
+    }
+  }
 }
 
-fn agrees(anchors: Anchors, found: Match) -> Bool {
-  found.anchors.all(anchor => anchors.range_of(anchor.word).has(anchor.time_ms))
+// Where clips overlap, a word keeps the time that it was first given.
+fn add_match(edit anchors: Anchors, found: Match) {
+  for anchor in found.anchors { _ = anchors.add(anchor) }
 }

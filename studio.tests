@@ -40,6 +40,11 @@ pub fn Studio.read(edit self, from: Size, to: Size) {
   }
 }
 
+// Says part of the book out of its place, as in a teaser.
+pub fn Studio.quote(edit self, from: Size, to: Size) {
+  for word in from..to { @say(@book[word]) }
+}
+
 // Says words that aren't the book's, as in an introduction.
 pub fn Studio.talk(edit self, word_count: Size) {
   for _ in 0..word_count { @say(any_word(edit @rng)) }

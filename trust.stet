@@ -1,0 +1,100 @@
+// Decides whether a match is the book being read in order, or only a quotation from it.
+//
+// An introduction may quote a later chapter, and that clip fits just one passage. As an anchor it
+// would squeeze every earlier page into the introduction, for good. But a match that's too far into
+// the book for its time may also follow a preface that wasn't read. The difference is that the real
+// reading carries on, so such a match needs a *witness*: another one, minutes away and in step.
+
+import ./anchors { Anchor, Anchors, Millis }
+import ./matching { Match }
+import ./pace
+
+pub type Verdict = trusted | doubtful | contradicted
+
+// Quotations are taken to be shorter than this.
+const longest_quotation_ms = 180_000
+
+// Over a longer time than this, even a quotation could seem to be in step with an anchor.
+const farthest_witness_ms = 300_000.0
+
+// How far the pace to a witness may differ from the match's own. Over just a few words, one pause
+// matters more than the pace.
+const in_step_factor = 1.5
+const pause_ms = 3000.0
+
+// Text was left out if the narrator would have had to read this many times faster to cover it.
+// The spare words keep a hurried phrase between two close anchors from counting.
+const skipping_factor = 2.0
+const spare_words = 10
+
+// `others` are the search's matches that haven't been trusted yet.
+pub fn judge(anchors: Anchors, found: Match, others: [Match]) -> Verdict {
+  if not agrees(anchors, found) { return :contradicted }
+  if not skips_before(anchors, found) and not skips_after(anchors, found) { return :trusted }
+
+  neighbors = [anchors.around(found.first().word).lower, anchors.around(found.last().word).upper]
+  if neighbors.any(side => side is some(anchor) and is_in_step(found, anchor)) { return :trusted }
+
+  has_witness = others.any(other => {
+    (other.first().time_ms - found.first().time_ms).abs() >= witness_distance_ms(anchors)
+      and is_in_step(found, other.first())
+      and agrees(anchors, other)
+  })
+
+  if has_witness { :trusted } else { :doubtful }
+}
+
+// Returns where to listen for a doubtful match's witness, with the likelier side first.
+pub fn witness_times(anchors: Anchors, found: Match, length_ms: Millis) -> List<Millis> {
+  (lower, _) = anchors.limits_of(found.first().word)
+  (_, upper) = anchors.limits_of(found.last().word)
+  step_ms = witness_distance_ms(anchors) + length_ms
+  from_ms = found.first().time_ms
+
+  var times = List<Millis>()
+  if step_ms < upper.time_ms - from_ms { times.push(from_ms + step_ms) }
+  if step_ms < from_ms - lower.time_ms { times.push(from_ms - step_ms) }
+  if not skips_before(anchors, found) { times.reverse() }
+  times
+}
+
+// A short recording has no room for a witness that's minutes away.
+fn witness_distance_ms(anchors: Anchors) -> Millis {
+  min(longest_quotation_ms, anchors.duration_ms / 4)
+}
+
+fn agrees(anchors: Anchors, found: Match) -> Bool {
+  found.anchors.all(anchor => anchors.range_of(anchor.word).has(anchor.time_ms))
+}
+
+fn skips_before(anchors: Anchors, found: Match) -> Bool {
+  (lower, _) = anchors.limits_of(found.first().word)
+  skips_text(lower, found.first(), own_pace(found))
+}
+
+fn skips_after(anchors: Anchors, found: Match) -> Bool {
+  (_, upper) = anchors.limits_of(found.last().word)
+  skips_text(found.last(), upper, own_pace(found))
+}
+
+fn skips_text(from: Anchor, to: Anchor, word_ms: F64) -> Bool {
+  F64(to.word - from.word - spare_words) * word_ms
+    > skipping_factor * F64(to.time_ms - from.time_ms)
+}
+
+fn is_in_step(found: Match, witness: Anchor) -> Bool {
+  (from, to) = if witness.word < found.first().word {
+    (witness, found.first())
+  } else {
+    (found.first(), witness)
+  }
+
+  taken_ms = F64(to.time_ms - from.time_ms)
+  expected_ms = F64(to.word - from.word) * own_pace(found)
+  taken_ms <= farthest_witness_ms
+    and expected_ms / in_step_factor - pause_ms
+      <= taken_ms
+      <= expected_ms * in_step_factor + pause_ms
+}
+
+fn own_pace(found: Match) -> F64 { pace.between(found.first(), found.last()) }

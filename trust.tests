@@ -1,0 +1,43 @@
+import ./transcript { Transcript }
+
+// A clip of 30 words at 400 ms each, from a book of 9,000 different words.
+fn match_at(word: Size, time_ms: Millis) -> Match {
+  ids = List.filled_by(30, at => word + at)
+  var times = List<Millis?>()
+  for at in 0..30 { times.push(time_ms + 400 * at) }
+  Match.find(Transcript { ids, times }, List.filled_by(9000, at => at)) else panic("it's unique")
+}
+
+fn an_hour_with(known: [Match]) -> Anchors {
+  var anchors = Anchors.new(9000, 3_600_000)
+  for anchor in known.flat_map(found => found.anchors) { expect anchors.add(anchor) }
+  anchors
+}
+
+test "a match that the narrator could have reached is trusted" {
+  expect judge(an_hour_with([]), match_at(each(3000, 5000), 1_600_000), []) is :trusted
+}
+
+test "a match on the wrong side of an anchor is contradicted" {
+  anchors = an_hour_with([match_at(4000, 1_600_000)])
+  expect judge(anchors, match_at(3900, 1_700_000), []) is :contradicted
+  expect judge(anchors, match_at(4000, 1_602_000), []) is :contradicted
+  expect judge(anchors, match_at(4000, 1_600_300), []) is :trusted
+}
+
+test "a match that needs text to be skipped waits for a witness that's far off and in step" {
+  anchors = an_hour_with([])
+  early = match_at(3000, 20_000)
+  expect judge(anchors, early, [early]) is :doubtful
+  expect judge(anchors, early, [match_at(3100, 60_000)]) is :doubtful
+  expect judge(anchors, early, [match_at(300, 220_000)]) is :doubtful
+  expect judge(anchors, early, [match_at(3500, 220_000)]) is :trusted
+  expect judge(an_hour_with([match_at(3100, 60_000)]), early, []) is :trusted
+  expect judge(an_hour_with([match_at(8000, 2_020_000)]), early, []) is :doubtful
+}
+
+test "a witness is looked for away from the skipped text first" {
+  anchors = an_hour_with([])
+  expect witness_times(anchors, match_at(8000, 400_000), 15_000) == [595_000, 205_000]
+  expect witness_times(anchors, match_at(100, 3_000_000), 15_000) == [2_805_000, 3_195_000]
+}
