@@ -186,3 +186,13 @@ test "a short recording can skip its preface too" {
   var finder = studio.finder()
   expect locate(edit studio, edit finder, 420).ending is :found
 }
+
+test "a short last chapter is found between an interlude and an index that isn't read" {
+  var studio = Studio.new(story(0, 9000))
+  studio.read(0, 6000)
+  studio.play_music(85_000)
+  studio.read(6000, 6440)
+  studio.talk(200)
+  var finder = studio.finder()
+  expect locate(edit studio, edit finder, 6430).ending is :found
+}

@@ -17,9 +17,11 @@ const longest_quotation_ms = 180_000
 // Over a longer time than this, even a quotation could seem to be in step with an anchor.
 const farthest_witness_ms = 300_000.0
 
-// How far the pace to a witness may differ from the match's own. Over just a few words, one pause
-// matters more than the pace.
-const in_step_factor = 1.5
+// How far the pace to a witness may differ from the match's own. It may be a good deal slower,
+// since there may be music between them. Over just a few words, one pause matters more than the
+// pace.
+const faster_factor = 1.5
+const slower_factor = 3.0
 const pause_ms = 3000.0
 
 // Text was left out if the narrator would have had to read this many times faster to cover it.
@@ -92,9 +94,7 @@ fn is_in_step(found: Match, witness: Anchor) -> Bool {
   taken_ms = F64(to.time_ms - from.time_ms)
   expected_ms = F64(to.word - from.word) * own_pace(found)
   taken_ms <= farthest_witness_ms
-    and expected_ms / in_step_factor - pause_ms
-      <= taken_ms
-      <= expected_ms * in_step_factor + pause_ms
+    and expected_ms / faster_factor - pause_ms <= taken_ms <= expected_ms * slower_factor + pause_ms
 }
 
 fn own_pace(found: Match) -> F64 { pace.between(found.first(), found.last()) }

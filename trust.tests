@@ -36,6 +36,12 @@ test "a match that needs text to be skipped waits for a witness that's far off a
   expect judge(an_hour_with([match_at(8000, 2_020_000)]), early, []) is :doubtful
 }
 
+test "a witness may be on the far side of an interlude, but not of a long introduction" {
+  early = match_at(3000, 20_000)
+  expect judge(an_hour_with([]), early, [match_at(3250, 220_000)]) is :trusted
+  expect judge(an_hour_with([]), early, [match_at(3100, 220_000)]) is :doubtful
+}
+
 test "a witness is looked for away from the skipped text first" {
   anchors = an_hour_with([])
   expect witness_times(anchors, match_at(8000, 400_000), 15_000) == [595_000, 205_000]
