@@ -1,6 +1,6 @@
 // Finds where a passage of a book is read in its recording.
 
-import ./anchors { Anchors, Millis }
+import ./anchors { Anchor, Anchors, Millis }
 import ./book { Book }
 import ./pace
 import ./search { Search }
@@ -13,7 +13,7 @@ pub port Transcriber {
   transcribe(clip: Clip) -> heard(List<HeardWord>) | unavailable
 }
 
-pub type Problem = no_words | no_audio | outside_book
+pub type Problem = no_words | no_audio | outside_book | bad_anchor(Size)
 
 Problem is Shown {
   fn text(self) -> Text {
@@ -21,6 +21,7 @@ Problem is Shown {
       :no_words => "the book has no words"
       :no_audio => "the recording is empty"
       :outside_book => "that position is outside the book"
+      :bad_anchor(index) => "saved anchor {index} is out of order, or outside the book or recording"
     }
   }
 }
@@ -57,6 +58,21 @@ export fn Finder.new(text: Str, duration_ms: Millis) -> Finder fails Problem {
   if book.ids.is_empty() { fail :no_words }
   if duration_ms == 0 { fail :no_audio }
   Finder { anchors: Anchors.new(book.ids.size, duration_ms), book }
+}
+
+// Returns the trusted anchors in order, for the server to save.
+export fn Finder.trusted_anchors(self) -> List<Anchor> { @anchors.all }
+
+// Makes a finder that starts from saved anchors. They have to be from this very text and recording,
+// since only their order and their bounds can be checked.
+export fn Finder.restore(text: Str, duration_ms: Millis, saved: [Anchor]) -> Finder fails Problem {
+  var finder = Finder.new(text, duration_ms)
+  for index, anchor in saved {
+    is_next = index == 0 or saved[index - 1].precedes(anchor)
+    if not (is_next and finder.anchors.add(anchor)) { fail :bad_anchor(index) }
+  }
+
+  finder
 }
 
 export fn Finder.word_count(self) -> Size { @anchors.word_count }

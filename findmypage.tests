@@ -14,3 +14,18 @@ test "before any audio, a position is an estimate that could be anywhere" {
   finder = Finder.new("one two three four", 2000)
   expect finder.recall(1) == :estimate(Timing { time_ms: 500, earliest_ms: 0, latest_ms: 2000 })
 }
+
+test "a restored finder knows what was saved" {
+  saved = [Anchor { word: 0, time_ms: 3000 }, Anchor { word: 2, time_ms: 4000 }]
+  finder = Finder.restore("one two three four", 9000, saved)
+  expect finder.trusted_anchors() == saved
+  expect finder.recall(1)
+    == :confirmed(Timing { time_ms: 3500, earliest_ms: 2000, latest_ms: 5000 })
+  expect finder.recall(3) is :estimate(_)
+}
+
+test "saved anchors that can't be right are refused" {
+  (word, time_ms) = each((1, 4000), (2, 3000), (2, 2000), (0, 1000), (4, 4000), (2, 9000))
+  saved = [Anchor { word: 1, time_ms: 3000 }, Anchor { word, time_ms }]
+  expect Finder.restore("one two three four", 9000, saved) fails :bad_anchor(1)
+}

@@ -33,6 +33,19 @@ fn a_passage_is_confirmed_and_then_remembered() {
 }
 
 #[test]
+fn saved_anchors_outlive_a_restart() {
+    let (mut finder, mut recording) = start();
+    let offset = BOOK.find("Marta told him").unwrap();
+    let first = find(&mut finder, &mut recording, offset);
+    assert_eq!(first.ending, Ending::Found);
+    let saved = finder.trusted_anchors().unwrap();
+    drop(finder);
+
+    let mut restored = Finder::restore(BOOK, recording.duration_ms, &saved).unwrap();
+    assert_eq!(find(&mut restored, &mut recording, offset), Answer { requested_ms: 0, ..first });
+}
+
+#[test]
 fn every_word_of_the_story_is_inside_its_range() {
     for word in BOOK.split_whitespace() {
         let (mut finder, mut recording) = start();
