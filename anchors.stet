@@ -27,6 +27,12 @@ pub fn Anchors.new(word_count: Size, duration_ms: Millis) -> Anchors {
   Anchors { word_count, duration_ms }
 }
 
+pub spec fn Anchors.keeps(self, earlier: Anchors) -> Bool {
+  @word_count == earlier.word_count
+    and @duration_ms == earlier.duration_ms
+    and every anchor in earlier.all { @all.has(anchor) }
+}
+
 // Returns the index in `all` of the first anchor at or after a word.
 pub fn Anchors.index_from(self, word: Int) -> Size {
   claim result <= @all.size
@@ -43,6 +49,7 @@ pub fn Anchors.add(edit self, anchor: Anchor) -> Bool {
       and every other in old @all { other.precedes(anchor) or anchor.precedes(other) })
 
   // **Memory.**
+  claim @keeps(old self)
   claim every other: Anchor {
     @all.has(other) == ((old @all).has(other) or (result and other == anchor))
   }

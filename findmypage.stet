@@ -13,6 +13,9 @@ pub port Transcriber {
   transcribe(clip: Clip) -> heard(List<HeardWord>) | unavailable
 }
 
+// **Allowance.** No other call requests audio.
+claim never uses Transcriber.transcribe except [Finder.locate]
+
 pub type Problem = no_words | no_audio | outside_book | bad_anchor(Size)
 
 Problem is Shown {
@@ -66,6 +69,10 @@ export fn Finder.trusted_anchors(self) -> List<Anchor> { @anchors.all }
 // Makes a finder that starts from saved anchors. They have to be from this very text and recording,
 // since only their order and their bounds can be checked.
 export fn Finder.restore(text: Str, duration_ms: Millis, saved: [Anchor]) -> Finder fails Problem {
+  claim if succeeds {
+    every anchor: Anchor { result.anchors.all.has(anchor) == saved.has(anchor) }
+  }
+
   var finder = Finder.new(text, duration_ms)
   for index, anchor in saved {
     is_next = index == 0 or saved[index - 1].precedes(anchor)
@@ -85,6 +92,9 @@ export fn Finder.word_from(self, byte_offset: Size) -> Size fails Problem {
 
 // Returns what's already known of a word, and requests no audio.
 export fn Finder.recall(self, word: Size) -> Position fails Problem {
+  claim fails == (word >= @word_count())
+  claim if succeeds { is_honest(result, @anchors, word) }
+
   if word >= @word_count() { fail :outside_book }
 
   range = @anchors.range_of(word)
@@ -96,10 +106,44 @@ export fn Finder.recall(self, word: Size) -> Position fails Problem {
 // Finds when a word is read, by requesting clips until it's confirmed or the search can't go on.
 // Reliable matches are remembered either way, so a later search carries on from them.
 export fn Finder.locate(edit self, word: Size, allowance: Allowance) -> Answer fails Problem {
+  claim fails == (word >= @word_count())
+
+  // **Allowance.** It holds before each request, so also if the call is cut short.
+  claim before Transcriber.transcribe(clip) {
+    Transcriber.transcribe.calls.sum(call => call.args.clip.length_ms) + clip.length_ms
+      <= allowance.total_ms
+  }
+
+  claim if succeeds {
+    result.requested_ms == Transcriber.transcribe.calls.sum(call => call.args.clip.length_ms)
+  }
+
+  // Nothing is paid for that's empty, too long or past the end of the recording.
+  claim before Transcriber.transcribe(clip) {
+    0 < clip.length_ms <= allowance.clip_ms
+      and clip.start_ms + clip.length_ms <= (old self).anchors.duration_ms
+  }
+
+  // **Honest labels** and **honest ranges.**
+  claim if succeeds { is_honest(result.position, @anchors, word) }
+  claim if succeeds {
+    (result.ending is :found) == (result.position is :confirmed(_))
+  }
+
+  // **Memory.**
+  claim @anchors.keeps(old @anchors)
+  claim if is_pinned(old @anchors, word) { Transcriber.transcribe never called }
+
   if word >= @word_count() { fail :outside_book }
 
   var search = Search.new(word), left_ms = allowance.total_ms, ending = Ending.found
   while not @anchors.confirms(word) {
+    decreases left_ms
+    invariant left_ms >= 0
+    invariant Transcriber.transcribe.calls.sum(call => call.args.clip.length_ms) + left_ms
+      == allowance.total_ms
+    invariant @anchors.keeps(old @anchors)
+
     length_ms = min(min(allowance.clip_ms, left_ms), @anchors.duration_ms)
     if length_ms < min(shortest_clip_ms, @anchors.duration_ms) {
       ending = :allowance_spent
@@ -121,4 +165,35 @@ export fn Finder.locate(edit self, word: Size, allowance: Allowance) -> Answer f
   }
 
   Answer { position: @recall(word), ending, requested_ms: allowance.total_ms - left_ms }
+}
+
+// Two trusted anchors, at most 8 words and 5 seconds apart, have the word at or between them.
+spec fn is_pinned(anchors: Anchors, word: Int) -> Bool {
+  any lower in anchors.all {
+    any upper in anchors.all {
+      lower.word <= word <= upper.word
+        and upper.word - lower.word <= 8
+        and upper.time_ms - lower.time_ms <= 5000
+    }
+  }
+}
+
+spec fn is_honest(position: Position, anchors: Anchors, word: Int) -> Bool {
+  match position {
+    :confirmed(timing) => is_pinned(anchors, word)
+      and is_fair_range(timing, anchors, word)
+      and timing.latest_ms - timing.earliest_ms <= 7000
+    :estimate(timing) => not is_pinned(anchors, word) and is_fair_range(timing, anchors, word)
+  }
+}
+
+// Each end of the range is an end of the recording, or a second beyond an anchor on that side.
+spec fn is_fair_range(timing: Timing, anchors: Anchors, word: Int) -> Bool {
+  0 <= timing.earliest_ms <= timing.time_ms <= timing.latest_ms <= anchors.duration_ms
+    and (timing.earliest_ms == 0 or any lower in anchors.all {
+      lower.word <= word and timing.earliest_ms == lower.time_ms - 1000
+    })
+    and (timing.latest_ms == anchors.duration_ms or any upper in anchors.all {
+      upper.word >= word and timing.latest_ms == upper.time_ms + 1000
+    })
 }

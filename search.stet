@@ -66,6 +66,13 @@ fn is_much_the_same(earlier: Clip, clip: Clip) -> Bool {
 
 // Adds whatever anchors a clip's transcript can be trusted for.
 pub fn Search.hear(edit self, edit anchors: Anchors, book: Book, clip: Clip, words: [HeardWord]) {
+  claim anchors.keeps(old anchors)
+
+  // **No coin tosses.** A clip that isn't a match is neither an anchor nor a witness, now or later.
+  claim if Match.find(Transcript.new(book, clip, words), book.ids) is none {
+    identical(anchors, old anchors) and identical(@doubtful, old @doubtful)
+  }
+
   @heard.push(clip)
   newest = Match.find(Transcript.new(book, clip, words), book.ids) else return
   @doubtful.insert(0, newest)
@@ -82,5 +89,8 @@ pub fn Search.hear(edit self, edit anchors: Anchors, book: Book, clip: Clip, wor
 
 // Where clips overlap, a word keeps the time that it was first given.
 fn add_match(edit anchors: Anchors, found: Match) {
+  claim anchors.keeps(old anchors)
+  claim every anchor in anchors.all { (old anchors).all.has(anchor) or found.anchors.has(anchor) }
+
   for anchor in found.anchors { _ = anchors.add(anchor) }
 }
