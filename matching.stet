@@ -73,6 +73,7 @@ fn clear_winner(fits: [Int]) -> Size? {
 }
 
 fn solid_anchors(heard: Transcript, pairs: [Pair]) -> List<Anchor> {
+  pause_ms = heard.pause_ms() else return []
   var anchors = List<Anchor>(), run_start = 0
   for at, pair in pairs {
     if pairs.get(at + 1) == Pair { heard: pair.heard + 1, word: pair.word + 1 } { continue }
@@ -81,12 +82,23 @@ fn solid_anchors(heard: Transcript, pairs: [Pair]) -> List<Anchor> {
     run_start = at + 1
     if run.size < least_run { continue }
 
-    for each_pair in run {
-      if heard.times[each_pair.heard] is some(time_ms) {
-        anchors.push(Anchor { word: each_pair.word, time_ms })
-      }
-    }
+    timed = run.filter_map(each_pair => {
+      Anchor { word: each_pair.word, time_ms: try heard.times[each_pair.heard] }
+    })
+
+    anchors.extend(without_strays(timed, pause_ms))
   }
 
   anchors
+}
+
+// "The end of disc one" may come just before a chapter that begins with "The". So a word at either
+// end of a run doesn't count if a pause cuts it off from the rest.
+fn without_strays(run: [Anchor], pause_ms: Int) -> [Anchor] {
+  if run.size < 2 { return run[..0] }
+
+  last = run.size - 1
+  from = if run[1].time_ms - run[0].time_ms > pause_ms { 1 } else { 0 }
+  to = if run[last].time_ms - run[last - 1].time_ms > pause_ms { last } else { run.size }
+  run[from..to]
 }

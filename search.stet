@@ -40,7 +40,20 @@ fn Search.times_to_try(self, anchors: Anchors, length_ms: Millis) -> List<Millis
   (lower, upper) = anchors.limits_of(@word)
   if upper.word - lower.word <= too_few_words { return times }
 
+  // With an anchor this close, the word was probably misheard, and may come out right a second
+  // time.
+  bracket = anchors.around(@word)
   guess_ms = times[0]
+  is_near_anchor = [bracket.lower, bracket.upper].any(side => {
+    side is some(anchor) and (anchor.time_ms - guess_ms).abs() < length_ms / 2
+  })
+
+  if is_near_anchor {
+    shift_ms = length_ms * 2 / 5
+    times.push(max(guess_ms - shift_ms, 0))
+    times.push(guess_ms + min(shift_ms, anchors.duration_ms - guess_ms))
+  }
+
   for first_step_ms in [length_ms, 2 * length_ms] {
     var step_ms = first_step_ms
     while step_ms < upper.time_ms - lower.time_ms {
@@ -51,7 +64,6 @@ fn Search.times_to_try(self, anchors: Anchors, length_ms: Millis) -> List<Millis
   }
 
   // Last, a clip that overlaps an anchor may reach further in, which narrows an estimate's range.
-  bracket = anchors.around(@word)
   inward_ms = min(length_ms / 4, upper.time_ms - lower.time_ms)
   if bracket.lower is not none { times.push(lower.time_ms + inward_ms) }
   if bracket.upper is not none { times.push(upper.time_ms - inward_ms) }

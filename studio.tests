@@ -47,7 +47,14 @@ pub fn Studio.quote(edit self, from: Size, to: Size) {
 
 // Says words that aren't the book's, as in an introduction.
 pub fn Studio.talk(edit self, word_count: Size) {
-  for _ in 0..word_count { @say(any_word(edit @rng)) }
+  words = List.filled_by(word_count, _ => any_word(edit @rng))
+  @announce(words)
+}
+
+pub fn Studio.announce(edit self, words: [Text]) {
+  @play_music(1500)
+  for word in words { @say(word) }
+  @play_music(1500)
 }
 
 pub fn Studio.play_music(edit self, length_ms: Size) { @duration_ms += length_ms }

@@ -40,3 +40,12 @@ fn is_well_timed(heard: [HeardWord], at: Size, clip: Clip) -> Bool {
     and (at == 0 or heard[at - 1].offset_ms < offset_ms)
     and (at == heard.size - 1 or offset_ms < heard[at + 1].offset_ms)
 }
+
+// Returns a time from one word to the next that's long enough to be a pause for this speaker.
+pub fn Transcript.pause_ms(self) -> Int? {
+  times = @times.filter_map(time => time)
+  if times.size < 2 { return none }
+
+  gaps = List.filled_by(times.size - 1, at => times[at + 1] - times[at]).sorted()
+  gaps[gaps.size / 2].mul_div(5, 2, :floor)
+}
