@@ -1,0 +1,64 @@
+// Whatever a transcriber says, and however odd the numbers, a search has to end in good order.
+
+import ./anchors { Millis }
+import ./findmypage { Allowance, Finder, Transcriber }
+import ./transcript { Clip, HeardWord }
+
+type Word = Int where 0 <= it < 200
+type Gap = Int where -100 <= it <= 600
+
+// A `passage` is 20 words of the book, from anywhere in it and at any speed.
+type Reply = passage(Word, Gap) | noise(List<HeardWord>) | outage
+
+type Liar { replies: List<Reply>, asked: List<Clip> = [] }
+
+Liar is Transcriber {
+  fn transcribe(edit self, clip: Clip) -> Transcriber.transcribe {
+    @asked.push(clip)
+    match @replies.pop() else :noise([]) {
+      :passage(from, gap_ms) => {
+        :heard(List.filled_by(20, at => HeardWord { text: "w{from + at}", offset_ms: at * gap_ms }))
+      }
+      :noise(words) => :heard(words)
+      :outage => :unavailable
+    }
+  }
+}
+
+fn survives(duration_ms: Millis, requests: [(Word, Allowance)], replies: [Reply]) {
+  var finder = Finder.new(List.filled_by(200, at => "w{at}").join(" "), duration_ms)
+  var liar = Liar { replies }
+  for (word, allowance) in requests {
+    liar.asked.clear()
+    answer = with Transcriber = edit liar { finder.locate(word, allowance) }
+    expect liar.asked.sum(clip => clip.length_ms) == answer.requested_ms
+    expect answer.requested_ms <= allowance.total_ms
+    expect liar.asked.all(clip => clip.start_ms <= duration_ms - clip.length_ms)
+    expect Set.of(liar.asked.map(clip => clip.start_ms)).size == liar.asked.size
+
+    anchors = finder.trusted_anchors()
+    for at in 1..anchors.size {
+      expect anchors[at - 1].word < anchors[at].word
+      expect anchors[at - 1].time_ms < anchors[at].time_ms
+    }
+  }
+}
+
+type SomeAudio = Int where it >= 1
+
+test "any replies, with any duration and allowances" (
+  duration_ms: SomeAudio,
+  requests: [(Word, Allowance); 3],
+  replies: List<Reply>,
+) {
+  survives(duration_ms, requests, replies)
+}
+
+test "passages at any time, with no limit on audio" (
+  words: [Word; 3],
+  passages: List<(Word, Gap)>,
+) {
+  requests = words.map(word => (word, Allowance { total_ms: Int.max_value() }))
+  replies: List<Reply> = passages.map(((from, gap_ms)) => Reply.passage(from, gap_ms))
+  survives(each(80_000, 3_600_000, Int.max_value()), requests, replies)
+}
