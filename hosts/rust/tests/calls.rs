@@ -96,6 +96,23 @@ fn an_outage_gives_an_estimate_and_the_finder_still_works() {
     assert_eq!(finder.locate(200, &ALLOWANCE, &mut recording).unwrap().ending, Ending::Found);
 }
 
+struct Broken;
+
+impl Transcriber for Broken {
+    fn transcribe(&mut self, _: Clip) -> Result<TranscriberTranscribe, stet::BoxError> {
+        Err("the disk is gone".into())
+    }
+}
+
+#[test]
+fn an_error_in_place_of_an_answer_closes_the_finder() {
+    let (mut finder, _) = start();
+    let Err(stet::Error::Call(error)) = finder.locate(200, &ALLOWANCE, &mut Broken) else {
+        panic!("the error should come back")
+    };
+    assert!(error.handles_closed);
+}
+
 #[test]
 fn bad_arguments_are_refused_and_cost_nothing() {
     let (mut finder, mut recording) = start();
