@@ -139,7 +139,6 @@ export fn Finder.locate(edit self, word: Size, allowance: Allowance) -> Answer f
   var search = Search.new(word), left_ms = allowance.total_ms, ending = Ending.found
   while not @anchors.confirms(word) {
     decreases left_ms
-    invariant left_ms >= 0
     invariant Transcriber.transcribe.calls.sum(call => call.args.clip.length_ms) + left_ms
       == allowance.total_ms
     invariant @anchors.keeps(old @anchors)

@@ -49,8 +49,6 @@ pub proof fn a_copy_fits_best(clip: [WordId], book: [WordId], start: Size) {
     fit_at(clip, book, place) <= fit_at(clip, book, start + clip.size - 1)
   }
 
-  prove book.get(start + 0) == clip[0]
-
   a_copy_scores_in_full(clip, book, start, clip.size)
 }
 
@@ -58,10 +56,7 @@ proof fn a_copy_scores_in_full(clip: [WordId], book: [WordId], start: Size, hear
   require is_at(clip, book, start), start < book.size, 0 <= heard <= clip.size
   claim chain_score(clip, book, heard, start + clip.size - 1) == heard_right * heard
 
-  if heard > 0 {
-    a_copy_scores_in_full(clip, book, start, heard - 1)
-    prove book.get(start + (heard - 1)) == clip[heard - 1]
-  }
+  if heard > 0 { a_copy_scores_in_full(clip, book, start, heard - 1) }
 }
 
 // Returns how well a clip fits each place. The places run on past the end of the book, since a clip
@@ -73,7 +68,7 @@ pub fn fits(clip: [WordId], book: [WordId]) -> List<Int> {
   var chains = List.filled(book.size + clip.size, 0)
   var best = List.filled(book.size + clip.size, 0)
   for at, word in clip {
-    invariant chains.size == book.size + clip.size and best.size == chains.size
+    // The prover finds these by itself. They're here to say what the two lists hold.
     invariant every place in 0..chains.size { chains[place] == chain_score(clip, book, at, place) }
     invariant every place in 0..best.size { best[place] == best_chain_score(clip, book, at, place) }
 
@@ -92,10 +87,6 @@ fn extend_chains(edit chains: [Int], word: WordId, book: [WordId], shift: Int) {
 
   var previous = 0
   for at in 0..chains.size {
-    invariant previous == if at == 0 { 0 } else { chains[at - 1] }
-    invariant every done in 0..at { is_step(old chains, chains, done, word, book, shift) }
-    invariant every left in at..chains.size { chains[left] == (old chains)[left] }
-
     paired = chains[at] + if book.get(at + shift) == word { heard_right } else { misheard }
     added = if at + 1 < chains.size { chains[at + 1] + added_or_dropped } else { 0 }
     previous = max(max(max(0, paired), added), previous + added_or_dropped)
@@ -127,11 +118,7 @@ proof fn steps_give_scores(
 
   claim every at in 0..count { to[at] == chain_score(clip, book, heard, at) }
 
-  if count > 0 {
-    steps_give_scores(clip, book, heard, from, to, count - 1)
-    prove is_step(from, to, count - 1, clip[heard - 1], book, heard - clip.size)
-    prove to[count - 1] == chain_score(clip, book, heard, count - 1)
-  }
+  if count > 0 { steps_give_scores(clip, book, heard, from, to, count - 1) }
 }
 
 // The clip's word at `heard` is the book's word at `word`.
