@@ -18,3 +18,24 @@
    as narrow as the trusted anchors make it.
 6. **Memory.** An anchor is never lost, and a place that has been confirmed costs nothing to find
    again.
+
+## Other rules
+- Words are compared without case, accents or apostrophes, and a hyphen separates two words. Each
+  Chinese or Japanese character is a word. "12" and "twelve" differ, like any misheard word.
+- A byte offset inside a word leads to the next word.
+- A clip is 5 to 60 seconds long, or the whole of a shorter recording. The last clip of a search may
+  be cut down to what's left of the allowance, but under 5 seconds of it goes unspent.
+- A clip counts against the allowance even if the transcriber is unavailable. The search then ends,
+  and isn't retried.
+- A clip needs about eight words heard right to match, and about three more than any other passage
+  would explain. Places up to five words apart are one passage, but a tie between them is refused.
+- Only words heard right in a run of three or more become anchors. A word whose time is outside its
+  clip or out of order doesn't, and a transcript of over 20 words a second is ignored.
+- A transcript's times are taken to be right within a second. A match that disagrees with a trusted
+  anchor by more is dropped, and the anchor stays.
+- A match that could only be reached by skipping text may be a quotation. It's trusted once an anchor
+  nearby is in step with it, or another clip three minutes away is (a quarter of a short recording).
+- Text that the narrator leaves out gives an estimate of where it would have been. A gap of under 8
+  words can't be told from mishearing, and is confirmed.
+- A search gives up when it has run out of promising clips, even with allowance left. Only anchors
+  are remembered, so asking again for a word that can't be confirmed costs audio again.
