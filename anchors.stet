@@ -50,6 +50,10 @@ pub fn Anchors.add(edit self, anchor: Anchor) -> Bool {
 
   // **Memory.**
   claim @keeps(old self)
+  claim if result and every other in old @all { other.word < anchor.word } {
+    @all == old @all + [anchor]
+  }
+
   claim every other: Anchor {
     @all.has(other) == ((old @all).has(other) or (result and other == anchor))
   }

@@ -54,9 +54,21 @@ pub data Answer { position: Position, ending: Ending, requested_ms: Millis }
 
 // A book, and what's been learned about one recording of it.
 pub type Finder { book: Book, anchors: Anchors }
+  claim @anchors.word_count == @book.ids.size and @book.ids.size > 0 and @anchors.duration_ms > 0
+  // **Memory.** No call loses an anchor, or swaps the book or the recording for another.
+  claim every method { @anchors.keeps(old @anchors) and identical(@book, old @book) }
+
+spec fn Finder.is_for(self, book: Book, duration_ms: Int) -> Bool {
+  identical(@book, book) and @anchors.duration_ms == duration_ms
+}
 
 // Takes the book's plain text, and the length of its recording.
 export fn Finder.new(text: Str, duration_ms: Millis) -> Finder fails Problem {
+  claim fails == (Book.new(text).ids.is_empty() or duration_ms == 0)
+  claim if succeeds {
+    result.is_for(Book.new(text), duration_ms) and result.anchors.all.is_empty()
+  }
+
   book = Book.new(text)
   if book.ids.is_empty() { fail :no_words }
   if duration_ms == 0 { fail :no_audio }
@@ -64,17 +76,24 @@ export fn Finder.new(text: Str, duration_ms: Millis) -> Finder fails Problem {
 }
 
 // Returns the trusted anchors in order, for the server to save.
-export fn Finder.trusted_anchors(self) -> List<Anchor> { @anchors.all }
+export fn Finder.trusted_anchors(self) -> List<Anchor> {
+  claim result == @anchors.all
+
+  @anchors.all
+}
 
 // Makes a finder that starts from saved anchors. They have to be from this very text and recording,
 // since only their order and their bounds can be checked.
 export fn Finder.restore(text: Str, duration_ms: Millis, saved: [Anchor]) -> Finder fails Problem {
+  claim succeeds == can_be_restored(saved, Book.new(text).ids.size, duration_ms)
   claim if succeeds {
-    every anchor: Anchor { result.anchors.all.has(anchor) == saved.has(anchor) }
+    result.is_for(Book.new(text), duration_ms) and result.anchors.all == saved
   }
 
   var finder = Finder.new(text, duration_ms)
   for index, anchor in saved {
+    invariant finder.anchors.all == saved[..index]
+
     is_next = index == 0 or saved[index - 1].precedes(anchor)
     if not (is_next and finder.anchors.add(anchor)) { fail :bad_anchor(index) }
   }
@@ -82,7 +101,28 @@ export fn Finder.restore(text: Str, duration_ms: Millis, saved: [Anchor]) -> Fin
   finder
 }
 
-export fn Finder.word_count(self) -> Size { @anchors.word_count }
+spec fn can_be_restored(saved: [Anchor], word_count: Int, duration_ms: Int) -> Bool {
+  word_count > 0
+    and duration_ms > 0
+    and every anchor in saved { anchor.word < word_count and anchor.time_ms < duration_ms }
+    and every i in 1..saved.size {
+      saved[i - 1].word < saved[i].word and saved[i - 1].time_ms < saved[i].time_ms
+    }
+}
+
+// **Memory.** What a finder gives to be saved can always be restored, and gives that very finder.
+pub proof fn a_restart_loses_nothing(finder: Finder, text: Str, duration_ms: Millis, word: Size) {
+  require finder.is_for(Book.new(text), duration_ms), word < finder.word_count()
+  claim identical(Finder.restore(text, duration_ms, finder.trusted_anchors()), finder)
+  claim Finder.restore(text, duration_ms, finder.trusted_anchors()).recall(word)
+    == finder.recall(word)
+}
+
+export fn Finder.word_count(self) -> Size {
+  claim result == @book.ids.size
+
+  @anchors.word_count
+}
 
 // Returns the position of the first word that starts at or after a byte offset in the text. After
 // the start of the last word, it returns that word's.

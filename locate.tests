@@ -55,6 +55,17 @@ test "a confirmed word costs nothing the next time, even after other searches" {
   expect finder.recall(2000) == first.position
 }
 
+test "a finder that's restored after many searches recalls every word as before" {
+  var studio = plain_reading()
+  var finder = studio.finder()
+  for word in 100..6000 by 400 { _ = locate(edit studio, edit finder, word) }
+  saved = finder.trusted_anchors()
+  expect saved.size > 500
+
+  restored = Finder.restore(story(0, 6000).join(" "), studio.duration_ms, saved)
+  for word in 0..6000 { expect restored.recall(word) == finder.recall(word) }
+}
+
 test "a search that runs out of allowance gives an estimate, and the next carries on from it" {
   // The narrator slows down, so the first guess is minutes late.
   var studio = Studio.new(story(0, 6000))
