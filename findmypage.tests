@@ -24,6 +24,15 @@ test "a restored finder knows what was saved" {
   expect finder.recall(3) is :estimate(_)
 }
 
+test "an anchor's own word gets its time, and a word between two gets a time in proportion" {
+  saved = [Anchor { word: 1, time_ms: 3000 }, Anchor { word: 5, time_ms: 7000 }]
+  finder = Finder.restore("zero one two three four five six", 9000, saved)
+  expect finder.recall(5)
+    == :confirmed(Timing { time_ms: 7000, earliest_ms: 6000, latest_ms: 8000 })
+  expect finder.recall(2)
+    == :confirmed(Timing { time_ms: 4000, earliest_ms: 2000, latest_ms: 8000 })
+}
+
 test "saved anchors that can't be right are refused" {
   (word, time_ms) = each((1, 4000), (2, 3000), (2, 2000), (0, 1000), (4, 4000), (2, 9000))
   saved = [Anchor { word: 1, time_ms: 3000 }, Anchor { word, time_ms }]

@@ -29,6 +29,10 @@ const steady_factor = 1.3
 // Returns up to three guesses, with the likeliest first. Each lies between the nearest anchors.
 pub fn guesses(anchors: Anchors, word: Size) -> List<Millis> {
   require word < anchors.word_count
+  claim result.size > 0
+  claim every time_ms in result {
+    anchors.limits_of(word).0.time_ms <= time_ms <= anchors.limits_of(word).1.time_ms
+  }
 
   (lower, upper) = anchors.limits_of(word)
   if lower.word == upper.word { return [upper.time_ms] }
