@@ -31,6 +31,15 @@ const spare_words = 10
 
 // `others` are the search's matches that haven't been trusted yet.
 pub fn judge(anchors: Anchors, found: Match, others: [Match]) -> Verdict {
+  claim (result is :contradicted) == contradicts(found, anchors)
+
+  // **Witnesses.** A match that skips text is only trusted on the word of something trustworthy.
+  spec may_be_quoted = skips_before(anchors, found) or skips_after(anchors, found)
+  claim if result is :trusted and may_be_quoted { is_borne_out(found, anchors, others) }
+  claim if result is :doubtful {
+    may_be_quoted and every other in others { not is_witness(other, found, anchors) }
+  }
+
   if not agrees(anchors, found) { return :contradicted }
   if not skips_before(anchors, found) and not skips_after(anchors, found) { return :trusted }
 
@@ -44,6 +53,28 @@ pub fn judge(anchors: Anchors, found: Match, others: [Match]) -> Verdict {
   })
 
   if has_witness { :trusted } else { :doubtful }
+}
+
+// The match puts a word past the end of the recording, or over a second to the wrong side of an
+// anchor.
+pub spec fn contradicts(found: Match, anchors: Anchors) -> Bool {
+  any heard in found.anchors {
+    heard.time_ms > anchors.duration_ms or any known in anchors.all {
+      (known.word <= heard.word and heard.time_ms < known.time_ms - 1000)
+        or (known.word >= heard.word and heard.time_ms > known.time_ms + 1000)
+    }
+  }
+}
+
+spec fn is_borne_out(found: Match, anchors: Anchors, others: [Match]) -> Bool {
+  (any anchor in anchors.all { is_in_step(found, anchor) })
+    or any other in others { is_witness(other, found, anchors) }
+}
+
+spec fn is_witness(other: Match, found: Match, anchors: Anchors) -> Bool {
+  (other.first().time_ms - found.first().time_ms).abs() >= min(180_000, anchors.duration_ms / 4)
+    and is_in_step(found, other.first())
+    and not contradicts(other, anchors)
 }
 
 // Returns where to listen for a doubtful match's witness, with the likelier side first.
@@ -66,6 +97,8 @@ fn witness_distance_ms(anchors: Anchors) -> Millis {
 }
 
 fn agrees(anchors: Anchors, found: Match) -> Bool {
+  claim result == not contradicts(found, anchors)
+
   found.anchors.all(anchor => anchors.range_of(anchor.word).has(anchor.time_ms))
 }
 

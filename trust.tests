@@ -36,6 +36,15 @@ test "a match that needs text to be skipped waits for a witness that's far off a
   expect judge(an_hour_with([match_at(8000, 2_020_000)]), early, []) is :doubtful
 }
 
+test "a match that an anchor contradicts is no witness" {
+  early = match_at(3000, 20_000)
+  witness = match_at(3500, 220_000)
+  expect judge(an_hour_with([match_at(3600, 1_400_000)]), early, [witness]) is :trusted
+  anchors = an_hour_with([match_at(3400, 1_400_000)])
+  expect judge(anchors, witness, []) is :contradicted
+  expect judge(anchors, early, [witness]) is :doubtful
+}
+
 test "a witness may be on the far side of an interlude, but not of a long introduction" {
   early = match_at(3000, 20_000)
   expect judge(an_hour_with([]), early, [match_at(3250, 220_000)]) is :trusted
