@@ -3,8 +3,9 @@
 import ./anchors { Anchor, Anchors, Millis }
 import ./book { Book }
 import ./pace
-import ./search { Search }
-import ./transcript { Clip, HeardWord }
+import ./matching { Match }
+import ./search { Search, offers, offers_hold_for_fewer }
+import ./transcript { Clip, HeardWord, Transcript }
 
 // The server's speech recognition, for the recording of the book that's being searched.
 pub port Transcriber {
@@ -15,6 +16,9 @@ pub port Transcriber {
 
 // **Allowance.** No other call requests audio.
 claim never uses Transcriber.transcribe except [Finder.locate]
+
+// **No coin tosses.** No other call adds an anchor.
+claim never uses Anchors.add except [Finder.locate, Finder.restore]
 
 pub type Problem = no_words | no_audio | outside_book | bad_anchor(Size)
 
@@ -173,6 +177,11 @@ export fn Finder.locate(edit self, word: Size, allowance: Allowance) -> Answer f
     (result.ending is :found) == (result.position is :confirmed(_))
   }
 
+  // **No coin tosses.** Each new anchor is from the match of a clip that this search heard.
+  claim every anchor in @anchors.all {
+    (old @anchors).all.has(anchor) or was_matched(anchor, @book, old @anchors)
+  }
+
   // **Memory.**
   claim @anchors.keeps(old @anchors)
   claim if is_pinned(old @anchors, word) { Transcriber.transcribe never called }
@@ -185,6 +194,15 @@ export fn Finder.locate(edit self, word: Size, allowance: Allowance) -> Answer f
     invariant Transcriber.transcribe.calls.sum(call => call.args.clip.length_ms) + left_ms
       == allowance.total_ms
     invariant @anchors.keeps(old @anchors)
+    invariant every found in search.doubtful {
+      any Transcriber.transcribe(clip) returned :heard(words) {
+        Match.find(Transcript.new(@book, clip, words), @book.ids) == found
+      }
+    }
+
+    invariant every anchor in @anchors.all {
+      (old @anchors).all.has(anchor) or was_matched(anchor, @book, old @anchors)
+    }
 
     length_ms = min(min(allowance.clip_ms, left_ms), @anchors.duration_ms)
     if length_ms < min(shortest_clip_ms, @anchors.duration_ms) {
@@ -203,10 +221,18 @@ export fn Finder.locate(edit self, word: Size, allowance: Allowance) -> Answer f
       break
     }
 
+    proof offers_hold_for_fewer(@anchors, old @anchors)
     search.hear(edit @anchors, @book, clip, words)
   }
 
   Answer { position: @recall(word), ending, requested_ms: allowance.total_ms - left_ms }
+}
+
+spec fn was_matched(anchor: Anchor, book: Book, known: Anchors) -> Bool {
+  any Transcriber.transcribe(clip) returned :heard(words) {
+    Match.find(Transcript.new(book, clip, words), book.ids) is some(found)
+      and offers(found, anchor, known)
+  }
 }
 
 // Two trusted anchors, at most 8 words and 5 seconds apart, have the word at or between them.

@@ -150,6 +150,20 @@ test "a place inside a refrain is a close estimate" {
   expect studio.true_ms.get(word) is some(true_ms) and (timing.time_ms - true_ms).abs() <= 5000
 }
 
+test "a story that's printed twice gets no anchor, however much of it is heard" {
+  told = story(each(0..3), 600)
+  var studio = Studio.new(told + told)
+  studio.error_rate = each(0.0, 0.15)
+  studio.read(0, 600)
+  var finder = studio.finder()
+  for word in [0, 300, 900] {
+    answer = locate(edit studio, edit finder, word)
+    expect answer.ending is :no_clear_match and answer.requested_ms > 0
+  }
+
+  expect finder.trusted_anchors().is_empty()
+}
+
 test "a footnote that isn't read is an estimate of where it was left out" {
   var studio = Studio.new(story(0, 6000))
   studio.read(0, 3000)

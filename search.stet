@@ -1,7 +1,7 @@
 // Narrows down where one word is read, a clip at a time. It decides, and its caller does the
 // asking.
 
-import ./anchors { Anchors, Millis }
+import ./anchors { Anchor, Anchors, Millis }
 import ./book { Book }
 import ./matching { Match }
 import ./pace
@@ -9,7 +9,7 @@ import ./transcript { Clip, HeardWord, Transcript }
 import ./trust
 
 // The `doubtful` matches, newest first, aren't anchors unless a witness turns up.
-pub type Search { word: Size, heard: List<Clip> = [], doubtful: List<Match> = [] }
+pub type Search { word: Size, heard: List<Clip> = [], pub readonly doubtful: List<Match> = [] }
 
 pub fn Search.new(word: Size) -> Search { Search { word } }
 
@@ -85,16 +85,47 @@ pub fn Search.hear(edit self, edit anchors: Anchors, book: Book, clip: Clip, wor
     identical(anchors, old anchors) and identical(@doubtful, old @doubtful)
   }
 
+  // Each new anchor is from this clip's match or a doubtful one, which no earlier anchor
+  // contradicts.
+  spec latest = Match.find(Transcript.new(book, clip, words), book.ids)
+  claim every found in @doubtful { (old @doubtful).has(found) or latest == found }
+  claim every anchor in anchors.all {
+    (old anchors).all.has(anchor)
+      or (latest is some(found) and offers(found, anchor, old anchors))
+      or any found in old @doubtful { offers(found, anchor, old anchors) }
+  }
+
   @heard.push(clip)
   newest = Match.find(Transcript.new(book, clip, words), book.ids) else return
   @doubtful.insert(0, newest)
 
   waiting = replace(edit @doubtful, [])
   for found in waiting {
+    invariant anchors.keeps(old anchors)
+    invariant every kept in @doubtful { waiting.has(kept) }
+    invariant every anchor in anchors.all {
+      (old anchors).all.has(anchor) or any source in waiting { offers(source, anchor, old anchors) }
+    }
+
     match trust.judge(anchors, found, waiting) {
       :trusted => add_match(edit anchors, found)
       :doubtful => @doubtful.push(found)
       :contradicted => {}
+    }
+  }
+}
+
+pub spec fn offers(found: Match, anchor: Anchor, known: Anchors) -> Bool {
+  opaque
+  found.anchors.has(anchor) and not trust.contradicts(found, known)
+}
+
+// What agrees with all of the anchors agrees with the earlier ones.
+pub proof fn offers_hold_for_fewer(later: Anchors, earlier: Anchors) {
+  require later.keeps(earlier)
+  claim every found: Match {
+    every anchor: Anchor {
+      if offers(found, anchor, later) { offers(found, anchor, earlier) }
     }
   }
 }
