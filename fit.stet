@@ -124,8 +124,17 @@ proof fn steps_give_scores(
 // The clip's word at `heard` is the book's word at `word`.
 pub data Pair { heard: Size, word: Size }
 
+// The two words are the same, and the book's is within two clips of where the place would put it.
+pub spec fn is_right_pair(pair: Pair, clip: [WordId], book: [WordId], place: Int) -> Bool {
+  pair.heard < clip.size
+    and book.get(pair.word) == clip[pair.heard]
+    and (pair.word - (place + 1 - clip.size + pair.heard)).abs() <= 2 * clip.size
+}
+
 // Returns the words that were heard right, in order, along the best chain that ends at a place.
 pub fn pairs_at(clip: [WordId], book: [WordId], place: Size) -> List<Pair> {
+  claim every pair in result { is_right_pair(pair, clip, book, place) }
+
   // A chain that strayed further than this would have lost more than the whole clip can score.
   reach = 2 * clip.size
   first_shift = place - reach - clip.size

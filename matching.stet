@@ -1,9 +1,9 @@
 // Decides whether a clip belongs to just one passage, and which of its words can anchor it.
 
 import ./anchors { Anchor }
-import ./book { WordId }
-import ./fit { Pair, fit_at, heard_right }
-import ./transcript { Transcript }
+import ./book { Book, WordId }
+import ./fit { Pair, fit_at, heard_right, is_right_pair }
+import ./transcript { Clip, HeardWord, Transcript, was_said }
 
 // Stock phrases of up to six or seven words turn up in introductions too.
 const least_fit = 8 * heard_right
@@ -27,6 +27,16 @@ pub fn Match.last(self) -> Anchor { @anchors[@anchors.size - 1] }
 pub fn Match.find(heard: Transcript, book: [WordId]) -> Match? {
   // **No coin tosses.**
   claim if result is some(found) { stands_out(heard.ids, book, found.place) }
+
+  // Its anchors are that passage's words, at the times when they were heard.
+  claim if result is some(found) {
+    every anchor in found.anchors {
+      any at in 0..heard.ids.size {
+        heard.times[at] == anchor.time_ms
+          and is_right_pair(Pair { heard: at, word: anchor.word }, heard.ids, book, found.place)
+      }
+    }
+  }
 
   place = try clear_winner(fit.fits(heard.ids, book))
   anchors = solid_anchors(heard, fit.pairs_at(heard.ids, book, place))
@@ -59,6 +69,15 @@ pub proof fn a_repeat_never_matches(heard: Transcript, book: [WordId], one: Size
   fit.a_copy_fits_best(heard.ids, book, other)
 }
 
+// **No invented anchors.** The transcriber said each anchor's very word, at its very time.
+pub proof fn anchors_were_said(book: Book, clip: Clip, words: [HeardWord]) {
+  claim if Match.find(Transcript.new(book, clip, words), book.ids) is some(found) {
+    every anchor in found.anchors {
+      book.ids.get(anchor.word) is some(id) and was_said(id, anchor.time_ms, book, clip, words)
+    }
+  }
+}
+
 fn clear_winner(fits: [Int]) -> Size? {
   best = try fits.find_max_by(score => score)
   top = fits[best]
@@ -73,6 +92,12 @@ fn clear_winner(fits: [Int]) -> Size? {
 }
 
 fn solid_anchors(heard: Transcript, pairs: [Pair]) -> List<Anchor> {
+  claim every anchor in result {
+    any pair in pairs {
+      pair.word == anchor.word and heard.times.get(pair.heard) == some(some(anchor.time_ms))
+    }
+  }
+
   pause_ms = heard.pause_ms() else return []
   var anchors = List<Anchor>(), run_start = 0
   for at, pair in pairs {

@@ -18,8 +18,21 @@ pub data Transcript { ids: List<WordId> = [], times: List<Millis?> = [] }
 const shortest_word_ms = 50
 
 pub fn Transcript.new(book: Book, clip: Clip, heard: [HeardWord]) -> Transcript {
+  // No word is left out, since it might be the one that shows a tie.
+  spec all_ids = heard.flat_map(word => book.ids_of(word.text))
+  claim result.ids == if 50 * all_ids.size <= clip.length_ms { all_ids } else { [] }
+  claim every at in 0..result.ids.size {
+    if result.times[at] is some(time_ms) { was_said(result.ids[at], time_ms, book, clip, heard) }
+  }
+
   var ids = List<WordId>(), times = List<Millis?>()
   for at, word in heard {
+    invariant ids == heard[..at].flat_map(earlier => book.ids_of(earlier.text))
+    invariant ids.size == times.size
+    invariant every i in 0..ids.size {
+      if times[i] is some(time_ms) { was_said(ids[i], time_ms, book, clip, heard) }
+    }
+
     // Text such as "ferry-man" is several words of the book, and only the first has a time.
     for part, id in book.ids_of(word.text) {
       is_timed = part == 0 and is_well_timed(heard, at, clip)
@@ -30,6 +43,15 @@ pub fn Transcript.new(book: Book, clip: Clip, heard: [HeardWord]) -> Transcript 
 
   if ids.size > clip.length_ms / shortest_word_ms { return Transcript {} }
   Transcript { ids, times }
+}
+
+// The transcriber gave this word at this time in the recording, which is inside the clip.
+pub spec fn was_said(id: WordId, time_ms: Int, book: Book, clip: Clip, heard: [HeardWord]) -> Bool {
+  any word in heard {
+    book.ids_of(word.text).first() == id
+      and time_ms == clip.start_ms + word.offset_ms
+      and 0 <= word.offset_ms < clip.length_ms
+  }
 }
 
 fn is_well_timed(heard: [HeardWord], at: Size, clip: Clip) -> Bool {
