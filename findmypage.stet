@@ -162,11 +162,24 @@ export fn Finder.locate(edit self, word: Size, allowance: Allowance) -> Answer f
     result.requested_ms == Transcriber.transcribe.calls.sum(call => call.args.clip.length_ms)
   }
 
-  // Nothing is paid for that's empty, too long or past the end of the recording.
+  // Nothing is paid for that's too short, too long or past the end of the recording.
+  spec duration_ms = old @anchors.duration_ms
   claim before Transcriber.transcribe(clip) {
-    0 < clip.length_ms <= allowance.clip_ms
-      and clip.start_ms + clip.length_ms <= (old self).anchors.duration_ms
+    0 < min(5000, duration_ms) <= clip.length_ms <= min(allowance.clip_ms, 60_000)
+      and clip.start_ms + clip.length_ms <= duration_ms
   }
+
+  // A search gives the true reason for ending, and doesn't give up before it has listened.
+  claim before Transcriber.transcribe(_) { Transcriber.transcribe never returned :unavailable }
+  claim if succeeds {
+    (result.ending is :transcriber_unavailable) == (Transcriber.transcribe returned :unavailable)
+  }
+
+  claim if succeeds and result.ending is :allowance_spent {
+    allowance.total_ms - result.requested_ms < min(5000, duration_ms)
+  }
+
+  claim if succeeds and result.ending is :no_clear_match { result.requested_ms > 0 }
 
   // **Honest labels** and **honest ranges.**
   claim if succeeds {
@@ -194,6 +207,8 @@ export fn Finder.locate(edit self, word: Size, allowance: Allowance) -> Answer f
     invariant Transcriber.transcribe.calls.sum(call => call.args.clip.length_ms) + left_ms
       == allowance.total_ms
     invariant @anchors.keeps(old @anchors)
+    invariant Transcriber.transcribe never returned :unavailable
+    invariant search.heard.is_empty() or left_ms < allowance.total_ms
     invariant every found in search.doubtful {
       any Transcriber.transcribe(clip) returned :heard(words) {
         Match.find(Transcript.new(@book, clip, words), @book.ids) == found

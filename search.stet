@@ -9,7 +9,11 @@ import ./transcript { Clip, HeardWord, Transcript }
 import ./trust
 
 // The `doubtful` matches, newest first, aren't anchors unless a witness turns up.
-pub type Search { word: Size, heard: List<Clip> = [], pub readonly doubtful: List<Match> = [] }
+pub type Search {
+  word: Size,
+  pub readonly heard: List<Clip> = [],
+  pub readonly doubtful: List<Match> = [],
+}
 
 pub fn Search.new(word: Size) -> Search { Search { word } }
 
@@ -19,6 +23,8 @@ pub fn Search.next_clip(self, anchors: Anchors, length_ms: Millis) -> Clip? {
   claim if result is some(clip) {
     clip.length_ms == length_ms and clip.start_ms + length_ms <= anchors.duration_ms
   }
+
+  claim if @heard.is_empty() { result is not none }
 
   witness_times = @doubtful.flat_map(found => trust.witness_times(anchors, found, length_ms))
   for time_ms in witness_times + @times_to_try(anchors, length_ms) {
@@ -36,6 +42,8 @@ const too_few_words = 8
 // The guesses may all land in an introduction, an interlude or a refrain. After them come steps to
 // either side, which grow fourfold to get clear of it quickly, and then the steps in between.
 fn Search.times_to_try(self, anchors: Anchors, length_ms: Millis) -> List<Millis> {
+  claim not result.is_empty()
+
   var times = pace.guesses(anchors, @word)
   (lower, upper) = anchors.limits_of(@word)
   if upper.word - lower.word <= too_few_words { return times }
