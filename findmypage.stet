@@ -1,11 +1,14 @@
 // Finds where a passage of a book is read in its recording.
 
+// A panic would close the finder, and lose the anchors that the server hadn't saved.
+must not panic
+
 import ./anchors { Anchor, Anchors, Millis }
 import ./book { Book }
 import ./pace
 import ./matching { Match }
 import ./search { Search, offers, offers_hold_for_fewer }
-import ./transcript { Clip, HeardWord, Transcript }
+import ./transcript { Clip, HeardWord, Transcript, longest_clip_ms }
 
 // The server's speech recognition, for the recording of the book that's being searched.
 pub port Transcriber {
@@ -42,7 +45,6 @@ pub type Position = confirmed(Timing) | estimate(Timing)
 
 // A shorter clip seldom has enough words to match.
 const shortest_clip_ms = 5000
-const longest_clip_ms = 60_000
 
 pub type ClipLength = Int where shortest_clip_ms <= it <= longest_clip_ms
 
@@ -207,6 +209,7 @@ export fn Finder.locate(edit self, word: Size, allowance: Allowance) -> Answer f
     invariant Transcriber.transcribe.calls.sum(call => call.args.clip.length_ms) + left_ms
       == allowance.total_ms
     invariant @anchors.keeps(old @anchors)
+    invariant search.word == word
     invariant Transcriber.transcribe never returned :unavailable
     invariant search.heard.is_empty() or left_ms < allowance.total_ms
     invariant every found in search.doubtful {

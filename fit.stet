@@ -83,7 +83,13 @@ pub fn fits(clip: [WordId], book: [WordId]) -> List<Int> {
 
 // Extends the chains by a word of the clip, which `chains[at]` pairs with `book[at + shift]`.
 fn extend_chains(edit chains: [Int], word: WordId, book: [WordId], shift: Int) {
+  proved require shift.abs() <= 1 << 60, every score in chains { 0 <= score <= 1 << 60 }
   claim every at in 0..chains.size { is_step(old chains, chains, at, word, book, shift) }
+  claim every top: Size {
+    if every score in old chains { score <= top } {
+      every score in chains { 0 <= score <= top + heard_right }
+    }
+  }
 
   var previous = 0
   for at in 0..chains.size {
@@ -142,6 +148,15 @@ pub fn pairs_at(clip: [WordId], book: [WordId], place: Size) -> List<Pair> {
   // `rows[heard][column]` is a chain's score, and the column of `place` is `reach`.
   var rows = List.filled(1, List.filled(2 * reach + 1, 0))
   for at, word in clip {
+    invariant rows.size == at + 1
+    invariant every row in rows {
+      row.size == 2 * reach + 1 and every score in row { 0 <= score <= heard_right * at }
+    }
+
+    invariant every i in 0..at {
+      is_step(rows[i], rows[i + 1], 0, clip[i], book, first_shift + i + 1)
+    }
+
     var chains = copy rows[at]
     extend_chains(edit chains, word, book, first_shift + at + 1)
     rows.push(chains)

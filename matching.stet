@@ -92,6 +92,7 @@ fn clear_winner(fits: [Int]) -> Size? {
 }
 
 fn solid_anchors(heard: Transcript, pairs: [Pair]) -> List<Anchor> {
+  proved require every pair in pairs { pair.heard < heard.times.size and pair.word < 1 << 48 }
   claim every anchor in result {
     any pair in pairs {
       pair.word == anchor.word and heard.times.get(pair.heard) == some(some(anchor.time_ms))

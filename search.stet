@@ -5,12 +5,12 @@ import ./anchors { Anchor, Anchors, Millis }
 import ./book { Book }
 import ./matching { Match }
 import ./pace
-import ./transcript { Clip, HeardWord, Transcript }
+import ./transcript { Clip, HeardWord, Transcript, longest_clip_ms }
 import ./trust
 
 // The `doubtful` matches, newest first, aren't anchors unless a witness turns up.
 pub type Search {
-  word: Size,
+  pub readonly word: Size,
   pub readonly heard: List<Clip> = [],
   pub readonly doubtful: List<Match> = [],
 }
@@ -19,7 +19,7 @@ pub fn Search.new(word: Size) -> Search { Search { word } }
 
 // Returns the most promising clip that hasn't been heard, or none if no more audio would help.
 pub fn Search.next_clip(self, anchors: Anchors, length_ms: Millis) -> Clip? {
-  require 0 < length_ms <= anchors.duration_ms
+  require 0 < length_ms <= min(anchors.duration_ms, longest_clip_ms), @word < anchors.word_count
   claim if result is some(clip) {
     clip.length_ms == length_ms and clip.start_ms + length_ms <= anchors.duration_ms
   }
@@ -42,6 +42,7 @@ const too_few_words = 8
 // The guesses may all land in an introduction, an interlude or a refrain. After them come steps to
 // either side, which grow fourfold to get clear of it quickly, and then the steps in between.
 fn Search.times_to_try(self, anchors: Anchors, length_ms: Millis) -> List<Millis> {
+  require 0 < length_ms <= longest_clip_ms, @word < anchors.word_count
   claim not result.is_empty()
 
   var times = pace.guesses(anchors, @word)
@@ -65,6 +66,9 @@ fn Search.times_to_try(self, anchors: Anchors, length_ms: Millis) -> List<Millis
   for first_step_ms in [length_ms, 2 * length_ms] {
     var step_ms = first_step_ms
     while step_ms < upper.time_ms - lower.time_ms {
+      invariant step_ms > 0
+      decreases upper.time_ms - step_ms
+
       if step_ms < upper.time_ms - guess_ms { times.push(guess_ms + step_ms) }
       if step_ms < guess_ms - lower.time_ms { times.push(guess_ms - step_ms) }
       step_ms = step_ms.checked_mul(4) else break

@@ -7,6 +7,8 @@ import ./book { Book, WordId }
 // A part of the recording.
 pub data Clip { start_ms: Millis, length_ms: Millis }
 
+pub const longest_clip_ms = 60_000
+
 // A word of a transcript. `offset_ms` is when it starts, counted from the start of its clip.
 pub data HeardWord { text: Text, offset_ms: Int }
 

@@ -8,6 +8,7 @@
 import ./anchors { Anchor, Anchors, Millis }
 import ./matching { Match }
 import ./pace
+import ./transcript { longest_clip_ms }
 
 pub type Verdict = trusted | doubtful | contradicted
 
@@ -79,6 +80,8 @@ spec fn is_witness(other: Match, found: Match, anchors: Anchors) -> Bool {
 
 // Returns where to listen for a doubtful match's witness, with the likelier side first.
 pub fn witness_times(anchors: Anchors, found: Match, length_ms: Millis) -> List<Millis> {
+  require length_ms <= longest_clip_ms
+
   (lower, _) = anchors.limits_of(found.first().word)
   (_, upper) = anchors.limits_of(found.last().word)
   step_ms = witness_distance_ms(anchors) + length_ms
