@@ -5,35 +5,45 @@ import unicode
 // `start` is a byte offset into the text. `key` is the word without case, accents or apostrophes.
 pub data Word { start: Size, key: Text }
 
-// A `whole_word` is a character of a script that has no spaces, such as Chinese. A `joiner`, such
-// as an apostrophe or a soft hyphen, neither ends a word nor counts toward its spelling.
-type Role = letter | whole_word | joiner | separator
+// A `whole_word` is a character of a script that has no spaces, such as Chinese. A `mark`, such as
+// an accent, is part of the character before it. A `joiner`, such as an apostrophe or a soft
+// hyphen, neither ends a word nor counts toward its spelling.
+type Role = letter | whole_word | mark | joiner | separator
 
 fn role(char: Char) -> Role {
   if char is '\'' | '’' | 'ʼ' or unicode.is_default_ignorable(char) { return :joiner }
 
+  // Unicode gives kana's long vowel and half-width voicing marks no script of their own.
+  if char is 'ー' | 'ｰ' { return :whole_word }
+  if char is '\u{ff9e}' | '\u{ff9f}' { return :mark }
+
   match unicode.category(char) {
-    :uppercase_letter | :lowercase_letter | :titlecase_letter | :modifier_letter => :letter
-    :nonspacing_mark | :spacing_mark | :decimal_number | :letter_number => :letter
-    :other_letter => {
+    :uppercase_letter | :lowercase_letter | :titlecase_letter | :decimal_number => :letter
+    :nonspacing_mark | :spacing_mark => :mark
+    :other_letter | :modifier_letter | :letter_number => {
       if unicode.script(char) is :han | :hiragana | :katakana { :whole_word } else { :letter }
     }
     else => :separator
   }
 }
 
+// Saved anchors are positions in this list, so a change in where words start spoils them.
 pub fn split(text: Str) -> List<Word> {
-  var words = List<Word>(), is_in_word = false
+  var words = List<Word>(), previous = Role.separator
   for (start, char) in unicode.char_indices(text) {
     kind = role(char)
     if kind is :joiner { continue }
 
-    if kind is :whole_word or (kind is :letter and not is_in_word) {
-      words.push(Word { start, key: "" })
+    starts_word = match kind {
+      :whole_word => true
+      :letter => previous is :whole_word | :separator
+      :mark => previous is :separator
+      :joiner | :separator => false
     }
 
+    if starts_word { words.push(Word { start, key: "" }) }
     if kind is not :separator and edit words.last() is some(word) { word.key.push_char(char) }
-    is_in_word = kind is :letter
+    if starts_word or kind is not :mark { previous = kind }
   }
 
   for edit word in words { word.key = simplify(word.key) }

@@ -17,8 +17,24 @@ test "other scripts have words too" {
   expect keys("吾輩はcatである。") == "吾 輩 は cat で あ る"
 }
 
+test "a voiced kana is one word, however it's encoded" {
+  expect keys("か\u{3099}き") == "が き"
+  expect keys("ｶﾞｷ ﾊﾟﾝ") == "ガ キ パ ン"
+}
+
+test "zeros, repeat marks and long vowels are Chinese or Japanese characters too" {
+  expect keys("二〇〇〇年") == "二 〇 〇 〇 年"
+  expect keys("人々2") == "人 々 2"
+  expect keys("スーーパｰman") == "ス ー ー パ ー man"
+}
+
 test "a word starts at its first letter" {
   expect split("“Oh, é no").map(word => word.start) == [3, 7, 10]
+}
+
+test "words are counted as they were when a server saved its anchors" {
+  expect keys("3.5 or 1,000 a_b x² o‘clock &c. Ⅻ ½ $9 well…so a\u{200b}b \u{301}a")
+    == "3 5 or 1 000 a b x o clock c xii 9 well so ab a"
 }
 
 test "words start in order, inside the text" (text: Text) {
