@@ -56,13 +56,15 @@ pub spec fn was_said(id: WordId, time_ms: Int, book: Book, clip: Clip, heard: [H
   }
 }
 
+// Of two words that are too close for both to have been said, either may be the made-up one.
 fn is_well_timed(heard: [HeardWord], at: Size, clip: Clip) -> Bool {
   require at < heard.size
 
   offset_ms = heard[at].offset_ms
   0 <= offset_ms < clip.length_ms
-    and (at == 0 or heard[at - 1].offset_ms < offset_ms)
-    and (at == heard.size - 1 or offset_ms < heard[at + 1].offset_ms)
+    and (at == 0 or heard[at - 1].offset_ms <= offset_ms - shortest_word_ms)
+    and (at == heard.size - 1
+      or offset_ms <= heard[at + 1].offset_ms.saturating_sub(shortest_word_ms))
 }
 
 // Returns a time from one word to the next that's long enough to be a pause for this speaker.

@@ -8,9 +8,14 @@ test "times count from the start of the recording" {
 }
 
 test "a time outside the clip or out of order isn't believed" {
-  expect times_of([("a", -1), ("b", 5), ("c", 1000)]) == [none, 7005, none]
-  expect times_of([("a", 1), ("b", 900), ("c", 3), ("d", 4)]) == [7001, none, none, 7004]
+  expect times_of([("a", -1), ("b", 50), ("c", 1000)]) == [none, 7050, none]
+  expect times_of([("a", 1), ("b", 900), ("c", 3), ("d", 60)]) == [7001, none, none, 7060]
   expect times_of([("a", 5), ("b", 5)]) == [none, none]
+}
+
+test "two words that are too close to have been said get no time" {
+  expect times_of([("a", 0), ("b", 300), ("c", 349), ("d", 600)]) == [7000, none, none, 7600]
+  expect times_of([("a", 0), ("b", 50)]) == [7000, 7050]
 }
 
 test "more words than anyone could say are no transcript at all" {
