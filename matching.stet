@@ -39,7 +39,7 @@ pub fn Match.find(heard: Transcript, book: [WordId]) -> Match? {
   }
 
   place = try clear_winner(fit.fits(heard.ids, book))
-  anchors = solid_anchors(heard, fit.pairs_at(heard.ids, book, place))
+  anchors = solid_anchors(heard, book, fit.pairs_at(heard.ids, book, place))
   if anchors.size < least_run { return none }
 
   // A transcript whose clock jumps back can't say which of its times are right.
@@ -91,8 +91,8 @@ fn clear_winner(fits: [Int]) -> Size? {
   best
 }
 
-fn solid_anchors(heard: Transcript, pairs: [Pair]) -> List<Anchor> {
-  proved require every pair in pairs { pair.heard < heard.times.size and pair.word < 1 << 48 }
+fn solid_anchors(heard: Transcript, book: [WordId], pairs: [Pair]) -> List<Anchor> {
+  proved require every pair in pairs { pair.heard < heard.times.size and pair.word < book.size }
   claim every anchor in result {
     any pair in pairs {
       pair.word == anchor.word and heard.times.get(pair.heard) == some(some(anchor.time_ms))
@@ -108,7 +108,7 @@ fn solid_anchors(heard: Transcript, pairs: [Pair]) -> List<Anchor> {
     run_start = at + 1
     if run.size < least_run { continue }
 
-    timed = run.filter_map(each_pair => {
+    timed = without_echoes(run, book).filter_map(each_pair => {
       Anchor { word: each_pair.word, time_ms: try heard.times[each_pair.heard] }
     })
 
@@ -116,6 +116,21 @@ fn solid_anchors(heard: Transcript, pairs: [Pair]) -> List<Anchor> {
   }
 
   anchors
+}
+
+// A transcript seldom drops more words than this in a row.
+const echo_words = 3
+
+// If "no, no, no" is heard as "no, no", nothing says which was dropped. So words at either end of a
+// run don't count if the book also has them just beyond that end.
+fn without_echoes(run: [Pair], book: [WordId]) -> [Pair] {
+  proved require not run.is_empty(), every pair in run { pair.word < book.size }
+
+  before = book[..run[0].word].last_items(echo_words)
+  after = book[run[run.size - 1].word + 1..].first_items(echo_words)
+  from = run.find_where(pair => not before.has(book[pair.word])) else run.size
+  last = run[from..].find_last_where(pair => not after.has(book[pair.word])) else return run[..0]
+  run[from..from + last + 1]
 }
 
 // "The end of disc one" may come just before a chapter that begins with "The". So a word at either

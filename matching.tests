@@ -21,6 +21,15 @@ test "a clip anchors the words that were heard right in runs" {
     == [0, 1, 2, 3, 5, 6, 7, 8, 9]
 }
 
+test "a repeated word isn't anchored if either copy could be the one that was dropped" {
+  (printed, heard) = each(("no no no", "no no"), ("far too far", "far"))
+  text = "{first_verse} {printed} {second_verse}"
+  expect anchored(text, text)?.size == 30
+
+  words = anchored(text, "{first_verse} {heard} {second_verse}") else panic("it's one passage")
+  expect words.size == 27 and not words.any(word => word is 15..=17)
+}
+
 test "a short phrase or other speech matches nothing" {
   expect anchored(song, "welcome back at dusk the old ferry left the studio") is none
   expect anchored(song, "this recording is in the public domain and read by a volunteer") is none
