@@ -228,12 +228,13 @@ test "a short last chapter is found between an interlude and an index that isn't
   expect locate(edit studio, edit finder, 6430).ending is :found
 }
 
-test "an announcement that begins or ends with the book's next word isn't taken for the book" {
+test "an announcement that begins or ends with a word or two of the book isn't taken for the book" {
   book = story(0, 6000)
+  shared = each(1, 2)
   var studio = Studio.new(book)
   studio.error_rate = 0.0
   studio.read(0, 3000)
-  studio.announce([book[3000]] + story(1, 200) + [book[2999]])
+  studio.announce(book[3000..3000 + shared] + story(1, 200) + book[3000 - shared..3000])
   studio.read(3000, 6000)
   var finder = studio.finder()
   for word in [each(2995, 3005), 2999, 3000] {

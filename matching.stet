@@ -133,13 +133,20 @@ fn without_echoes(run: [Pair], book: [WordId]) -> [Pair] {
   run[from..from + last + 1]
 }
 
-// "The end of disc one" may come just before a chapter that begins with "The". So a word at either
-// end of a run doesn't count if a pause cuts it off from the rest.
+// "The end of disc one" may come just before a chapter that begins with "The end". So a word at
+// either end of a run doesn't count if a pause cuts it off from the rest. Two words are seldom
+// there by chance, so it takes a pause that's half as long again, and not just a breath, to cut off
+// both.
 fn without_strays(run: [Anchor], pause_ms: Int) -> [Anchor] {
   if run.size < 2 { return run[..0] }
 
-  last = run.size - 1
-  from = if run[1].time_ms - run[0].time_ms > pause_ms { 1 } else { 0 }
-  to = if run[last].time_ms - run[last - 1].time_ms > pause_ms { last } else { run.size }
-  run[from..to]
+  var from = 0, to = run.size
+  for at in 1..run.size {
+    gap_ms = run[at].time_ms - run[at - 1].time_ms
+    most_strays = if gap_ms / 3 > pause_ms / 2 { 2 } else if gap_ms > pause_ms { 1 } else { 0 }
+    if at <= most_strays { from = at }
+    if run.size - at <= most_strays { to = min(to, at) }
+  }
+
+  run[min(from, to)..to]
 }
