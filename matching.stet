@@ -138,7 +138,8 @@ fn without_echoes(run: [Pair], book: [WordId]) -> [Pair] {
 // there by chance, so it takes a pause that's half as long again, and not just a breath, to cut off
 // both.
 fn without_strays(run: [Anchor], pause_ms: Int) -> [Anchor] {
-  if run.size < 2 { return run[..0] }
+  // Words that have no time may hide the pause, so all of these could be strays.
+  if run.size < least_run { return run[..0] }
 
   var from = 0, to = run.size
   for at in 1..run.size {

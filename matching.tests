@@ -58,6 +58,14 @@ test "a transcript whose clock jumps back matches nothing" {
   expect Match.find(Transcript { ids, times }, ids) is none
 }
 
+test "two stray words aren't anchored just because the word after the pause has no time" {
+  book = List.filled_by(12, at => at)
+  ids = book[..3] + [-1] + book[3..]
+  var times: List<Millis?> = [0, 300, none, none]
+  for at in 0..9 { times.push(3000 + 300 * at) }
+  expect Match.find(Transcript { ids, times }, book)?.first().word == 3
+}
+
 type Slip = keep | keep_too | mishear | drop | add
 
 test "no clip of a passage that's printed twice matches, whatever its mistakes" (

@@ -17,6 +17,9 @@ pub type Studio {
   rng: random.Rng,
   // The share of words that a transcript gets wrong.
   pub error_rate: F64 = 0.15,
+  // Whether a mistake may happen to be a word that's read close by. No program can always tell such
+  // a transcript from a true one.
+  pub has_lucky_mistakes: Bool = true,
   pub word_ms: Int = 330,
   pub readonly true_ms: Map<Size, Int> = Map(),
   pub readonly duration_ms: Int = 0,
@@ -61,15 +64,20 @@ pub fn Studio.play_music(edit self, length_ms: Size) { @duration_ms += length_ms
 
 pub fn Studio.finder(self) -> Finder { Finder.new(@book.join(" "), @duration_ms) }
 
+fn Studio.is_said_near(self, text: Str, at: Size) -> Bool {
+  @spoken[max(at - 8, 0)..].first_items(17).any(word => word.text == text)
+}
+
 pub Studio is Transcriber {
   fn transcribe(edit self, clip: Clip) -> Transcriber.transcribe {
     first = @spoken.partition_point(word => word.offset_ms < clip.start_ms)
     end = @spoken.partition_point(word => word.offset_ms < clip.start_ms + clip.length_ms)
     var heard = List<HeardWord>()
-    for word in @spoken[first..end] {
+    for at, word in @spoken[first..end] {
       offset_ms = word.offset_ms - clip.start_ms + @rng.between(-50, 50)
       right = HeardWord { text: word.text, offset_ms }
-      wrong = HeardWord { text: any_word(edit @rng), offset_ms: offset_ms + 30 }
+      var wrong = HeardWord { text: any_word(edit @rng), offset_ms: offset_ms + 30 }
+      if not @has_lucky_mistakes and @is_said_near(wrong.text, first + at) { wrong.text = "um" }
       if not @rng.chance(@error_rate) {
         heard.push(right)
       } else if @rng.chance(0.6) {

@@ -1,0 +1,104 @@
+// Whatever a recording has in it besides the book, what a finder learns has to be true of it.
+
+import ./findmypage { Allowance, ClipLength, Finder, Transcriber }
+import ./studio { Studio, story }
+
+type Seed = Int where 0 <= it < 1_000_000
+type Words = Int where 10 <= it <= 300
+type Seconds = Int where 1 <= it <= 400
+type Pace = Int where 220 <= it <= 500
+type Percent = Int where 0 <= it < 100
+
+// Each of these comes between two chapters.
+type Break = music(Seconds) | talk(Words) | unread(Words) | new_pace(Pace) | refrain
+
+const chapter_words = 250
+
+fn record(seed: Int, breaks: [Break]) -> Studio {
+  var book = story(seed, chapter_words)
+  for at, between in breaks {
+    if between is :unread(count) { book.extend(story(seed + 100 + at, count)) }
+    if between is :refrain { book.extend(story(-1, 60)) }
+    book.extend(story(seed + 1 + at, chapter_words))
+  }
+
+  var studio = Studio.new(book, seed), next = chapter_words
+  studio.read(0, next)
+  for between in breaks {
+    match between {
+      :music(seconds) => studio.play_music(1000 * seconds)
+      :talk(count) => studio.talk(count)
+      :unread(count) => next += count
+      :new_pace(word_ms) => studio.word_ms = word_ms
+      :refrain => {
+        studio.read(next, next + 60)
+        next += 60
+      }
+    }
+
+    studio.read(next, next + chapter_words)
+    next += chapter_words
+  }
+
+  studio
+}
+
+// Makes the requests, and then checks every word that's read, and not just those that were asked
+// for.
+fn expect_no_range_misses(take studio: Studio, requests: [(Percent, ClipLength)]) {
+  var finder = studio.finder()
+  for (percent, clip_ms) in requests {
+    word = finder.word_count() * percent / 100
+    allowance = Allowance { total_ms: 300_000, clip_ms }
+    _ = with Transcriber = edit studio { finder.locate(word, allowance) }
+  }
+
+  for word, true_ms in studio.true_ms {
+    timing = match finder.recall(word) {
+      :confirmed(known) | :estimate(known) => known
+    }
+
+    expect timing.earliest_ms <= true_ms <= timing.latest_ms
+  }
+}
+
+test "no range misses its word, whatever comes between the chapters" (
+  seed: Seed,
+  breaks: [Break; 5],
+  requests: [(Percent, ClipLength); 6],
+) {
+  var studio = record(seed, breaks)
+  studio.has_lucky_mistakes = false
+  expect_no_range_misses(studio, requests)
+}
+
+test "a word that the transcriber adds isn't taken for the book's next" {
+  studio = record(17, [:music(28), :talk(16), :unread(25), :refrain, :talk(22)])
+  expect_no_range_misses(studio, [(19, 7818), (0, 5000)])
+}
+
+test "the last words of an interlude aren't taken for the book's" {
+  var studio = record(63_241, [:unread(10), :talk(100), :refrain, :music(1), :music(293)])
+  studio.has_lucky_mistakes = false
+  expect_no_range_misses(studio, [(25, 20_766)])
+}
+
+// A finder that anchored nothing would never miss, and would keep every claim too.
+test "nearly every request is confirmed, for a few clips" {
+  var found = 0, requested_ms = 0
+  for seed in 0..40 {
+    var studio = record(10 * seed, [:talk(100), :new_pace(420), :music(40), :new_pace(280)])
+    var finder = studio.finder()
+    for word in [620 + seed, 30 + seed, 1200 + seed, 330 + seed, 900 + seed] {
+      answer = with Transcriber = edit studio {
+        finder.locate(word, Allowance { total_ms: 180_000 })
+      }
+
+      if answer.ending is :found { found += 1 }
+      requested_ms += answer.requested_ms
+    }
+  }
+
+  expect found >= 194
+  expect requested_ms / 200 <= 26_000
+}
