@@ -21,6 +21,18 @@ test "a clip anchors the words that were heard right in runs" {
     == [0, 1, 2, 3, 5, 6, 7, 8, 9]
 }
 
+test "eight words heard right are enough to match, and three in a row to be anchors" {
+  expect anchored(song, "at dusk the old ferry left the north")?.size == 8
+  expect anchored(song, "at dusk the old ferry left the north bier with nine sheep")?.last() == 11
+  expect anchored(song, "at dusk the old ferry left the north bier with nine")?.last() == 7
+}
+
+test "a word at a clip's edge isn't anchored if the book repeats it just beyond" {
+  text = "{first_verse} no no {second_verse}"
+  expect anchored(text, "{first_verse} no")?.last() == 14
+  expect anchored(text, "no {second_verse}")?.first() == 17
+}
+
 test "a repeated word isn't anchored if either copy could be the one that was dropped" {
   (printed, heard) = each(("no no no", "no no"), ("far too far", "far"))
   text = "{first_verse} {printed} {second_verse}"

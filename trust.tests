@@ -18,6 +18,16 @@ test "a match that the narrator could have reached is trusted" {
   expect judge(an_hour_with([]), match_at(each(3000, 5000), 1_600_000), []) is :trusted
 }
 
+test "text is taken to be skipped past twice the pace and ten words more, on either side" {
+  anchors = an_hour_with([])
+  expect judge(anchors, match_at(3010, 600_000), []) is :trusted
+  expect judge(anchors, match_at(3011, 600_000), []) is :doubtful
+
+  // These end ten minutes before the recording does.
+  expect judge(anchors, match_at(5961, 2_988_400), []) is :trusted
+  expect judge(anchors, match_at(5960, 2_988_400), []) is :doubtful
+}
+
 test "a match on the wrong side of an anchor is contradicted" {
   anchors = an_hour_with([match_at(4000, 1_600_000)])
   expect judge(anchors, match_at(3900, 1_700_000), []) is :contradicted
@@ -34,6 +44,21 @@ test "a match that needs text to be skipped waits for a witness that's far off a
   expect judge(anchors, early, [match_at(3500, 220_000)]) is :trusted
   expect judge(an_hour_with([match_at(3100, 60_000)]), early, []) is :trusted
   expect judge(an_hour_with([match_at(8000, 2_020_000)]), early, []) is :doubtful
+}
+
+fn bears_out(words_later: Size, ms_later: Millis) -> Bool {
+  witness = match_at(3000 + words_later, 20_000 + ms_later)
+  judge(an_hour_with([]), match_at(3000, 20_000), [witness]) is :trusted
+}
+
+test "a witness is three to five minutes away" {
+  expect bears_out(450, 180_000) and not bears_out(450, 179_999)
+  expect bears_out(750, 300_000) and not bears_out(750, 300_001)
+}
+
+test "a witness is reached at a third of the pace to half as fast again, give or take a pause" {
+  expect bears_out(165, 200_000) and not bears_out(164, 200_000)
+  expect bears_out(761, 200_000) and not bears_out(762, 200_000)
 }
 
 test "a match that an anchor contradicts is no witness" {

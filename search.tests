@@ -1,0 +1,28 @@
+// A book of 9,000 words and an hour.
+fn an_hour_with(places: [(Size, Millis)]) -> Anchors {
+  var anchors = Anchors.new(9000, 3_600_000)
+  for (word, time_ms) in places { expect anchors.add(Anchor { word, time_ms }) }
+  anchors
+}
+
+test "the last clips to try overlap the anchors on each side, to narrow the range" {
+  anchors = an_hour_with([(1000, 400_000), (2000, 800_000)])
+  expect Search.new(1500).times_to_try(anchors, 16_000).last_items(2) == [404_000, 796_000]
+}
+
+test "with only a few words between two anchors, just the guesses are tried" {
+  anchors = an_hour_with([(1000, 400_000), (1008, 800_000)])
+  expect Search.new(1004).times_to_try(anchors, 16_000) == pace.guesses(anchors, 1004)
+}
+
+test "a match that an anchor contradicts is dropped, and no witness is paid for" {
+  book = Book.new(List.filled_by(9000, at => "w{at}").join(" "))
+  words = List.filled_by(30, at => HeardWord { text: "w{3000 + at}", offset_ms: 400 * at })
+  clip = Clip { start_ms: 20_000, length_ms: 15_000 }
+  is_contradicted = each(false, true)
+  var anchors = an_hour_with([(if is_contradicted { 2000 } else { 4000 }, 1_600_000)])
+  var search = Search.new(10)
+  search.hear(edit anchors, book, clip, words)
+  expect anchors.all.size == 1
+  expect search.doubtful.is_empty() == is_contradicted
+}
