@@ -70,6 +70,8 @@ pub fn fits(clip: [WordId], book: [WordId]) -> List<Int> {
   for at, word in clip {
     // The prover finds these by itself. They're here to say what the two lists hold.
     invariant every place in 0..chains.size { chains[place] == chain_score(clip, book, at, place) }
+
+    // So each place keeps the best score that any of its chains has had.
     invariant every place in 0..best.size { best[place] == best_chain_score(clip, book, at, place) }
 
     spec earlier = chains

@@ -66,7 +66,6 @@ fn Search.times_to_try(self, anchors: Anchors, length_ms: Millis) -> List<Millis
   for first_step_ms in [length_ms, 2 * length_ms] {
     var step_ms = first_step_ms
     while step_ms < upper.time_ms - lower.time_ms {
-      invariant step_ms > 0
       decreases upper.time_ms - step_ms
 
       if step_ms < upper.time_ms - guess_ms { times.push(guess_ms + step_ms) }
