@@ -8,20 +8,25 @@
   how much audio was requested, so that a server can keep a longer budget of its own.
 - **When is a position confirmed?** When its word is a trusted anchor, or lies between two that are
   at most 8 words and 5 seconds apart, since a transcriber may never get a certain name right.
+- **Should saved anchors say which text and word numbering they're for?** They don't, so `restore`
+  can't notice an edited text, or a change in how words are split. That's left to the server.
 
 ## Rules that must always hold
 1. **Order.** Trusted anchors always increase in both word position and time.
-2. **No coin tosses.** A clip that fits two passages equally well never becomes an anchor.
+2. **No coin tosses.** A clip that fits two passages equally well never becomes an anchor. Every
+   anchor that a search adds is a word that was heard, at that time, in a clip that matched.
 3. **Allowance.** The total audio requested stays within the allowance.
 4. **Honest labels.** A position that hasn't been confirmed is labeled an estimate.
 5. **Honest ranges.** The time is inside its range, and the range is inside the recording and only
-   as narrow as the trusted anchors make it.
+   as narrow as the trusted anchors make it. A word that's an anchor gets that anchor's time.
 6. **Memory.** An anchor is never lost, and a place that has been confirmed costs nothing to find
-   again.
+   again. Saving and restoring a finder's anchors changes none of its answers.
+7. **No panics.** No book, request or transcript makes a call panic, which would close the finder.
 
 ## Other rules
 - Words are compared without case, accents or apostrophes, and a hyphen separates two words. Each
-  Chinese or Japanese character is a word. "12" and "twelve" differ, like any misheard word.
+  Chinese or Japanese character is a word, along with any voicing mark. "12" and "twelve" differ,
+  like any misheard word.
 - A byte offset inside a word leads to the next word.
 - A clip is 5 to 60 seconds long, or the whole of a shorter recording. The last clip of a search may
   be cut down to what's left of the allowance, but under 5 seconds of it goes unspent.
@@ -29,8 +34,11 @@
   and isn't retried.
 - A clip needs about eight words heard right to match, and about three more than any other passage
   would explain. Places up to five words apart are one passage, but a tie between them is refused.
-- Only words heard right in a run of three or more become anchors. A word whose time is outside its
-  clip or out of order doesn't, and a transcript of over 20 words a second is ignored.
+- Only words heard right in a run of three or more timed words become anchors. A word has no time if
+  that's outside its clip, out of order or under 50 ms from a neighbor's, and a transcript of over 20
+  words a second is ignored.
+- Words at either end of a run aren't anchored if the book repeats them within three words beyond it,
+  or if a pause cuts one or two of them off from the rest.
 - A transcript's times are taken to be right within a second. A match that disagrees with a trusted
   anchor by more is dropped, and the anchor stays.
 - A match that could only be reached by skipping text may be a quotation. It's trusted once an anchor

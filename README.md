@@ -52,37 +52,62 @@ fn listen_from(finder: &mut Finder, byte_offset: usize) -> Result<(), stet::Erro
 - An answer also says how much audio was requested, and why the search ended.
 - `recall(word)` answers from the anchors alone, at no cost.
 - To keep the anchors over a restart, save `trusted_anchors()`, and pass them to `Finder::restore`
-  with the same text and recording.
+  with the same text and recording. Anchors are word positions, so drop the saved ones if an update
+  changes how that text is split into words.
 - **Answer `Unavailable` when transcription fails.** An `Err` ends the call and closes the finder.
 
 On simulated four-hour recordings with 15% of the words misheard, a book's first request took about
 five clips, and later ones two. In a book of 600,000 words, matching a clip takes about 70 ms.
 
 ## What's proved
+These hold for every book, every request and whatever a transcriber answers.
 - **Order.** Trusted anchors always increase in both word position and time, including restored ones.
-- **No coin tosses.** A clip only matches if it fits one place better than every other place in the
-  book, and a clip that doesn't match changes no anchor. "Fits" is the alignment score in fit.stet.
-  Apart from any score, a clip whose words are in the book twice, exactly, never matches.
+- **No coin tosses.** Each anchor that `locate` adds is from a clip that it heard in that call, and
+  that fits one place better than every other place in the book. "Fits" is the alignment score in
+  fit.stet. Apart from any score, a clip whose words are in the book twice, exactly, never matches.
+  Only `restore` adds anchors otherwise, and it can check just their order and bounds.
+- **No invented anchors.** The transcriber said each such anchor's word at that very time, inside the
+  clip. The word is within two clips' worth of words of where the matched place puts it.
+- **Anchors come first.** A match gives no anchor if it's over a second at odds with one that the
+  finder had before the call. Nor does a match that's at odds with an anchor count as the witness
+  that tells a reading from a quotation.
 - **Allowance.** A search never requests more audio than its allowance, and reports just what it
-  requested. No clip runs past the recording, and no other call requests audio.
+  requested. No clip is too short, too long or past the recording, and no other call requests audio.
+- **Endings.** A search stops at the first `Unavailable`, and says so. It only says that its
+  allowance is spent when under 5 seconds are left, and that there's no clear match after a clip.
 - **Honest labels.** A position is confirmed exactly when its word is a trusted anchor, or is between
   two that are at most 8 words and 5 seconds apart. Every other position is an estimate.
-- **Honest ranges.** The time is inside its range, and the range is inside the recording. Each end
-  of the range is an end of the recording, or a second beyond an anchor on that side of the word. A
-  confirmed range is at most 7 seconds wide.
-- **Memory.** A search that returns has lost no anchor, and one for a confirmed word requests nothing.
+- **Honest ranges.** The time is inside its range, and between the nearest anchors, so a word that's an
+  anchor gets that anchor's time. The range runs a second beyond those anchors, or to the recording's
+  end. A confirmed range is at most 7 seconds wide. So *if* the book is read in order and the anchors
+  are right within a second, no range misses its word, and a confirmed time is at most 6 seconds off.
+- **Memory.** A call that returns has lost no anchor, and a search for a confirmed word requests
+  nothing. `trusted_anchors` returns them all. Restoring those with the same text and duration always
+  succeeds, and gives an identical finder.
+- **No panics.** No index, sum or contract can fail. That leaves running out of memory, and an `Err`
+  from the transcriber. An argument outside its type, such as a negative allowance, is refused at
+  run time.
 
 ## What's only tested
-That the anchors are true to the recording, and that a search finds any: splitting text into words,
-pairing a matched clip's words with their times, the guesses, and telling a quotation from the
-reading. The tests use simulated recordings with introductions, teasers, interludes, refrains and
-unread text, and a transcriber that lies. None uses real speech recognition.
+The proofs start from a text's words, and don't say that a search finds any anchor or that one is
+true to the recording. So these are only tested:
+- Splitting text into words, and finding the word at a byte offset.
+- Which of a matched clip's words become anchors, and which of a transcript's times are believed.
+- The guesses, the choice of clips, and where a time falls between two anchors.
+- Telling a quotation from the reading: what counts as skipped text or as in step, and that a
+  doubtful match waits for its witness.
 
-Indexes and arithmetic are checked at run time. A bug there would end the call and close the finder.
+The tests use simulated recordings with introductions, teasers, interludes, refrains and unread text,
+and a transcriber that lies. Generated recordings check the range of every word that's read, and one
+test checks how often searches succeed and what they cost. None uses real speech recognition.
 
-A range is only as right as the anchors. A narrator who reads text out of its order can plant a wrong
-one, if it's at a time when that text could well have been reached, or goes on for three minutes.
-The cure is a new finder.
+A range is only as right as the anchors, and a wrong one stays until you make a new finder. These can
+plant one:
+- Text that's read out of its order, at a time when it could well have been reached, or for three
+  minutes.
+- A mistake in a transcript that happens to be the book's next word, or an announcement that shares
+  three words with the text beside it. With 15% of words misheard, 2 of 15,000 simulated recordings
+  got an anchor that was over a second off. The generated test leaves that kind of mistake out.
 
 ## Where things are
 | File | What it does |
