@@ -37,8 +37,8 @@
 - Only words heard right in a run of three or more timed words become anchors. A word has no time if
   that's outside its clip, out of order or under 50 ms from a neighbor's, and a transcript of over 20
   words a second is ignored.
-- Words at either end of a run aren't anchored if the book repeats them within three words beyond it,
-  or if a pause cuts one or two of them off from the rest.
+- Words at either end of a run aren't anchored if the book has an unheard copy within three words
+  beyond it, or if a pause cuts one or two of them off from the rest.
 - A transcript's times are taken to be right within a second. A match that disagrees with a trusted
   anchor by more is dropped, and the anchor stays.
 - A match that could only be reached by skipping text may be a quotation. It's trusted once an anchor

@@ -106,7 +106,7 @@ plant one:
 - Text that's read out of its order, at a time when it could well have been reached, or for three
   minutes.
 - A mistake in a transcript that happens to be the book's next word, or an announcement that shares
-  three words with the text beside it. With 15% of words misheard, 2 of 15,000 simulated recordings
+  three words with the text beside it. With 15% of words misheard, 1 of 15,000 simulated recordings
   got an anchor that was over a second off. The generated test leaves that kind of mistake out.
 
 ## Where things are

@@ -142,6 +142,7 @@ pub spec fn is_right_pair(pair: Pair, clip: [WordId], book: [WordId], place: Int
 // Returns the words that were heard right, in order, along the best chain that ends at a place.
 pub fn pairs_at(clip: [WordId], book: [WordId], place: Size) -> List<Pair> {
   claim every pair in result { is_right_pair(pair, clip, book, place) }
+  claim every at in 1..result.size { result[at - 1].word < result[at].word }
 
   // A chain that strayed further than this would have lost more than the whole clip can score.
   reach = 2 * clip.size
@@ -167,6 +168,9 @@ pub fn pairs_at(clip: [WordId], book: [WordId], place: Size) -> List<Pair> {
   var heard = rows.find_max_by(row => row[reach]) else panic("there's always a first row")
   var column = reach, pairs = List<Pair>()
   while heard > 0 and rows[heard][column] > 0 {
+    invariant every pair in pairs { first_shift + heard + column < pair.word }
+    invariant every at in 1..pairs.size { pairs[at].word < pairs[at - 1].word }
+
     score = rows[heard][column]
     word = first_shift + heard + column
     is_right = book.get(word) == clip[heard - 1]

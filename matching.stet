@@ -93,6 +93,7 @@ fn clear_winner(fits: [Int]) -> Size? {
 
 fn solid_anchors(heard: Transcript, book: [WordId], pairs: [Pair]) -> List<Anchor> {
   proved require every pair in pairs { pair.heard < heard.times.size and pair.word < book.size }
+  proved require every at in 1..pairs.size { pairs[at - 1].word < pairs[at].word }
   claim every anchor in result {
     any pair in pairs {
       pair.word == anchor.word and heard.times.get(pair.heard) == some(some(anchor.time_ms))
@@ -105,10 +106,11 @@ fn solid_anchors(heard: Transcript, book: [WordId], pairs: [Pair]) -> List<Ancho
     if pairs.get(at + 1) == Pair { heard: pair.heard + 1, word: pair.word + 1 } { continue }
 
     run = pairs[run_start..at + 1]
+    earlier = pairs.get(run_start - 1)
     run_start = at + 1
     if run.size < least_run { continue }
 
-    timed = without_echoes(run, book).filter_map(each_pair => {
+    timed = without_echoes(run, earlier, pairs.get(at + 1), book).filter_map(each_pair => {
       Anchor { word: each_pair.word, time_ms: try heard.times[each_pair.heard] }
     })
 
@@ -122,12 +124,16 @@ fn solid_anchors(heard: Transcript, book: [WordId], pairs: [Pair]) -> List<Ancho
 const echo_words = 3
 
 // If "no, no, no" is heard as "no, no", nothing says which was dropped. So words at either end of a
-// run don't count if the book also has them just beyond that end.
-fn without_echoes(run: [Pair], book: [WordId]) -> [Pair] {
+// run don't count if the book also has them just beyond that end, among words that weren't heard.
+// `earlier` and `later` are the pairs on each side of the run.
+fn without_echoes(run: [Pair], earlier: Pair?, later: Pair?, book: [WordId]) -> [Pair] {
   proved require not run.is_empty(), every pair in run { pair.word < book.size }
+  proved require if earlier is some(pair) { pair.word < run[0].word }
+  proved require if later is some(pair) { run[run.size - 1].word < pair.word < book.size }
 
-  before = book[..run[0].word].last_items(echo_words)
-  after = book[run[run.size - 1].word + 1..].first_items(echo_words)
+  (start, end) = (run[0].word, run[run.size - 1].word + 1)
+  before = book[(earlier.map(pair => pair.word + 1) else 0)..start].last_items(echo_words)
+  after = book[end..(later?.word else book.size)].first_items(echo_words)
   from = run.find_where(pair => not before.has(book[pair.word])) else run.size
   last = run[from..].find_last_where(pair => not after.has(book[pair.word])) else return run[..0]
   run[from..from + last + 1]

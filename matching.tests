@@ -27,6 +27,12 @@ test "eight words heard right are enough to match, and three in a row to be anch
   expect anchored(song, "at dusk the old ferry left the north bier with nine")?.last() == 7
 }
 
+test "a repeated word is anchored if both copies were heard" {
+  text = "{first_verse} far too far {second_verse}"
+  words = anchored(text, "{first_verse} far to far {second_verse}") else panic("it's one passage")
+  expect words.has(15) and words.has(17)
+}
+
 test "a word at a clip's edge isn't anchored if the book repeats it just beyond" {
   text = "{first_verse} no no {second_verse}"
   expect anchored(text, "{first_verse} no")?.last() == 14
