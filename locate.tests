@@ -150,6 +150,20 @@ test "a place inside a refrain is a close estimate" {
   expect studio.true_ms.get(word) is some(true_ms) and (timing.time_ms - true_ms).abs() <= 5000
 }
 
+test "a phrase that's read twice and transcribed once isn't anchored to the wrong copy" {
+  phrase = story(1, 6)
+  var studio = Studio.new(story(2, 500) + phrase + phrase + story(3, 500))
+  studio.error_rate = 0.0
+  dropped = each(500, 506)
+  studio.read(0, dropped)
+  studio.mumble(dropped, dropped + 6)
+  studio.read(dropped + 6, 1012)
+  var finder = studio.finder()
+  for word in 495..517 { _ = locate(edit studio, edit finder, word) }
+
+  expect finder.recall(499) is :confirmed(_) and finder.recall(512) is :confirmed(_)
+}
+
 test "a story that's printed twice gets no anchor, however much of it is heard" {
   told = story(each(0..3), 600)
   var studio = Studio.new(told + told)

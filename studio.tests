@@ -43,6 +43,13 @@ pub fn Studio.read(edit self, from: Size, to: Size) {
   }
 }
 
+// Reads words that no transcript will have.
+pub fn Studio.mumble(edit self, from: Size, to: Size) {
+  heard_count = @spoken.size
+  @read(from, to)
+  @spoken.truncate(heard_count)
+}
+
 // Says part of the book out of its place, as in a teaser.
 pub fn Studio.quote(edit self, from: Size, to: Size) {
   for word in from..to { @say(@book[word]) }
