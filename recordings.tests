@@ -72,6 +72,35 @@ test "no range misses its word, whatever comes between the chapters" (
   expect_no_range_misses(studio, requests)
 }
 
+type PhraseWords = Int where 1 <= it <= 16
+type AsideWords = Int where 0 <= it <= 3
+type Copies = Int where 2 <= it <= 3
+
+test "no range misses its word, whichever stretch of a repeated phrase isn't transcribed" (
+  seed: Seed,
+  phrase_words: PhraseWords,
+  aside_words: AsideWords,
+  copies: Copies,
+  dropped_from: Percent,
+  dropped_words: PhraseWords,
+  clip_ms: ClipLength,
+) {
+  var book = story(seed, 100)
+  for at in 0..copies {
+    book.extend(story(-1 - seed, phrase_words) + story(at, aside_words))
+  }
+
+  from = 100 + (book.size - 100) * dropped_from / 100
+  book.extend(story(seed + 1, 100))
+
+  var studio = Studio.new(book, seed)
+  studio.error_rate = 0.0
+  studio.read(0, from)
+  studio.mumble(from, from + dropped_words)
+  studio.read(from + dropped_words, book.size)
+  expect_no_range_misses(studio, [(50, clip_ms), (45, clip_ms), (55, clip_ms)])
+}
+
 test "a word that the transcriber adds isn't taken for the book's next" {
   studio = record(17, [:music(28), :talk(16), :unread(25), :refrain, :talk(22)])
   expect_no_range_misses(studio, [(19, 7818), (0, 5000)])
