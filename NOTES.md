@@ -39,6 +39,8 @@
   words a second is ignored.
 - Words at either end of a run aren't anchored if the book has an unheard copy within three words
   beyond it, or if a pause cuts one or two of them off from the rest.
+- Words aren't anchored if the book has an unheard copy of them nearby, and the transcript has a long
+  enough silence for them to have been that copy.
 - A transcript's times are taken to be right within a second. A match that disagrees with a trusted
   anchor by more is dropped, and the anchor stays.
 - A match that could only be reached by skipping text may be a quotation. It's trusted once an anchor

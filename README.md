@@ -115,6 +115,6 @@ plant one:
 | findmypage.stet | The calls that Rust sees, and the loop that spends the allowance |
 | search.stet, pace.stet | Choose the next clip |
 | words.stet, book.stet, transcript.stet | Turn the book and the transcripts into comparable words |
-| fit.stet, matching.stet | Find the one passage that a clip fits |
+| fit.stet, matching.stet, repeats.stet | Find the one passage that a clip fits, and the words that can anchor it |
 | trust.stet, anchors.stet | Decide which matches to keep, and keep them in order |
 | hosts/rust/ | The caller and its tests |

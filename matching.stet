@@ -3,6 +3,7 @@
 import ./anchors { Anchor }
 import ./book { Book, WordId }
 import ./fit { Pair, fit_at, heard_right, is_right_pair }
+import ./repeats
 import ./transcript { Clip, HeardWord, Transcript, was_said }
 
 // Stock phrases of up to six or seven words turn up in introductions too.
@@ -94,15 +95,13 @@ fn clear_winner(fits: [Int]) -> Size? {
 fn solid_anchors(heard: Transcript, book: [WordId], pairs: [Pair]) -> List<Anchor> {
   proved require every pair in pairs { pair.heard < heard.times.size and pair.word < book.size }
   proved require every at in 1..pairs.size { pairs[at - 1].word < pairs[at].word }
-  claim every anchor in result {
-    any pair in pairs {
-      pair.word == anchor.word and heard.times.get(pair.heard) == some(some(anchor.time_ms))
-    }
-  }
+  claim every anchor in result { is_paired(anchor, pairs, heard) }
 
   pause_ms = heard.pause_ms() else return []
   var anchors = List<Anchor>(), run_start = 0
   for at, pair in pairs {
+    invariant every anchor in anchors { is_paired(anchor, pairs, heard) }
+
     if pairs.get(at + 1) == Pair { heard: pair.heard + 1, word: pair.word + 1 } { continue }
 
     run = pairs[run_start..at + 1]
@@ -110,14 +109,25 @@ fn solid_anchors(heard: Transcript, book: [WordId], pairs: [Pair]) -> List<Ancho
     run_start = at + 1
     if run.size < least_run { continue }
 
-    timed = without_echoes(run, earlier, pairs.get(at + 1), book).filter_map(each_pair => {
-      Anchor { word: each_pair.word, time_ms: try heard.times[each_pair.heard] }
-    })
-
+    timed = with_times(without_echoes(run, earlier, pairs.get(at + 1), book), heard)
     anchors.extend(without_strays(timed, pause_ms))
   }
 
-  anchors
+  unsure = repeats.unsure_words(with_times(pairs, heard), book, pause_ms)
+  anchors.filter(anchor => not unsure.has(anchor.word))
+}
+
+spec fn is_paired(anchor: Anchor, pairs: [Pair], heard: Transcript) -> Bool {
+  any pair in pairs {
+    pair.word == anchor.word and heard.times.get(pair.heard) == some(some(anchor.time_ms))
+  }
+}
+
+fn with_times(pairs: [Pair], heard: Transcript) -> List<Anchor> {
+  proved require every pair in pairs { pair.heard < heard.times.size }
+  claim every anchor in result { is_paired(anchor, pairs, heard) }
+
+  pairs.filter_map(pair => Anchor { word: pair.word, time_ms: try heard.times[pair.heard] })
 }
 
 // A transcript seldom drops more words than this in a row.
