@@ -200,6 +200,14 @@ test "a recording of some other book confirms nothing, and the search gives up b
   expect answer.ending is :no_clear_match and answer.requested_ms <= 300_000
 }
 
+test "a search of an abridged recording gives up by itself too" {
+  var studio = Studio.new(story(0, 9000))
+  for from in 0..9000 by 300 { studio.read(from, from + 100) }
+  var finder = studio.finder()
+  answer = locate(edit studio, edit finder, 4550, Allowance { total_ms: Int.max_value() })
+  expect answer.ending is :no_clear_match and answer.requested_ms <= studio.duration_ms / 2
+}
+
 test "a passage that's quoted in the introduction or the credits doesn't mislead any search" {
   var studio = Studio.new(story(0, 6000))
   quoted = each(700, 3000)
