@@ -112,6 +112,25 @@ test "the last words of an interlude aren't taken for the book's" {
   expect_no_range_misses(studio, [(25, 20_766)])
 }
 
+type Cuts = Int where 0 <= it <= 3
+
+test "a search ends after some dozens of clips, however the recording is abridged" (
+  seed: Seed,
+  kept: Words,
+  cuts: Cuts,
+  percent: Percent,
+) {
+  var studio = Studio.new(story(seed, 6000), seed)
+  for from in 0..6000 - kept by kept + cuts * kept { studio.read(from, from + kept) }
+  var finder = studio.finder()
+  no_limit = Allowance { total_ms: Int.max_value(), clip_ms: 7000 }
+  _ = with Transcriber = edit studio { finder.locate(60 * percent, no_limit) }
+
+  // New anchors give a search new places to try.
+  most_clips = if finder.trusted_anchors().is_empty() { 50 } else { 150 }
+  expect Transcriber.transcribe.calls.size <= most_clips
+}
+
 // A finder that anchored nothing would never miss, and would keep every claim too.
 test "nearly every request is confirmed, for a few clips" {
   var found = 0, requested_ms = 0
