@@ -47,5 +47,6 @@
   nearby is in step with it, or another clip three minutes away is (a quarter of a short recording).
 - Text that the narrator leaves out gives an estimate of where it would have been. A gap of under 8
   words can't be told from mishearing, and is confirmed.
-- A search gives up when it has run out of promising clips, even with allowance left. Only anchors
-  are remembered, so asking again for a word that can't be confirmed costs audio again.
+- A search gives up when it has run out of promising clips, even with allowance left. It looks for
+  witnesses to at most eight waiting matches at a time. Only anchors are remembered, so asking again
+  for a word that can't be confirmed costs audio again.

@@ -26,14 +26,31 @@ pub fn Search.next_clip(self, anchors: Anchors, length_ms: Millis) -> Clip? {
 
   claim if @heard.is_empty() { result is not none }
 
-  witness_times = @doubtful.flat_map(found => trust.witness_times(anchors, found, length_ms))
-  for time_ms in witness_times + @times_to_try(anchors, length_ms) {
+  times = @witness_times(anchors, length_ms) + @times_to_try(anchors, length_ms)
+  for at, time_ms in times {
+    invariant at == 0 or not @heard.is_empty()
+
     start_ms = (time_ms - length_ms / 2).clamp(0, anchors.duration_ms - length_ms)
     clip = Clip { start_ms, length_ms }
     if not @heard.any(earlier => is_much_the_same(earlier, clip)) { return clip }
   }
 
   none
+}
+
+// A clip that's heard for a witness may be doubtful itself. In an abridged recording they all are,
+// and following up more than the first few would lead through the whole of it.
+const most_followed_up = 8
+
+// Only a match between the word's nearest anchors could narrow the search.
+fn Search.witness_times(self, anchors: Anchors, length_ms: Millis) -> List<Millis> {
+  require length_ms <= longest_clip_ms
+
+  (lower, upper) = anchors.limits_of(@word)
+  @doubtful
+    .filter(found => lower.word < found.last().word and found.first().word < upper.word)
+    .last_items(most_followed_up)
+    .flat_map(found => trust.witness_times(anchors, found, length_ms))
 }
 
 // With this few words between the anchors, there's nothing to match away from the guesses.
