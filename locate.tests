@@ -128,6 +128,16 @@ test "the first page is found after an introduction, and the last before the cre
   expect locate(edit studio, edit finder, each(8, 200, 5990)).ending is :found
 }
 
+test "the first and last seconds are heard, even if an earlier clip only just missed them" {
+  // The title page and the last page aren't read, so the guess is half a clip too far in.
+  var studio = Studio.new(story(0, 6000))
+  studio.error_rate = 0.0
+  studio.read(110, 5890)
+  var finder = studio.finder()
+  long_clips = Allowance { total_ms: 600_000, clip_ms: 60_000 }
+  expect locate(edit studio, edit finder, each(120, 5880), long_clips).ending is :found
+}
+
 test "a word is found on either side of an interlude" {
   var studio = Studio.new(story(0, 6000))
   studio.read(0, 3000)
