@@ -112,6 +112,28 @@ test "the last words of an interlude aren't taken for the book's" {
   expect_no_range_misses(studio, [(25, 20_766)])
 }
 
+type Unread = Int where 0 <= it <= 150
+
+test "a search of a steady reading doesn't give up on a word that it hasn't listened to" (
+  seed: Seed,
+  unread: Unread,
+  from_end: PhraseWords,
+  clip_ms: ClipLength,
+) {
+  var studio = Studio.new(story(seed, 1500), seed)
+  studio.error_rate = 0.0
+  studio.read(unread, 1500 - unread)
+  word = each(unread + from_end, 1499 - unread - from_end)
+  var finder = studio.finder()
+  no_limit = Allowance { total_ms: Int.max_value(), clip_ms }
+  _ = with Transcriber = edit studio { finder.locate(word, no_limit) }
+
+  true_ms = studio.true_ms.get(word) else panic("it's read")
+  clips = Transcriber.transcribe.calls.map(call => call.args.clip)
+  expect finder.recall(word) is :confirmed(_)
+    or clips.any(clip => 0 <= true_ms - clip.start_ms < clip.length_ms)
+}
+
 type Cuts = Int where 0 <= it <= 3
 
 test "a search ends after some dozens of clips, however the recording is abridged" (
