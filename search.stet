@@ -32,7 +32,9 @@ pub fn Search.next_clip(self, anchors: Anchors, length_ms: Millis) -> Clip? {
 
     start_ms = (time_ms - length_ms / 2).clamp(0, anchors.duration_ms - length_ms)
     clip = Clip { start_ms, length_ms }
-    if not @heard.any(earlier => is_much_the_same(earlier, clip)) { return clip }
+    if not @heard.any(earlier => is_much_the_same(earlier, clip, anchors.duration_ms)) {
+      return clip
+    }
   }
 
   none
@@ -99,8 +101,13 @@ fn Search.times_to_try(self, anchors: Anchors, length_ms: Millis) -> List<Millis
 }
 
 // Clips may overlap a good deal, since a word at the edge of one is often heard better in the
-// middle of another.
-fn is_much_the_same(earlier: Clip, clip: Clip) -> Bool {
+// middle of another. Only a clip at the very start or end of the recording can hear what's there.
+fn is_much_the_same(earlier: Clip, clip: Clip, duration_ms: Millis) -> Bool {
+  if clip.start_ms == 0 { return earlier.start_ms == 0 }
+  if clip.start_ms == duration_ms - clip.length_ms {
+    return earlier.start_ms == duration_ms - earlier.length_ms
+  }
+
   (earlier.start_ms - clip.start_ms).abs() <= earlier.length_ms / 3
 }
 
