@@ -172,3 +172,19 @@ test "nearly every request is confirmed, for a few clips" {
   expect found >= 194
   expect requested_ms / 200 <= 26_000
 }
+
+test "few searches give up, even if three words in ten are misheard" {
+  var given_up = 0
+  for seed in 0..300 {
+    var studio = record(10 * seed, [:talk(20)])
+    studio.error_rate = 0.3
+    var finder = studio.finder()
+    answer = with Transcriber = edit studio {
+      finder.locate(50 + seed % 150, Allowance { total_ms: 180_000 })
+    }
+
+    if answer.ending is not :found { given_up += 1 }
+  }
+
+  expect given_up <= 6
+}

@@ -108,7 +108,7 @@ fn is_much_the_same(earlier: Clip, clip: Clip, duration_ms: Millis) -> Bool {
     return earlier.start_ms == duration_ms - earlier.length_ms
   }
 
-  (earlier.start_ms - clip.start_ms).abs() <= earlier.length_ms / 3
+  (earlier.start_ms - clip.start_ms).abs() <= earlier.length_ms / 4
 }
 
 // Adds whatever anchors a clip's transcript can be trusted for.
