@@ -230,6 +230,18 @@ test "a passage that's quoted in the introduction or the credits doesn't mislead
   }
 }
 
+test "a title that's announced again on the second disc doesn't hide the first" {
+  var studio = Studio.new(story(0, 9000))
+  studio.error_rate = 0.0
+  studio.read(0, 3000)
+  studio.announce(story(0, 12) + story(1, 30))
+  studio.read(3000, 9000)
+  var finder = studio.finder()
+  for word in [3005, 2995, 1500, 100] {
+    expect locate(edit studio, edit finder, word).ending is :found
+  }
+}
+
 test "the first and last pages are found when the preface and the index aren't read" {
   var studio = Studio.new(story(0, 9000))
   studio.read(1500, 7000)
