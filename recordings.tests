@@ -112,6 +112,40 @@ test "the last words of an interlude aren't taken for the book's" {
   expect_no_range_misses(studio, [(25, 20_766)])
 }
 
+type QuotedWords = Int where 8 <= it <= 100
+
+// Asks a new finder for a word, and checks the anchors that this leaves it with.
+fn expect_right_anchors(take studio: Studio, word: Size, clip_ms: ClipLength) {
+  var finder = studio.finder()
+  _ = with Transcriber = edit studio {
+    finder.locate(word, Allowance { total_ms: 300_000, clip_ms })
+  }
+
+  for anchor in finder.trusted_anchors() {
+    expect studio.true_ms.get(anchor.word) is some(true_ms)
+      and (anchor.time_ms - true_ms).abs() <= 1000
+  }
+}
+
+test "words from either end of the book are no anchors where they're read again between chapters" (
+  seed: Seed,
+  quoted: QuotedWords,
+  is_from_start: Bool,
+  percent: Percent,
+  clip_ms: ClipLength,
+) {
+  var studio = Studio.new(story(seed, 9000), seed)
+  studio.has_lucky_mistakes = false
+  next_chapter = 2000 + 50 * percent
+  from = if is_from_start { 0 } else { 9000 - quoted }
+  studio.read(0, next_chapter)
+  studio.play_music(3000)
+  studio.quote(from, from + quoted)
+  studio.play_music(3000)
+  studio.read(next_chapter, 9000)
+  expect_right_anchors(studio, next_chapter, clip_ms)
+}
+
 type Unread = Int where 0 <= it <= 150
 
 test "a search of a steady reading doesn't give up on a word that it hasn't listened to" (
