@@ -43,8 +43,9 @@
   enough silence for them to have been that copy.
 - A transcript's times are taken to be right within a second. A match that disagrees with a trusted
   anchor by more is dropped, and the anchor stays.
-- A match that could only be reached by skipping text may be a quotation. It's trusted once an anchor
-  nearby is in step with it, or another clip three minutes away is (a quarter of a short recording).
+- A match may be a quotation if it could only be reached by skipping text, or if the text on just one
+  side of it would take twice its time and three minutes more. It's trusted once an anchor nearby is
+  in step with it, or another clip three minutes away is (a quarter of a short recording).
 - Text that the narrator leaves out gives an estimate of where it would have been. A gap of under 8
   words can't be told from mishearing, and is confirmed.
 - A search gives up when it has run out of promising clips, even with allowance left. It looks for

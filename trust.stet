@@ -1,9 +1,10 @@
 // Decides whether a match is the book being read in order, or only a quotation from it.
 //
 // An introduction may quote a later chapter, and that clip fits just one passage. As an anchor it
-// would squeeze every earlier page into the introduction, for good. But a match that's too far into
-// the book for its time may also follow a preface that wasn't read. The difference is that the real
-// reading carries on, so such a match needs a *witness*: another one, minutes away and in step.
+// would squeeze every earlier page into the introduction, for good, and a title that's announced on
+// every disc does as much harm. But a match that's out of place may also follow a preface that
+// wasn't read, or an interlude. The difference is that the real reading carries on, so such a match
+// needs a *witness*: another one, minutes away and in step.
 
 import ./anchors { Anchor, Anchors, Millis }
 import ./matching { Match }
@@ -25,24 +26,31 @@ const faster_factor = 1.5
 const slower_factor = 3.0
 const pause_ms = 3000.0
 
-// Text was left out if the narrator would have had to read this many times faster to cover it.
-// The spare words keep a hurried phrase between two close anchors from counting.
-const skipping_factor = 2.0
+// Whether the recording between two places has too little time for the book's text, or too much.
+type Stretch = rushed | steady | padded
+
+// It's steady unless the narrator would have had to read this many times faster or slower. The
+// spare words and time keep a hurried phrase or an announcement from counting.
+const unsteady_factor = 2.0
 const spare_words = 10
+const spare_ms = 180_000.0
 
 // `others` are the search's matches that haven't been trusted yet.
 pub fn judge(anchors: Anchors, found: Match, others: [Match]) -> Verdict {
   claim (result is :contradicted) == contradicts(found, anchors)
 
-  // **Witnesses.** A match that skips text is only trusted on the word of something trustworthy.
-  spec may_be_quoted = skips_before(anchors, found) or skips_after(anchors, found)
-  claim if result is :trusted and may_be_quoted { is_borne_out(found, anchors, others) }
+  // **Witnesses.** A match that may be a quotation is only trusted on the word of something else.
+  claim if result is :trusted and may_be_quoted(anchors, found) {
+    is_borne_out(found, anchors, others)
+  }
+
   claim if result is :doubtful {
-    may_be_quoted and every other in others { not is_witness(other, found, anchors) }
+    may_be_quoted(anchors, found)
+      and every other in others { not is_witness(other, found, anchors) }
   }
 
   if not agrees(anchors, found) { return :contradicted }
-  if not skips_before(anchors, found) and not skips_after(anchors, found) { return :trusted }
+  if not may_be_quoted(anchors, found) { return :trusted }
 
   neighbors = [anchors.around(found.first().word).lower, anchors.around(found.last().word).upper]
   if neighbors.any(side => side is some(anchor) and is_in_step(found, anchor)) { return :trusted }
@@ -90,8 +98,8 @@ pub fn witness_times(anchors: Anchors, found: Match, length_ms: Millis) -> List<
   var times = List<Millis>()
   if step_ms < upper.time_ms - from_ms { times.push(from_ms + step_ms) }
   if step_ms < from_ms - lower.time_ms { times.push(from_ms - step_ms) }
-  if not skips_before(anchors, found) { times.reverse() }
-  times
+  (before, after) = stretches_around(anchors, found)
+  if before is :rushed or after is :steady { times } else { times.reversed() }
 }
 
 // A short recording has no room for a witness that's minutes away.
@@ -105,19 +113,23 @@ fn agrees(anchors: Anchors, found: Match) -> Bool {
   found.anchors.all(anchor => anchors.range_of(anchor.word).has(anchor.time_ms))
 }
 
-fn skips_before(anchors: Anchors, found: Match) -> Bool {
+// Padding on just one side means that the text on the other may be squeezed to make room for it.
+fn may_be_quoted(anchors: Anchors, found: Match) -> Bool {
+  stretches_around(anchors, found) is not (:steady, :steady) | (:padded, :padded)
+}
+
+fn stretches_around(anchors: Anchors, found: Match) -> (Stretch, Stretch) {
   (lower, _) = anchors.limits_of(found.first().word)
-  skips_text(lower, found.first(), own_pace(found))
-}
-
-fn skips_after(anchors: Anchors, found: Match) -> Bool {
   (_, upper) = anchors.limits_of(found.last().word)
-  skips_text(found.last(), upper, own_pace(found))
+  word_ms = own_pace(found)
+  (stretch_between(lower, found.first(), word_ms), stretch_between(found.last(), upper, word_ms))
 }
 
-fn skips_text(from: Anchor, to: Anchor, word_ms: F64) -> Bool {
-  F64(to.word - from.word - spare_words) * word_ms
-    > skipping_factor * F64(to.time_ms - from.time_ms)
+fn stretch_between(from: Anchor, to: Anchor, word_ms: F64) -> Stretch {
+  words = to.word - from.word
+  taken_ms = F64(to.time_ms - from.time_ms)
+  if F64(words - spare_words) * word_ms > unsteady_factor * taken_ms { return :rushed }
+  if taken_ms - spare_ms > unsteady_factor * F64(words) * word_ms { :padded } else { :steady }
 }
 
 fn is_in_step(found: Match, witness: Anchor) -> Bool {

@@ -28,6 +28,21 @@ test "text is taken to be skipped past twice the pace and ten words more, on eit
   expect judge(anchors, match_at(5960, 2_988_400), []) is :doubtful
 }
 
+test "a match is doubted if just one side takes twice its time and three minutes more" {
+  anchors = an_hour_with([])
+  expect judge(anchors, match_at(500, 580_000), []) is :trusted
+  expect judge(anchors, match_at(500, 580_001), []) is :doubtful
+
+  // These end 500 words before the book does.
+  expect judge(anchors, match_at(8471, 3_008_400), []) is :trusted
+  expect judge(anchors, match_at(8471, 3_008_399), []) is :doubtful
+}
+
+test "a match between two interludes needs no witness, since it squeezes nothing" {
+  anchors = an_hour_with([match_at(4000, 1_000_000), match_at(4100, 2_000_000)])
+  expect judge(anchors, match_at(4050, 1_500_000), []) is :trusted
+}
+
 test "a match on the wrong side of an anchor is contradicted" {
   anchors = an_hour_with([match_at(4000, 1_600_000)])
   expect judge(anchors, match_at(3900, 1_700_000), []) is :contradicted
