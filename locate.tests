@@ -230,6 +230,15 @@ test "a passage that's quoted in the introduction or the credits doesn't mislead
   }
 }
 
+test "an introduction that opens with the book's first lines isn't taken for the first page" {
+  var studio = Studio.new(story(0, 9000))
+  studio.quote(0, 40)
+  studio.talk(1000)
+  studio.read(0, 9000)
+  var finder = studio.finder()
+  expect locate(edit studio, edit finder, 10).ending is :found
+}
+
 test "a title that's announced again on the second disc doesn't hide the first" {
   var studio = Studio.new(story(0, 9000))
   studio.error_rate = 0.0
