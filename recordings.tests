@@ -146,6 +146,28 @@ test "words from either end of the book are no anchors where they're read again 
   expect_right_anchors(studio, next_chapter, clip_ms)
 }
 
+test "a quotation in an introduction or an afterword is no anchor, if the reading is minutes away" (
+  seed: Seed,
+  quoted: QuotedWords,
+  talk: Words,
+  percent: Percent,
+  clip_ms: ClipLength,
+) {
+  var studio = Studio.new(story(seed, 9000), seed)
+  studio.has_lucky_mistakes = false
+  depth = 5 * percent
+  studio.talk(talk)
+  studio.quote(depth, depth + quoted)
+  studio.talk(1000)
+  studio.read(0, 9000)
+  studio.talk(1000)
+  studio.quote(9000 - depth - quoted, 9000 - depth)
+  studio.talk(talk)
+
+  // The first guess for these is near a quotation.
+  expect_right_anchors(studio, each(talk, 8999 - talk), clip_ms)
+}
+
 type Unread = Int where 0 <= it <= 150
 
 test "a search of a steady reading doesn't give up on a word that it hasn't listened to" (
