@@ -46,6 +46,9 @@
 - A match may be a quotation if it could only be reached by skipping text, or if the text on just one
   side of it would take twice its time and three minutes more. It's trusted once an anchor nearby is
   in step with it, or another clip three minutes away is (a quarter of a short recording).
+- In a recording of half an hour or more, that also goes for a match in the first or last tenth (half
+  an hour at most), unless there's an anchor nearer to that end. So a first request there takes two
+  clips or more.
 - Text that the narrator leaves out gives an estimate of where it would have been. A gap of under 8
   words can't be told from mishearing, and is confirmed.
 - A search gives up when it has run out of promising clips, even with allowance left. It looks for

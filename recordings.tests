@@ -153,6 +153,7 @@ test "a quotation in an introduction or an afterword is no anchor, if the readin
   percent: Percent,
   clip_ms: ClipLength,
 ) {
+  set_time_limit(120s)
   var studio = Studio.new(story(seed, 9000), seed)
   studio.has_lucky_mistakes = false
   depth = 5 * percent

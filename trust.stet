@@ -115,7 +115,25 @@ fn agrees(anchors: Anchors, found: Match) -> Bool {
 
 // Padding on just one side means that the text on the other may be squeezed to make room for it.
 fn may_be_quoted(anchors: Anchors, found: Match) -> Bool {
-  stretches_around(anchors, found) is not (:steady, :steady) | (:padded, :padded)
+  may_be_outside_reading(anchors, found)
+    or stretches_around(anchors, found) is not (:steady, :steady) | (:padded, :padded)
+}
+
+// An introduction or an afterword is taken to last up to a tenth of the recording, and this at
+// most.
+const longest_introduction_ms = 1_800_000
+
+// An introduction may quote the first pages just when they could have been reached. So near either
+// end, it takes an anchor further out to show that this is the reading.
+fn may_be_outside_reading(anchors: Anchors, found: Match) -> Bool {
+  edge_ms = min(anchors.duration_ms / 10, longest_introduction_ms)
+
+  // A witness couldn't tell so short an introduction from the reading.
+  if edge_ms < longest_quotation_ms { return false }
+
+  (first, last) = (found.first(), found.last())
+  (first.time_ms < edge_ms and anchors.around(first.word).lower is none)
+    or (anchors.duration_ms - last.time_ms < edge_ms and anchors.around(last.word).upper is none)
 }
 
 fn stretches_around(anchors: Anchors, found: Match) -> (Stretch, Stretch) {

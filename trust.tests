@@ -38,6 +38,18 @@ test "a match is doubted if just one side takes twice its time and three minutes
   expect judge(anchors, match_at(8471, 3_008_399), []) is :doubtful
 }
 
+test "a match in the first or last tenth is doubted, unless there's an anchor further out" {
+  anchors = an_hour_with([])
+  expect judge(anchors, match_at(900, 360_000), []) is :trusted
+  expect judge(anchors, match_at(900, 359_999), []) is :doubtful
+  expect judge(anchors, match_at(8071, 3_228_400), []) is :trusted
+  expect judge(anchors, match_at(8071, 3_228_401), []) is :doubtful
+
+  ends = an_hour_with([match_at(0, 0), match_at(8970, 3_588_000)])
+  expect judge(ends, match_at(900, 359_999), []) is :trusted
+  expect judge(ends, match_at(8071, 3_228_401), []) is :trusted
+}
+
 test "a match between two interludes needs no witness, since it squeezes nothing" {
   anchors = an_hour_with([match_at(4000, 1_000_000), match_at(4100, 2_000_000)])
   expect judge(anchors, match_at(4050, 1_500_000), []) is :trusted
