@@ -18,6 +18,10 @@ test "two words that are too close to have been said get no time" {
   expect times_of([("a", 0), ("b", 50)]) == [7000, 7050]
 }
 
+test "a space or a comma that has a time of its own doesn't spoil a word's" {
+  expect times_of([("a", 0), (",", 300), ("b", 300), (" ", 580), ("c", 600)]) == [7000, 7300, 7600]
+}
+
 test "more words than anyone could say are no transcript at all" {
   expect times_of([("a ".repeat(20), 0)]).size == 20
   expect times_of([("a ".repeat(21), 0)]).is_empty()
