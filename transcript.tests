@@ -22,6 +22,24 @@ test "a space or a comma that has a time of its own doesn't spoil a word's" {
   expect times_of([("a", 0), (",", 300), ("b", 300), (" ", 580), ("c", 600)]) == [7000, 7300, 7600]
 }
 
+type Offset = Int where -100 <= it <= 1100
+type Piece = word(Offset) | punctuation(Offset)
+
+test "only a transcript's words count, whatever comes between them" (pieces: [Piece; 8]) {
+  var all = List<(Str, Int)>(), words = List<(Str, Int)>()
+  for piece in pieces {
+    match piece {
+      :word(offset_ms) => {
+        all.push(("a", offset_ms))
+        words.push(("a", offset_ms))
+      }
+      :punctuation(offset_ms) => all.push((", ", offset_ms))
+    }
+  }
+
+  expect times_of(all) == times_of(words)
+}
+
 test "more words than anyone could say are no transcript at all" {
   expect times_of([("a ".repeat(20), 0)]).size == 20
   expect times_of([("a ".repeat(21), 0)]).is_empty()
