@@ -36,7 +36,7 @@
   would explain. Places up to five words apart are one passage, but a tie between them is refused.
 - Only words heard right in a run of three or more timed words become anchors. A word has no time if
   that's outside its clip, out of order or under 50 ms from a neighbor's, and a transcript of over 20
-  words a second is ignored.
+  words a second is ignored. Spaces and punctuation are no neighbors.
 - Words at either end of a run aren't anchored if the book has an unheard copy within three words
   beyond it, or if a pause cuts one or two of them off from the rest.
 - Words aren't anchored if the book has an unheard copy of them nearby, and the transcript has a long

@@ -37,7 +37,7 @@ pub fn Transcript.new(book: Book, clip: Clip, heard: [HeardWord]) -> Transcript 
 
     // Text such as "ferry-man" is several words of the book, and only the first has a time.
     for part, id in book.ids_of(word.text) {
-      is_timed = part == 0 and is_well_timed(heard, at, clip)
+      is_timed = part == 0 and is_well_timed(heard, at, book, clip)
       ids.push(id)
       times.push(if is_timed { clip.start_ms.checked_add(word.offset_ms) } else { none })
     }
@@ -56,15 +56,22 @@ pub spec fn was_said(id: WordId, time_ms: Int, book: Book, clip: Clip, heard: [H
   }
 }
 
-// Of two words that are too close for both to have been said, either may be the made-up one.
-fn is_well_timed(heard: [HeardWord], at: Size, clip: Clip) -> Bool {
+// Of two words that are too close for both to have been said, either may be the made-up one. Some
+// transcribers also list spaces and punctuation, which take no time to say.
+fn is_well_timed(heard: [HeardWord], at: Size, book: Book, clip: Clip) -> Bool {
   require at < heard.size
 
   offset_ms = heard[at].offset_ms
-  0 <= offset_ms < clip.length_ms
-    and (at == 0 or heard[at - 1].offset_ms <= offset_ms - shortest_word_ms)
-    and (at == heard.size - 1
-      or offset_ms <= heard[at + 1].offset_ms.saturating_sub(shortest_word_ms))
+  if not (0 <= offset_ms < clip.length_ms) { return false }
+
+  earlier = heard[..at].last_where(word => not book.ids_of(word.text).is_empty())
+  later = heard[at + 1..].first_where(word => not book.ids_of(word.text).is_empty())
+  if earlier is some(word) and word.offset_ms > offset_ms - shortest_word_ms { return false }
+  if later is some(word) and word.offset_ms.saturating_sub(shortest_word_ms) < offset_ms {
+    return false
+  }
+
+  true
 }
 
 // Returns a time from one word to the next that's long enough to be a pause for this speaker.
