@@ -11,6 +11,13 @@ test "accents, ligatures and soft hyphens don't count" {
   expect keys("Café cafe\u{301} ﬁne har\u{ad}bor Straße") == "cafe cafe fine harbor strasse"
 }
 
+test "vowel points and Turkish capitals don't count either" {
+  (printed, heard) =
+    each(("בְּרֵאשִׁית בָּרָא", "בראשית ברא"), ("ذَهَبَ الوَلَـدُ", "ذهب الولد"), ("IŞIK İçin", "ışık için"))
+
+  expect keys(printed) == keys(heard)
+}
+
 test "other scripts have words too" {
   expect keys("Война и мир") == "воина и мир"
   expect keys("हिन्दी भाषा") == "हिन्दी भाषा"
