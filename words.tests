@@ -18,6 +18,23 @@ test "vowel points and Turkish capitals don't count either" {
   expect keys(printed) == keys(heard)
 }
 
+// These blocks run from Latin through Greek, Cyrillic and Hebrew to Arabic.
+fn early_chars() -> List<Char> {
+  List.filled_by(0x700, code => Char.of(u32(code))).filter_map(char => char)
+}
+
+test "no letter's capital changes a word" {
+  for char in early_chars().filter(unicode.is_letter) {
+    expect keys(unicode.upper("a{char}a")) == keys("a{char}a")
+  }
+}
+
+test "no accent or point changes a word" {
+  for char in early_chars().filter(char => unicode.category(char) is :nonspacing_mark) {
+    expect keys("a{char}a") == "aa"
+  }
+}
+
 test "other scripts have words too" {
   expect keys("Война и мир") == "воина и мир"
   expect keys("हिन्दी भाषा") == "हिन्दी भाषा"
