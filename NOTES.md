@@ -24,9 +24,9 @@
 7. **No panics.** No book, request or transcript makes a call panic, which would close the finder.
 
 ## Other rules
-- Words are compared without case, accents or apostrophes, and a hyphen separates two words. Each
-  Chinese or Japanese character is a word, along with any voicing mark. "12" and "twelve" differ,
-  like any misheard word.
+- Words are compared without case, accents, Hebrew or Arabic vowel points, or apostrophes, and a
+  hyphen separates two words. Each Chinese or Japanese character is a word, along with any voicing
+  mark. "12" and "twelve" differ, like any misheard word.
 - A byte offset inside a word leads to the next word.
 - A clip is 5 to 60 seconds long, or the whole of a shorter recording. The last clip of a search may
   be cut down to what's left of the allowance, but under 5 seconds of it goes unspent.

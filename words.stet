@@ -55,10 +55,19 @@ fn simplify(spelling: Str) -> Text {
   if spelling.is_ascii() { return spelling.lower_ascii() }
 
   var key = ""
-  for char in unicode.fold_full(unicode.nfkd(spelling)).chars {
-    is_accent = char is '\u{300}'..='\u{36f}'
-    if not is_accent { key.push_char(char) }
+  for char in unicode.nfkd(spelling).chars {
+    if is_accent(char) or role(char) is :joiner { continue }
+
+    // Turkish has "I" as the capital of "ı", which folding doesn't know.
+    key.push_char(if char == 'ı' { 'i' } else { char })
   }
 
-  unicode.nfc(key)
+  unicode.nfc(unicode.fold_full(key))
+}
+
+// Writers may leave out the marks of Latin, Greek, Cyrillic, Hebrew and Arabic, and the stroke that
+// stretches an Arabic word. In the scripts of India and Japan, a mark is part of the spelling.
+fn is_accent(char: Char) -> Bool {
+  char == '\u{640}'
+    or (char is '\u{300}'..='\u{6ff}' and unicode.category(char) is :nonspacing_mark)
 }
