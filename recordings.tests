@@ -101,6 +101,16 @@ test "no range misses its word, whichever stretch of a repeated phrase isn't tra
   expect_no_range_misses(studio, [(50, clip_ms), (45, clip_ms), (55, clip_ms)])
 }
 
+test "a repeated phrase isn't misplaced in a clip that's full of pauses" {
+  phrase = story(-1, 4)
+  var studio = Studio.new(story(0, 100) + phrase + phrase + story(1, 100))
+  studio.error_rate = 0.0
+  studio.read(0, 101)
+  studio.mumble(101, 105)
+  studio.read(105, 208)
+  expect_no_range_misses(studio, [(50, 7428)])
+}
+
 test "a word that the transcriber adds isn't taken for the book's next" {
   studio = record(17, [:music(28), :talk(16), :unread(25), :refrain, :talk(22)])
   expect_no_range_misses(studio, [(19, 7818), (0, 5000)])
