@@ -113,7 +113,7 @@ fn solid_anchors(heard: Transcript, book: [WordId], pairs: [Pair]) -> List<Ancho
     anchors.extend(without_strays(timed, pause_ms))
   }
 
-  unsure = repeats.unsure_words(with_times(pairs, heard), book, pause_ms)
+  unsure = repeats.unsure_words(with_times(pairs, heard), book)
   anchors.filter(anchor => not unsure.has(anchor.word))
 }
 

@@ -10,11 +10,11 @@ import ./book { WordId }
 // A distance in words, which is negative toward the start of the book.
 type Shift = Int where -(1 << 57) <= it <= 1 << 57
 
-// `heard` has the words that were heard right, in the book's order.
-pub fn unsure_words(heard: [Anchor], book: [WordId], pause_ms: Int) -> Set<Size> {
-  // This is about twice the speaker's usual speed.
-  hurried_word_ms = max(pause_ms / 5, 1)
+// No phrase is read faster than this. A clip's own pace won't do, since it may be full of pauses.
+const hurried_word_ms = 125
 
+// `heard` has the words that were heard right, in the book's order.
+pub fn unsure_words(heard: [Anchor], book: [WordId]) -> Set<Size> {
   var unsure = Set<Size>()
   for at in 1..heard.size {
     (earlier, later) = (heard[at - 1], heard[at])

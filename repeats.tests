@@ -1,8 +1,8 @@
 // Each letter is a word of the book. `heard` has each word's position and its time in tenths of a
-// second, from a speaker who takes 300 ms a word.
+// second.
 fn unsure_in(book: Str, heard: [(Int, Int)]) -> List<Size> {
   anchors = heard.map(((word, tenths)) => Anchor { word, time_ms: 100 * tenths })
-  unsure_words(anchors, book.bytes.map(letter => Int(letter)), 750).keys().sorted()
+  unsure_words(anchors, book.bytes.map(letter => Int(letter))).keys().sorted()
 }
 
 test "a phrase is unsure if the hole beside it has room for the other copy" {
