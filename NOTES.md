@@ -1,6 +1,20 @@
 # Notes
 
 ## Open questions about the spec
+- **Is it worth more audio to be safer from recaps and teasers?** A match is trusted by itself if
+  it's about where the pace puts it, away from the ends. In simulated books with a recap before each
+  chapter, nearly half got a wrong anchor within three requests, up to ten minutes off. Asking for a
+  witness to every match cut that to an eighth, and three minutes, for 28% more audio in all books.
+  Neither stops a teaser from the first 300 words, just before the reading, from being confirmed.
+- **May a wrong anchor be taken back?** Never, for now, so the true matches that it contradicts are
+  refused until the server makes a new finder. Letting them outvote it would weaken rule 6.
+- **Should clips that gave no anchor be remembered?** They aren't, nor are doubtful matches. So an
+  allowance that's too small to get past an introduction, or to reach a witness, pays for the same
+  clips on every request. Remembering them would deny a misheard clip its second chance.
+- **Are abridged recordings to be supported?** Cuts of whole chapters are. With a cut every hundred
+  words or so, no two matches are in step, and most requests get an estimate.
+- **Which languages are to be supported?** Thai, Lao, Khmer and Burmese aren't: a phrase without
+  spaces counts as one word, and matches no transcript. Splitting it would renumber the words.
 - **Does "two passages" mean anywhere in the book, or only between the nearest anchors?** It's
   taken to mean anywhere, which is the safer reading. So a place deep inside a refrain stays an
   estimate, even where the anchors around it leave only one of its copies.
@@ -9,7 +23,10 @@
 - **When is a position confirmed?** When its word is a trusted anchor, or lies between two that are
   at most 8 words and 5 seconds apart, since a transcriber may never get a certain name right.
 - **Should saved anchors say which text and word numbering they're for?** They don't, so `restore`
-  can't notice an edited text, or a change in how words are split. That's left to the server.
+  can't notice an edited text, or a change in how words are split. That's left to the server. With
+  500 words added at the front of a book, a restored finder confirmed a time three minutes off.
+- **Should an `Err` from the transcriber close the finder?** It does, and unsaved anchors are lost,
+  since that's how a call from Rust is aborted. A wrapper in Rust could turn it into `Unavailable`.
 
 ## Rules that must always hold
 1. **Order.** Trusted anchors always increase in both word position and time.

@@ -57,7 +57,9 @@ fn listen_from(finder: &mut Finder, byte_offset: usize) -> Result<(), stet::Erro
 - **Answer `Unavailable` when transcription fails.** An `Err` ends the call and closes the finder.
 
 On simulated four-hour recordings with 15% of the words misheard, a book's first request took about
-five clips, and later ones two. In a book of 600,000 words, matching a clip takes about 70 ms.
+five clips, and later ones two, or one more near either end. Allow for at least a dozen: a search
+that finds no anchor starts from the same clips next time. In a book of 600,000 words, matching a
+clip takes about 70 ms.
 
 ## What's proved
 These hold for every book, every request and whatever a transcriber answers.
@@ -65,6 +67,7 @@ These hold for every book, every request and whatever a transcriber answers.
 - **No coin tosses.** Each anchor that `locate` adds is from a clip that it heard in that call, and
   that fits one place better than every other place in the book. "Fits" is the alignment score in
   fit.stet. Apart from any score, a clip whose words are in the book twice, exactly, never matches.
+  That's about the clip as a whole: leaving out a phrase that fits twice within it is only tested.
   Only `restore` adds anchors otherwise, and it can check just their order and bounds.
 - **No invented anchors.** The transcriber said each such anchor's word at that very time, inside the
   clip. The word is within two clips' worth of words of where the matched place puts it.
@@ -94,20 +97,28 @@ true to the recording. So these are only tested:
 - Splitting text into words, and finding the word at a byte offset.
 - Which of a matched clip's words become anchors, and which of a transcript's times are believed.
 - The guesses, the choice of clips, and where a time falls between two anchors.
-- Telling a quotation from the reading: what counts as skipped text or as in step, and that a
-  doubtful match waits for its witness.
+- Telling a quotation from the reading: which matches are doubted, what counts as in step, and that
+  a doubtful match waits for its witness.
+- That a search gives up by itself, well before a large allowance is spent.
 
-The tests use simulated recordings with introductions, teasers, interludes, refrains and unread text,
-and a transcriber that lies. Generated recordings check the range of every word that's read, and one
-test checks how often searches succeed and what they cost. None uses real speech recognition.
+The tests use simulated recordings with introductions, teasers, interludes, refrains, repeated titles
+and unread text, and a transcriber that lies or drops whole phrases. Generated recordings check the
+range of every word that's read, and two tests check how often searches succeed and what they cost.
+None uses real speech recognition.
 
 A range is only as right as the anchors, and a wrong one stays until you make a new finder. These can
 plant one:
-- Text that's read out of its order, at a time when it could well have been reached, or for three
-  minutes.
+- Text that's read out of its order: a teaser from the first pages just before the reading begins, a
+  recap in the middle of the book, or a quotation that lasts three minutes. Two quotations that are
+  in step can also vouch for each other. NOTES.md asks what to do about these.
 - A mistake in a transcript that happens to be the book's next word, or an announcement that shares
   three words with the text beside it. With 15% of words misheard, 1 of 15,000 simulated recordings
-  got an anchor that was over a second off. The generated test leaves that kind of mistake out.
+  got an anchor that was over a second off. The generated tests leave that kind of mistake out.
+- A repeated phrase that's partly dropped, among other mistakes. That put an anchor up to five
+  seconds off in 8 of 20,000 simulated repeats. The generated repeats have no misheard words.
+
+No word is confirmed in Thai, or in other scripts without spaces apart from Chinese and Japanese, and
+few are in an abridgment that has a cut every page.
 
 ## Where things are
 | File | What it does |
@@ -115,6 +126,6 @@ plant one:
 | findmypage.stet | The calls that Rust sees, and the loop that spends the allowance |
 | search.stet, pace.stet | Choose the next clip |
 | words.stet, book.stet, transcript.stet | Turn the book and the transcripts into comparable words |
-| fit.stet, matching.stet, repeats.stet | Find the one passage that a clip fits, and the words that can anchor it |
+| fit.stet, matching.stet, repeats.stet | Find the one passage that a clip fits, and its anchors |
 | trust.stet, anchors.stet | Decide which matches to keep, and keep them in order |
 | hosts/rust/ | The caller and its tests |
