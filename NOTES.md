@@ -1,39 +1,20 @@
 # Notes
 
 ## Open questions about the spec
-- **Is it worth more audio to be safer from recaps and teasers?** A match is trusted by itself if
-  it's about where the pace puts it, away from the ends. In simulated books with a recap before each
-  chapter, nearly half got a wrong anchor within three requests, up to ten minutes off. Asking for a
-  witness to every match cut that to an eighth, and three minutes, for 28% more audio in all books.
-  Neither stops a teaser from the first 300 words, just before the reading, from being confirmed.
-- **May a wrong anchor be taken back?** Never, for now, so the true matches that it contradicts are
-  refused until the server makes a new finder. Letting them outvote it would weaken rule 6.
 - **Should clips that gave no anchor be remembered?** They aren't, nor are doubtful matches. So an
   allowance that's too small to get past an introduction, or to reach a witness, pays for the same
   clips on every request. Remembering them would deny a misheard clip its second chance.
-- **Are abridged recordings to be supported?** Cuts of whole chapters are. With a cut every hundred
-  words or so, no two matches are in step, and most requests get an estimate.
-- **Which languages are to be supported?** Thai, Lao, Khmer and Burmese aren't: a phrase without
-  spaces counts as one word, and matches no transcript. Splitting it would renumber the words.
-- **Does "two passages" mean anywhere in the book, or only between the nearest anchors?** It's
-  taken to mean anywhere, which is the safer reading. So a place deep inside a refrain stays an
-  estimate, even where the anchors around it leave only one of its copies.
-- **Is the allowance for one request or for a whole book?** It's for one request. Each answer says
-  how much audio was requested, so that a server can keep a longer budget of its own.
-- **When is a position confirmed?** When its word is a trusted anchor, or lies between two that are
-  at most 8 words and 5 seconds apart, since a transcriber may never get a certain name right.
 - **Should saved anchors say which text and word numbering they're for?** They don't, so `restore`
   can't notice an edited text, or a change in how words are split. That's left to the server. With
   500 words added at the front of a book, a restored finder confirmed a time three minutes off.
-- **Should an `Err` from the transcriber close the finder?** It does, and unsaved anchors are lost,
-  since that's how a call from Rust is aborted. A wrapper in Rust could turn it into `Unavailable`.
 
 ## Rules that must always hold
 1. **Order.** Trusted anchors always increase in both word position and time.
 2. **No coin tosses.** A clip that fits two passages equally well never becomes an anchor. Every
    anchor that a search adds is a word that was heard, at that time, in a clip that matched.
 3. **Allowance.** The total audio requested stays within the allowance.
-4. **Honest labels.** A position that hasn't been confirmed is labeled an estimate.
+4. **Honest labels.** A position is confirmed when its word is a trusted anchor, or lies between two
+   that are at most 8 words and 5 seconds apart. Any other is labeled an estimate.
 5. **Honest ranges.** The time is inside its range, and the range is inside the recording and only
    as narrow as the trusted anchors make it. A word that's an anchor gets that anchor's time.
 6. **Memory.** An anchor is never lost, and a place that has been confirmed costs nothing to find
@@ -41,6 +22,9 @@
 7. **No panics.** No book, request or transcript makes a call panic, which would close the finder.
 
 ## Other rules
+- "Two passages" means anywhere in the book, and not just between the nearest anchors. So a place
+  deep inside a refrain stays an estimate, even where the anchors leave only one of its copies.
+- The allowance is for one request. A server can keep a longer budget from what each answer reports.
 - Words are compared without case, accents, Hebrew or Arabic vowel points, or apostrophes, and a
   hyphen separates two words. Each Chinese or Japanese character is a word, along with any voicing
   mark. "12" and "twelve" differ, like any misheard word.
@@ -60,6 +44,8 @@
   enough silence for them to have been that copy.
 - A transcript's times are taken to be right within a second. A match that disagrees with a trusted
   anchor by more is dropped, and the anchor stays.
+- A match is trusted with no witness if it's about where the pace puts it, away from the ends. Asking
+  for a witness to every match would cost about 30% more audio, and leave as many wrong ranges.
 - A match may be a quotation if it could only be reached by skipping text, or if the text on just one
   side of it would take twice its time and three minutes more. It's trusted once an anchor nearby is
   in step with it, or another clip three minutes away is (a quarter of a short recording).

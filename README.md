@@ -106,11 +106,12 @@ and unread text, and a transcriber that lies or drops whole phrases. Generated r
 range of every word that's read, and two tests check how often searches succeed and what they cost.
 None uses real speech recognition.
 
-A range is only as right as the anchors, and a wrong one stays until you make a new finder. These can
-plant one:
+## Limits
+A range is only as right as the anchors, and an anchor is never taken back. True matches that a wrong
+one contradicts are refused, and the remedy is a new finder. These can plant one:
 - Text that's read out of its order: a teaser from the first pages just before the reading begins, a
   recap in the middle of the book, or a quotation that lasts three minutes. Two quotations that are
-  in step can also vouch for each other. NOTES.md asks what to do about these.
+  in step can also vouch for each other.
 - A mistake in a transcript that happens to be the book's next word, or an announcement that shares
   three words with the text beside it. With 15% of words misheard, 1 of 15,000 simulated recordings
   got an anchor that was over a second off. The generated tests leave that kind of mistake out.
@@ -118,7 +119,9 @@ plant one:
   seconds off in 8 of 20,000 simulated repeats. The generated repeats have no misheard words.
 
 No word is confirmed in Thai, or in other scripts without spaces apart from Chinese and Japanese, and
-few are in an abridgment that has a cut every page.
+few are in an abridgment that has a cut every page. Cuts of whole chapters do no harm.
+
+An `Err` from the transcriber closes the finder, and loses whatever wasn't saved.
 
 ## Where things are
 | File | What it does |
