@@ -97,3 +97,26 @@ pub Studio is Transcriber {
     :heard(heard)
   }
 }
+
+// A book of 90,000 different words.
+pub fn long_book() -> List<Text> { List.filled_by(90_000, at => "w{at}") }
+
+// Reads the long book at one word every 400 ms, and is transcribed exactly. The talk before it isn't
+// in the book, and the words before `first_word` aren't read.
+pub data Metronome { talk_ms: Size = 0, first_word: Size = 0 }
+
+pub fn Metronome.duration_ms(self) -> Int { @talk_ms + 400 * (90_000 - @first_word) }
+
+pub fn Metronome.finder(self) -> Finder { Finder.new(long_book().join(" "), @duration_ms()) }
+
+pub Metronome is Transcriber {
+  fn transcribe(self, clip: Clip) -> Transcriber.transcribe {
+    var heard = List<HeardWord>()
+    for time_ms in clip.start_ms.round_up(400)..clip.start_ms + clip.length_ms by 400 {
+      text = if time_ms < @talk_ms { "talk" } else { "w{@first_word + (time_ms - @talk_ms) / 400}" }
+      heard.push(HeardWord { text, offset_ms: time_ms - clip.start_ms })
+    }
+
+    :heard(heard)
+  }
+}

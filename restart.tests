@@ -1,0 +1,47 @@
+// What a finder saves is restored for its own words and recording, and for no others.
+
+import ./findmypage { Allowance, Finder, Transcriber }
+import ./studio { Metronome, long_book }
+
+const plenty = Allowance { total_ms: 300_000 }
+
+with Transcriber = Metronome {}
+
+fn after_word_45_000() -> Finder {
+  var finder = Metronome {}.finder()
+  expect finder.locate(45_000, plenty).ending is :found
+  finder
+}
+
+type Correction = new_preface | replaced_word | swapped_words
+
+fn corrected_text(correction: Correction) -> Text {
+  var words = long_book()
+  match correction {
+    :new_preface => words = List.filled_by(500, at => "p{at}") + words
+    :replaced_word => words[70_000] = "other"
+    :swapped_words => words.swap(70_000, 70_001)
+  }
+
+  words.join(" ")
+}
+
+test "a corrected text is refused, whatever the recording's length" {
+  saved = after_word_45_000().trusted_anchors()
+  text = corrected_text(each(Correction.all))
+  expect Finder.restore(text, each(36_000_000, 36_060_000), saved) fails _
+}
+
+test "a recording of another length is refused" {
+  saved = after_word_45_000().trusted_anchors()
+  expect Finder.restore(long_book().join(" "), 36_060_000, saved) fails _
+}
+
+test "capitals, line endings and commas don't make it another text" {
+  saved = after_word_45_000().trusted_anchors()
+  lines = long_book().chunks(10).map(line => line.join(", ").upper_ascii())
+  var finder = Finder.restore(lines.join(",\r\n"), 36_000_000, saved)
+  answer = finder.locate(45_000, plenty)
+  expect answer.position is :confirmed(timing) and timing.time_ms == 18_000_000
+  expect answer.requested_ms == 0
+}
