@@ -45,3 +45,34 @@ test "capitals, line endings and commas don't make it another text" {
   expect answer.position is :confirmed(timing) and timing.time_ms == 18_000_000
   expect answer.requested_ms == 0
 }
+
+// With so few words, two texts are often the same, or differ only in order or in where words split.
+type Word = a | b | ab | ba
+type Words = List<Word> where 1 <= it.size <= 3
+type Spelling = plain | capitals | punctuated
+type Length = Int where 9000 <= it <= 9001
+
+fn text_of(words: [Word], spelling: Spelling) -> Text {
+  text = words.map(word => "{word.name}").join(" ")
+  match spelling {
+    :plain => text
+    :capitals => text.upper_ascii()
+    :punctuated => "“{text.replace(" ", ",\r\n")}!”"
+  }
+}
+
+test "what's saved is restored just when the words and the length are the same" (
+  words: Words,
+  other_words: Words,
+  spelling: Spelling,
+  length_ms: Length,
+) {
+  saved = Finder.new(text_of(words, :plain), 9000).trusted_anchors()
+  new_words = each(words, other_words, words.reversed())
+  text = text_of(new_words, spelling)
+  if new_words != words or length_ms != 9000 {
+    expect Finder.restore(text, length_ms, saved) fails _
+  } else {
+    expect Finder.restore(text, length_ms, saved) succeeds
+  }
+}
