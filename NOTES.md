@@ -4,9 +4,6 @@
 - **Should clips that gave no anchor be remembered?** They aren't, nor are doubtful matches. So an
   allowance that's too small to get past an introduction, or to reach a witness, pays for the same
   clips on every request. Remembering them would deny a misheard clip its second chance.
-- **Should saved anchors say which text and word numbering they're for?** They don't, so `restore`
-  can't notice an edited text, or a change in how words are split. That's left to the server. With
-  500 words added at the front of a book, a restored finder confirmed a time three minutes off.
 
 ## Rules that must always hold
 1. **Order.** Trusted anchors always increase in both word position and time.
@@ -19,7 +16,9 @@
    as narrow as the trusted anchors make it. A word that's an anchor gets that anchor's time.
 6. **Memory.** An anchor is never lost, and a place that has been confirmed costs nothing to find
    again. Saving and restoring a finder's anchors changes none of its answers.
-7. **No panics.** No book, request or transcript makes a call panic, which would close the finder.
+7. **The same book.** What was saved is never restored for other words, or for a recording of another
+   length.
+8. **No panics.** No book, request or transcript makes a call panic, which would close the finder.
 
 ## Other rules
 - "Two passages" means anywhere in the book, and not just between the nearest anchors. So a place

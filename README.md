@@ -51,9 +51,12 @@ fn listen_from(finder: &mut Finder, byte_offset: usize) -> Result<(), stet::Erro
   `Mutex`, for all members to share. `locate` blocks, so an async server calls it on a blocking thread.
 - An answer also says how much audio was requested, and why the search ended.
 - `recall(word)` answers from the anchors alone, at no cost.
-- To keep the anchors over a restart, save `trusted_anchors()`, and pass them to `Finder::restore`
-  with the same text and recording. Anchors are word positions, so drop the saved ones if an update
-  changes how that text is split into words.
+- Over a restart, store what `save()` returns, and pass it to `Finder::restore` with the text and the
+  recording's length. It's plain data, and a crate that's built with `--serde` can serialize it.
+- `restore` fails with `OtherText` if the words or their numbering differ, or else `OtherRecording` if
+  the length does. Make a new finder then. Case, punctuation and line endings may differ, so long as
+  the text gives the same words in the same order.
+- `trusted_anchors()` lists the anchors. Such lists, which earlier versions saved, can't be restored.
 - **Answer `Unavailable` when transcription fails.** An `Err` ends the call and closes the finder.
 
 On simulated four-hour recordings with 15% of the words misheard, a book's first request took about
@@ -85,8 +88,10 @@ These hold for every book, every request and whatever a transcriber answers.
   end. A confirmed range is at most 7 seconds wide. So *if* the book is read in order and the anchors
   are right within a second, no range misses its word, and a confirmed time is at most 6 seconds off.
 - **Memory.** A call that returns has lost no anchor, and a search for a confirmed word requests
-  nothing. `trusted_anchors` returns them all. Restoring those with the same text and duration always
-  succeeds, and gives an identical finder.
+  nothing. `trusted_anchors` returns them all. Restoring what `save` gave, with the same text and
+  duration, always succeeds, and gives an identical finder.
+- **The same book.** `restore` refuses another length, and a text whose fingerprint isn't the saved
+  one. It says which, and says the text if both differ.
 - **No panics.** No index, sum or contract can fail. That leaves running out of memory, and an `Err`
   from the transcriber. An argument outside its type, such as a negative allowance, is refused at
   run time.
@@ -95,6 +100,7 @@ These hold for every book, every request and whatever a transcriber answers.
 The proofs start from a text's words, and don't say that a search finds any anchor or that one is
 true to the recording. So these are only tested:
 - Splitting text into words, and finding the word at a byte offset.
+- That the fingerprint, a SHA-256 of the words, changes just when the words or their order do.
 - Which of a matched clip's words become anchors, and which of a transcript's times are believed.
 - The guesses, the choice of clips, and where a time falls between two anchors.
 - Telling a quotation from the reading: which matches are doubted, what counts as in step, and that
@@ -120,6 +126,8 @@ one contradicts are refused, and the remedy is a new finder. These can plant one
 
 No word is confirmed in Thai, or in other scripts without spaces apart from Chinese and Japanese, and
 few are in an abridgment that has a cut every page. Cuts of whole chapters do no harm.
+
+`restore` can't notice another recording of just the same length.
 
 An `Err` from the transcriber closes the finder, and loses whatever wasn't saved.
 

@@ -1,5 +1,6 @@
 // Holds a book's words as numbers, which are quick to compare.
 
+import sha256 { Sha256 }
 import ./words
 
 // Two words have the same id if they have the same key.
@@ -8,22 +9,32 @@ pub type WordId = Int
 // The id of every word that isn't in the book.
 const unknown_word: WordId = -1
 
+// A hash of a book's keys, in order.
+pub type Fingerprint = [u8; 32]
+
+// No key has this byte, since it isn't UTF-8. It keeps "a part" from being hashed as "apart".
+const end_of_key: [u8; 1] = [0xff]
+
 pub type Book {
   pub readonly ids: List<WordId>,
+  pub readonly fingerprint: Fingerprint,
   starts: List<Size>,
   vocabulary: Map<Text, WordId>,
   text_size: Size,
 }
 
 pub fn Book.new(text: Str) -> Book {
-  var book = Book { ids: [], starts: [], vocabulary: Map(), text_size: text.size }
+  var ids = List<WordId>(), starts = List<Size>(), vocabulary = Map<Text, WordId>()
+  var hash = Sha256.new()
   for word in words.split(text) {
-    next_id = book.vocabulary.size
-    book.ids.push(book.vocabulary.get_or_insert(word.key, next_id))
-    book.starts.push(word.start)
+    next_id = vocabulary.size
+    ids.push(vocabulary.get_or_insert(word.key, next_id))
+    starts.push(word.start)
+    hash.add(word.key)
+    hash.add(end_of_key)
   }
 
-  book
+  Book { ids, fingerprint: hash.digest(), starts, vocabulary, text_size: text.size }
 }
 
 // Returns an id for each word of some other text, such as a transcript's.

@@ -4,7 +4,7 @@
 must not panic
 
 import ./anchors { Anchor, Anchors, Millis }
-import ./book { Book }
+import ./book { Book, Fingerprint }
 import ./pace
 import ./matching { Match }
 import ./search { Search, offers, offers_hold_for_fewer }
@@ -23,7 +23,13 @@ claim never uses Transcriber.transcribe except [Finder.locate]
 // **No coin tosses.** No other call adds an anchor.
 claim never uses Anchors.add except [Finder.locate, Finder.restore]
 
-pub type Problem = no_words | no_audio | outside_book | bad_anchor(Size)
+pub type Problem =
+  | no_words
+  | no_audio
+  | outside_book
+  | other_text
+  | other_recording
+  | bad_anchor(Size)
 
 Problem is Shown {
   fn text(self) -> Text {
@@ -31,6 +37,8 @@ Problem is Shown {
       :no_words => "the book has no words"
       :no_audio => "the recording is empty"
       :outside_book => "that position is outside the book"
+      :other_text => "that was saved for another text"
+      :other_recording => "that was saved for a recording of another length"
       :bad_anchor(index) => "saved anchor {index} is out of order, or outside the book or recording"
     }
   }
@@ -58,6 +66,9 @@ pub type Ending = found | allowance_spent | transcriber_unavailable | no_clear_m
 // `requested_ms` counts every clip that was asked for, whether or not its transcript came.
 pub data Answer { position: Position, ending: Ending, requested_ms: Millis }
 
+// All that a finder has learned, and which words and length of recording it's for.
+pub data Saved { fingerprint: Fingerprint, duration_ms: Millis, anchors: List<Anchor> }
+
 // A book, and what's been learned about one recording of it.
 pub type Finder { book: Book, anchors: Anchors }
   claim @anchors.word_count == @book.ids.size and @book.ids.size > 0 and @anchors.duration_ms > 0
@@ -75,32 +86,52 @@ export fn Finder.new(text: Str, duration_ms: Millis) -> Finder fails Problem {
     result.is_for(Book.new(text), duration_ms) and result.anchors.all.is_empty()
   }
 
-  book = Book.new(text)
+  Finder.of(Book.new(text), duration_ms)
+}
+
+fn Finder.of(take book: Book, duration_ms: Millis) -> Finder fails Problem {
   if book.ids.is_empty() { fail :no_words }
   if duration_ms == 0 { fail :no_audio }
   Finder { anchors: Anchors.new(book.ids.size, duration_ms), book }
 }
 
-// Returns the trusted anchors in order, for the server to save.
+// Returns the trusted anchors in order. To keep them over a restart, use `save`.
 export fn Finder.trusted_anchors(self) -> List<Anchor> {
   claim result == @anchors.all
 
   @anchors.all
 }
 
-// Makes a finder that starts from saved anchors. They have to be from this very text and recording,
-// since only their order and their bounds can be checked.
-export fn Finder.restore(text: Str, duration_ms: Millis, saved: [Anchor]) -> Finder fails Problem {
-  claim succeeds == can_be_restored(saved, Book.new(text).ids.size, duration_ms)
+// Returns what the server has to store, to make this finder again with `restore`.
+export fn Finder.save(self) -> Saved {
+  Saved { fingerprint: @book.fingerprint, duration_ms: @anchors.duration_ms, anchors: @anchors.all }
+}
+
+// Makes the finder that was saved. The text has to give the same words in the same order, and the
+// recording has to be as long. Another recording of just that length can't be noticed.
+export fn Finder.restore(text: Str, duration_ms: Millis, saved: Saved) -> Finder fails Problem {
+  // **The same book.**
+  spec is_same_text = Book.new(text).fingerprint == saved.fingerprint
+  claim (fails :other_text) == not is_same_text
+  claim (fails :other_recording) == (is_same_text and duration_ms != saved.duration_ms)
+
+  claim succeeds
+    == (is_same_text
+      and duration_ms == saved.duration_ms
+      and can_be_restored(saved.anchors, Book.new(text).ids.size, duration_ms))
   claim if succeeds {
-    result.is_for(Book.new(text), duration_ms) and result.anchors.all == saved
+    result.is_for(Book.new(text), duration_ms) and result.save() == saved
   }
 
-  var finder = Finder.new(text, duration_ms)
-  for index, anchor in saved {
-    invariant finder.anchors.all == saved[..index]
+  book = Book.new(text)
+  if book.fingerprint != saved.fingerprint { fail :other_text }
+  if duration_ms != saved.duration_ms { fail :other_recording }
 
-    is_next = index == 0 or saved[index - 1].precedes(anchor)
+  var finder = Finder.of(book, duration_ms)
+  for index, anchor in saved.anchors {
+    invariant finder.anchors.all == saved.anchors[..index]
+
+    is_next = index == 0 or saved.anchors[index - 1].precedes(anchor)
     if not (is_next and finder.anchors.add(anchor)) { fail :bad_anchor(index) }
   }
 
@@ -119,9 +150,8 @@ spec fn can_be_restored(saved: [Anchor], word_count: Int, duration_ms: Int) -> B
 // **Memory.** What a finder gives to be saved can always be restored, and gives that very finder.
 pub proof fn a_restart_loses_nothing(finder: Finder, text: Str, duration_ms: Millis, word: Size) {
   require finder.is_for(Book.new(text), duration_ms), word < finder.word_count()
-  claim identical(Finder.restore(text, duration_ms, finder.trusted_anchors()), finder)
-  claim Finder.restore(text, duration_ms, finder.trusted_anchors()).recall(word)
-    == finder.recall(word)
+  claim identical(Finder.restore(text, duration_ms, finder.save()), finder)
+  claim Finder.restore(text, duration_ms, finder.save()).recall(word) == finder.recall(word)
 }
 
 export fn Finder.word_count(self) -> Size {

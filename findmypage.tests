@@ -15,9 +15,13 @@ test "before any audio, a position is an estimate that could be anywhere" {
   expect finder.recall(1) == :estimate(Timing { time_ms: 500, earliest_ms: 0, latest_ms: 2000 })
 }
 
+fn restore_with(text: Str, anchors: [Anchor]) -> Finder {
+  Finder.restore(text, 9000, Saved { ..Finder.new(text, 9000).save(), anchors })
+}
+
 test "a restored finder knows what was saved" {
   saved = [Anchor { word: 0, time_ms: 3000 }, Anchor { word: 2, time_ms: 4000 }]
-  finder = Finder.restore("one two three four", 9000, saved)
+  finder = restore_with("one two three four", saved)
   expect finder.trusted_anchors() == saved
   expect finder.recall(1)
     == :confirmed(Timing { time_ms: 3500, earliest_ms: 2000, latest_ms: 5000 })
@@ -26,7 +30,7 @@ test "a restored finder knows what was saved" {
 
 test "an anchor's own word gets its time, and a word between two gets a time in proportion" {
   saved = [Anchor { word: 1, time_ms: 3000 }, Anchor { word: 5, time_ms: 7000 }]
-  finder = Finder.restore("zero one two three four five six", 9000, saved)
+  finder = restore_with("zero one two three four five six", saved)
   expect finder.recall(5)
     == :confirmed(Timing { time_ms: 7000, earliest_ms: 6000, latest_ms: 8000 })
   expect finder.recall(2)
@@ -36,5 +40,5 @@ test "an anchor's own word gets its time, and a word between two gets a time in 
 test "saved anchors that can't be right are refused" {
   (word, time_ms) = each((1, 4000), (2, 3000), (2, 2000), (0, 1000), (4, 4000), (2, 9000))
   saved = [Anchor { word: 1, time_ms: 3000 }, Anchor { word, time_ms }]
-  expect Finder.restore("one two three four", 9000, saved) fails :bad_anchor(1)
+  expect restore_with("one two three four", saved) fails :bad_anchor(1)
 }

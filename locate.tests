@@ -59,8 +59,8 @@ test "a finder that's restored after many searches recalls every word as before"
   var studio = plain_reading()
   var finder = studio.finder()
   for word in 100..6000 by 400 { _ = locate(edit studio, edit finder, word) }
-  saved = finder.trusted_anchors()
-  expect saved.size > 500
+  saved = finder.save()
+  expect saved.anchors.size > 500
 
   restored = Finder.restore(story(0, 6000).join(" "), studio.duration_ms, saved)
   for word in 0..6000 { expect restored.recall(word) == finder.recall(word) }

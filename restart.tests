@@ -27,18 +27,24 @@ fn corrected_text(correction: Correction) -> Text {
 }
 
 test "a corrected text is refused, whatever the recording's length" {
-  saved = after_word_45_000().trusted_anchors()
+  saved = after_word_45_000().save()
   text = corrected_text(each(Correction.all))
-  expect Finder.restore(text, each(36_000_000, 36_060_000), saved) fails _
+  expect Finder.restore(text, each(36_000_000, 36_060_000), saved) fails :other_text
 }
 
 test "a recording of another length is refused" {
-  saved = after_word_45_000().trusted_anchors()
-  expect Finder.restore(long_book().join(" "), 36_060_000, saved) fails _
+  saved = after_word_45_000().save()
+  expect Finder.restore(long_book().join(" "), 36_060_000, saved) fails :other_recording
+}
+
+test "no words are another text, and no audio is another recording" {
+  saved = Finder.new("a part", 9000).save()
+  expect Finder.restore(each("", "apart"), each(0, 9000), saved) fails :other_text
+  expect Finder.restore("a part", 0, saved) fails :other_recording
 }
 
 test "capitals, line endings and commas don't make it another text" {
-  saved = after_word_45_000().trusted_anchors()
+  saved = after_word_45_000().save()
   lines = long_book().chunks(10).map(line => line.join(", ").upper_ascii())
   var finder = Finder.restore(lines.join(",\r\n"), 36_000_000, saved)
   answer = finder.locate(45_000, plenty)
@@ -67,11 +73,13 @@ test "what's saved is restored just when the words and the length are the same" 
   spelling: Spelling,
   length_ms: Length,
 ) {
-  saved = Finder.new(text_of(words, :plain), 9000).trusted_anchors()
+  saved = Finder.new(text_of(words, :plain), 9000).save()
   new_words = each(words, other_words, words.reversed())
   text = text_of(new_words, spelling)
-  if new_words != words or length_ms != 9000 {
-    expect Finder.restore(text, length_ms, saved) fails _
+  if new_words != words {
+    expect Finder.restore(text, length_ms, saved) fails :other_text
+  } else if length_ms != 9000 {
+    expect Finder.restore(text, length_ms, saved) fails :other_recording
   } else {
     expect Finder.restore(text, length_ms, saved) succeeds
   }

@@ -101,8 +101,8 @@ pub Studio is Transcriber {
 // A book of 90,000 different words.
 pub fn long_book() -> List<Text> { List.filled_by(90_000, at => "w{at}") }
 
-// Reads the long book at one word every 400 ms, and is transcribed exactly. The talk before it isn't
-// in the book, and the words before `first_word` aren't read.
+// Reads the long book at one word every 400 ms, and is transcribed exactly. The talk before it
+// isn't in the book, and the words before `first_word` aren't read.
 pub data Metronome { talk_ms: Size = 0, first_word: Size = 0 }
 
 pub fn Metronome.duration_ms(self) -> Int { @talk_ms + 400 * (90_000 - @first_word) }

@@ -27,7 +27,7 @@ fn role(char: Char) -> Role {
   }
 }
 
-// Saved anchors are positions in this list, so a change in where words start spoils them.
+// After a change in a text's keys, or in where its words start, what was saved for it is refused.
 pub fn split(text: Str) -> List<Word> {
   var words = List<Word>(), previous = Role.separator
   for (start, char) in unicode.char_indices(text) {

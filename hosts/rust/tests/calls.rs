@@ -33,13 +33,18 @@ fn a_passage_is_confirmed_and_then_remembered() {
 }
 
 #[test]
-fn saved_anchors_outlive_a_restart() {
+fn saved_anchors_outlive_a_restart_with_the_same_book() {
     let (mut finder, mut recording) = start();
     let offset = BOOK.find("Marta told him").unwrap();
     let first = find(&mut finder, &mut recording, offset);
     assert_eq!(first.ending, Ending::Found);
-    let saved = finder.trusted_anchors().unwrap();
+    let saved = finder.save().unwrap();
     drop(finder);
+
+    let corrected = Finder::restore(&format!("Preface. {BOOK}"), recording.duration_ms, &saved);
+    assert!(matches!(corrected, Err(stet::Error::Failed(Problem::OtherText))));
+    let longer = Finder::restore(BOOK, recording.duration_ms + 1, &saved);
+    assert!(matches!(longer, Err(stet::Error::Failed(Problem::OtherRecording))));
 
     let mut restored = Finder::restore(BOOK, recording.duration_ms, &saved).unwrap();
     assert_eq!(find(&mut restored, &mut recording, offset), Answer { requested_ms: 0, ..first });
