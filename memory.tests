@@ -1,7 +1,8 @@
 // What a finder has paid for serves its later requests.
 
-import ./findmypage { Allowance, Answer, Finder, Transcriber }
-import ./studio { Metronome }
+import ./findmypage { Allowance, Answer, ClipLength, Finder, Transcriber }
+import ./recordings { Break, Percent, Seed, record }
+import ./studio { Metronome, Studio, story }
 import ./transcript { Clip }
 
 const no_limit = Allowance { total_ms: Int.max_value() }
@@ -63,4 +64,80 @@ test "a short clip that gave nothing doesn't stand in the way of a longer one" {
   Transcriber.transcribe.answer_next(:heard([]))
   expect finder.locate(45_000, Allowance { total_ms: 5000 }).position is :estimate(_)
   expect confirmed_ms(finder.locate(45_000, one_clip)) == 18_000_000
+}
+
+type Unread = Int where 0 <= it <= 600
+type Talk = Int where 0 <= it <= 2000
+
+// Each of these gives clips that anchor nothing, or matches that have to wait.
+type Recording = chapters([Break; 3]) | late_start(Talk, Unread) | abridged | a_few_seconds
+
+fn studio_for(recording: Recording, seed: Seed) -> Studio {
+  var studio = Studio.new(story(seed, 1500), seed)
+  match recording {
+    :chapters(breaks) => return record(seed, breaks)
+    :late_start(talk, unread) => {
+      studio.talk(talk)
+      studio.read(unread, 1500)
+    }
+    :abridged => for from in 0..1500 by 300 { studio.read(from, from + 100) }
+    :a_few_seconds => studio.read(0, 30)
+  }
+
+  studio
+}
+
+type Spend = Int where 0 <= it <= 1_000_000
+
+data Request { percent: Percent, total_ms: Spend, clip_ms: ClipLength, has_outage: Bool }
+
+fn ask(edit finder: Finder, edit studio: Studio, request: Request) -> Answer {
+  word = finder.word_count() * request.percent / 100
+  allowance = Allowance { total_ms: request.total_ms, clip_ms: request.clip_ms }
+  if request.has_outage { Transcriber.transcribe.answer_next(:unavailable) }
+  with Transcriber = edit studio { finder.locate(word, allowance) }
+}
+
+test "no clip is paid for again once its transcript has come, whatever is asked" (
+  seed: Seed,
+  recording: Recording,
+  requests: [Request; 3],
+) {
+  var studio = studio_for(recording, seed), finder = studio.finder()
+  for _ in 0..2 {
+    for request in requests { _ = ask(edit finder, edit studio, request) }
+  }
+
+  var heard = Set<Clip>()
+  for call in Transcriber.transcribe.calls {
+    expect not heard.has(call.args.clip)
+    if call.result is :heard(_) { heard.add(call.args.clip) }
+  }
+}
+
+type ClipCount = Int where 1 <= it <= 4
+
+test "requests for one word buy just the clips that one with their total would" (
+  seed: Seed,
+  recording: Recording,
+  earlier: Request,
+  percent: Percent,
+  clip_ms: ClipLength,
+  counts: [ClipCount; 4],
+) {
+  var studio = studio_for(recording, seed), finder = studio.finder()
+  _ = ask(edit finder, edit studio, Request { ..earlier, has_outage: false })
+  paid_before = Transcriber.transcribe.calls.size
+
+  var other_studio = copy studio, other_finder = copy finder
+  whole = Request { percent, total_ms: counts.sum() * clip_ms, clip_ms, has_outage: false }
+  at_once = ask(edit other_finder, edit other_studio, whole)
+  clips = clips_after(paid_before)
+
+  answers = counts.map(count => {
+    ask(edit finder, edit studio, Request { ..whole, total_ms: count * clip_ms })
+  })
+
+  expect clips_after(paid_before + clips.size) == clips
+  expect answers[3].position == at_once.position and answers[3].ending == at_once.ending
 }

@@ -3,18 +3,18 @@
 import ./findmypage { Allowance, ClipLength, Finder, Transcriber }
 import ./studio { Studio, story }
 
-type Seed = Int where 0 <= it < 1_000_000
+pub type Seed = Int where 0 <= it < 1_000_000
 type Words = Int where 10 <= it <= 300
 type Seconds = Int where 1 <= it <= 400
 type Pace = Int where 220 <= it <= 500
-type Percent = Int where 0 <= it < 100
+pub type Percent = Int where 0 <= it < 100
 
 // Each of these comes between two chapters.
-type Break = music(Seconds) | talk(Words) | unread(Words) | new_pace(Pace) | refrain
+pub type Break = music(Seconds) | talk(Words) | unread(Words) | new_pace(Pace) | refrain
 
 const chapter_words = 250
 
-fn record(seed: Int, breaks: [Break]) -> Studio {
+pub fn record(seed: Int, breaks: [Break]) -> Studio {
   var book = story(seed, chapter_words)
   for at, between in breaks {
     if between is :unread(count) { book.extend(story(seed + 100 + at, count)) }
