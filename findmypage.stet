@@ -70,7 +70,7 @@ pub data Answer { position: Position, ending: Ending, requested_ms: Millis }
 pub data Saved { fingerprint: Fingerprint, duration_ms: Millis, anchors: List<Anchor> }
 
 // A book, and what's been learned about one recording of it.
-pub type Finder { book: Book, anchors: Anchors }
+pub type Finder { book: Book, anchors: Anchors, search: Search }
   claim @anchors.word_count == @book.ids.size and @book.ids.size > 0 and @anchors.duration_ms > 0
   // **Memory.** No call loses an anchor, or swaps the book or the recording for another.
   claim every method { @anchors.keeps(old @anchors) and identical(@book, old @book) }
@@ -92,7 +92,7 @@ export fn Finder.new(text: Str, duration_ms: Millis) -> Finder fails Problem {
 fn Finder.of(take book: Book, duration_ms: Millis) -> Finder fails Problem {
   if book.ids.is_empty() { fail :no_words }
   if duration_ms == 0 { fail :no_audio }
-  Finder { anchors: Anchors.new(book.ids.size, duration_ms), book }
+  Finder { anchors: Anchors.new(book.ids.size, duration_ms), book, search: Search.new() }
 }
 
 // Returns the trusted anchors in order. To keep them over a restart, use `save`.
@@ -180,7 +180,7 @@ export fn Finder.recall(self, word: Size) -> Position fails Problem {
 }
 
 // Finds when a word is read, by requesting clips until it's confirmed or the search can't go on.
-// Reliable matches are remembered either way, so a later search carries on from them.
+// What was heard is remembered either way, so a later search carries on from it.
 export fn Finder.locate(edit self, word: Size, allowance: Allowance) -> Answer fails Problem {
   claim fails == (word >= @word_count())
 
@@ -211,7 +211,7 @@ export fn Finder.locate(edit self, word: Size, allowance: Allowance) -> Answer f
     allowance.total_ms - result.requested_ms < min(5000, duration_ms)
   }
 
-  claim if succeeds and result.ending is :no_clear_match { result.requested_ms > 0 }
+  claim if succeeds and result.ending is :no_clear_match { not @search.heard.all.is_empty() }
 
   // **Honest labels** and **honest ranges.**
   claim if succeeds {
@@ -222,9 +222,10 @@ export fn Finder.locate(edit self, word: Size, allowance: Allowance) -> Answer f
     (result.ending is :found) == (result.position is :confirmed(_))
   }
 
-  // **No coin tosses.** Each new anchor is from the match of a clip that this search heard.
+  // **No coin tosses.** Each new anchor is from the match of a clip that this search heard, or from
+  // one that was waiting for a witness.
   claim every anchor in @anchors.all {
-    (old @anchors).all.has(anchor) or was_matched(anchor, @book, old @anchors)
+    (old @anchors).all.has(anchor) or was_matched(anchor, old self)
   }
 
   // **Memory.**
@@ -233,32 +234,36 @@ export fn Finder.locate(edit self, word: Size, allowance: Allowance) -> Answer f
 
   if word >= @word_count() { fail :outside_book }
 
-  var search = Search.new(word), left_ms = allowance.total_ms, ending = Ending.found
+  full_ms = min(allowance.clip_ms, @anchors.duration_ms)
+  var left_ms = allowance.total_ms, ending = Ending.found
   while not @anchors.confirms(word) {
     decreases left_ms
     invariant Transcriber.transcribe.calls.sum(call => call.args.clip.length_ms) + left_ms
       == allowance.total_ms
     invariant @anchors.keeps(old @anchors)
-    invariant search.word == word
     invariant Transcriber.transcribe never returned :unavailable
-    invariant search.heard.is_empty() or left_ms < allowance.total_ms
-    invariant every found in search.doubtful {
-      any Transcriber.transcribe(clip) returned :heard(words) {
-        Match.find(Transcript.new(@book, clip, words), @book.ids) == found
-      }
+    invariant every doubtful in @search.doubtful {
+      (old @search).doubtful.has(doubtful)
+        or any Transcriber.transcribe(clip) returned :heard(words) {
+          Match.find(Transcript.new(@book, clip, words), @book.ids) == doubtful.found
+        }
     }
 
     invariant every anchor in @anchors.all {
-      (old @anchors).all.has(anchor) or was_matched(anchor, @book, old @anchors)
+      (old @anchors).all.has(anchor) or was_matched(anchor, old self)
     }
 
-    length_ms = min(min(allowance.clip_ms, left_ms), @anchors.duration_ms)
-    if length_ms < min(shortest_clip_ms, @anchors.duration_ms) {
-      ending = :allowance_spent
-      break
+    var next = @search.next_clip(@anchors, word, full_ms)
+    if next is not none and left_ms < full_ms {
+      if left_ms < shortest_clip_ms {
+        ending = :allowance_spent
+        break
+      }
+
+      next = @search.next_clip(@anchors, word, left_ms)
     }
 
-    clip = search.next_clip(@anchors, length_ms) else {
+    clip = next else {
       ending = :no_clear_match
       break
     }
@@ -270,17 +275,18 @@ export fn Finder.locate(edit self, word: Size, allowance: Allowance) -> Answer f
     }
 
     proof offers_hold_for_fewer(@anchors, old @anchors)
-    search.hear(edit @anchors, @book, clip, words)
+    @search.hear(edit @anchors, @book, word, clip, words)
   }
 
   Answer { position: @recall(word), ending, requested_ms: allowance.total_ms - left_ms }
 }
 
-spec fn was_matched(anchor: Anchor, book: Book, known: Anchors) -> Bool {
-  any Transcriber.transcribe(clip) returned :heard(words) {
-    Match.find(Transcript.new(book, clip, words), book.ids) is some(found)
-      and offers(found, anchor, known)
-  }
+spec fn was_matched(anchor: Anchor, earlier: Finder) -> Bool {
+  (any doubtful in earlier.search.doubtful { offers(doubtful.found, anchor, earlier.anchors) })
+    or any Transcriber.transcribe(clip) returned :heard(words) {
+      Match.find(Transcript.new(earlier.book, clip, words), earlier.book.ids) is some(found)
+        and offers(found, anchor, earlier.anchors)
+    }
 }
 
 // Two trusted anchors, at most 8 words and 5 seconds apart, have the word at or between them.

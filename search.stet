@@ -1,40 +1,41 @@
-// Narrows down where one word is read, a clip at a time. It decides, and its caller does the
-// asking.
+// Narrows down where a word is read, a clip at a time. It decides, and its caller does the asking.
+//
+// One Search serves all of a finder's requests, and a request keeps no state of its own. So the
+// next clip is the same whether or not the allowance ran out just before it.
 
 import ./anchors { Anchor, Anchors, Millis }
 import ./book { Book }
+import ./clips { Clips }
 import ./matching { Match }
 import ./pace
 import ./transcript { Clip, HeardWord, Transcript, longest_clip_ms }
 import ./trust
 
-// The `doubtful` matches, newest first, aren't anchors unless a witness turns up.
-pub type Search {
-  pub readonly word: Size,
-  pub readonly heard: List<Clip> = [],
-  pub readonly doubtful: List<Match> = [],
-}
+// A match that isn't trusted unless a witness turns up, and the word whose request paid for it.
+pub data Doubtful { found: Match, sought_word: Size }
 
-pub fn Search.new(word: Size) -> Search { Search { word } }
+// The `doubtful` matches are newest first.
+pub type Search { pub readonly heard: Clips, pub readonly doubtful: List<Doubtful> }
+
+pub fn Search.new() -> Search { Search { heard: Clips.new(), doubtful: [] } }
 
 // Returns the most promising clip that hasn't been heard, or none if no more audio would help.
-pub fn Search.next_clip(self, anchors: Anchors, length_ms: Millis) -> Clip? {
-  require 0 < length_ms <= min(anchors.duration_ms, longest_clip_ms), @word < anchors.word_count
+pub fn Search.next_clip(self, anchors: Anchors, word: Size, length_ms: Millis) -> Clip? {
+  require 0 < length_ms <= min(anchors.duration_ms, longest_clip_ms), word < anchors.word_count
   claim if result is some(clip) {
     clip.length_ms == length_ms and clip.start_ms + length_ms <= anchors.duration_ms
   }
 
-  claim if @heard.is_empty() { result is not none }
+  claim if result is some(clip) { not @heard.all.has(clip) }
+  claim if @heard.all.is_empty() { result is not none }
 
-  times = @witness_times(anchors, length_ms) + @times_to_try(anchors, length_ms)
+  times = @witness_times(anchors, word, length_ms) + times_to_try(anchors, word, length_ms)
   for at, time_ms in times {
-    invariant at == 0 or not @heard.is_empty()
+    invariant at == 0 or not @heard.all.is_empty()
 
     start_ms = (time_ms - length_ms / 2).clamp(0, anchors.duration_ms - length_ms)
     clip = Clip { start_ms, length_ms }
-    if not @heard.any(earlier => is_much_the_same(earlier, clip, anchors.duration_ms)) {
-      return clip
-    }
+    if not @heard.has_one_like(clip, anchors.duration_ms) { return clip }
   }
 
   none
@@ -45,11 +46,13 @@ pub fn Search.next_clip(self, anchors: Anchors, length_ms: Millis) -> Clip? {
 const most_followed_up = 8
 
 // Only a match between the word's nearest anchors could narrow the search.
-fn Search.witness_times(self, anchors: Anchors, length_ms: Millis) -> List<Millis> {
+fn Search.witness_times(self, anchors: Anchors, word: Size, length_ms: Millis) -> List<Millis> {
   require length_ms <= longest_clip_ms
 
-  (lower, upper) = anchors.limits_of(@word)
+  (lower, upper) = anchors.limits_of(word)
   @doubtful
+    .filter(doubtful => doubtful.sought_word == word)
+    .map(doubtful => doubtful.found)
     .filter(found => lower.word < found.last().word and found.first().word < upper.word)
     .last_items(most_followed_up)
     .flat_map(found => trust.witness_times(anchors, found, length_ms))
@@ -60,17 +63,17 @@ const too_few_words = 8
 
 // The guesses may all land in an introduction, an interlude or a refrain. After them come steps to
 // either side, which grow fourfold to get clear of it quickly, and then the steps in between.
-fn Search.times_to_try(self, anchors: Anchors, length_ms: Millis) -> List<Millis> {
-  require 0 < length_ms <= longest_clip_ms, @word < anchors.word_count
+fn times_to_try(anchors: Anchors, word: Size, length_ms: Millis) -> List<Millis> {
+  require 0 < length_ms <= longest_clip_ms, word < anchors.word_count
   claim not result.is_empty()
 
-  var times = pace.guesses(anchors, @word)
-  (lower, upper) = anchors.limits_of(@word)
+  var times = pace.guesses(anchors, word)
+  (lower, upper) = anchors.limits_of(word)
   if upper.word - lower.word <= too_few_words { return times }
 
   // With an anchor this close, the word was probably misheard, and may come out right a second
   // time.
-  bracket = anchors.around(@word)
+  bracket = anchors.around(word)
   guess_ms = times[0]
   is_near_anchor = [bracket.lower, bracket.upper].any(side => {
     side is some(anchor) and (anchor.time_ms - guess_ms).abs() < length_ms / 2
@@ -100,19 +103,16 @@ fn Search.times_to_try(self, anchors: Anchors, length_ms: Millis) -> List<Millis
   times
 }
 
-// Clips may overlap a good deal, since a word at the edge of one is often heard better in the
-// middle of another. Only a clip at the very start or end of the recording can hear what's there.
-fn is_much_the_same(earlier: Clip, clip: Clip, duration_ms: Millis) -> Bool {
-  if clip.start_ms == 0 { return earlier.start_ms == 0 }
-  if clip.start_ms == duration_ms - clip.length_ms {
-    return earlier.start_ms == duration_ms - earlier.length_ms
-  }
-
-  (earlier.start_ms - clip.start_ms).abs() <= earlier.length_ms / 4
-}
-
 // Adds whatever anchors a clip's transcript can be trusted for.
-pub fn Search.hear(edit self, edit anchors: Anchors, book: Book, clip: Clip, words: [HeardWord]) {
+pub fn Search.hear(
+  edit self,
+  edit anchors: Anchors,
+  book: Book,
+  sought_word: Size,
+  clip: Clip,
+  words: [HeardWord],
+) {
+  require clip.length_ms <= longest_clip_ms
   claim anchors.keeps(old anchors)
 
   // **No coin tosses.** A clip that isn't a match is neither an anchor nor a witness, now or later.
@@ -123,30 +123,31 @@ pub fn Search.hear(edit self, edit anchors: Anchors, book: Book, clip: Clip, wor
   // Each new anchor is from this clip's match or a doubtful one, which no earlier anchor
   // contradicts.
   spec latest = Match.find(Transcript.new(book, clip, words), book.ids)
-  claim every found in @doubtful { (old @doubtful).has(found) or latest == found }
+  claim every kept in @doubtful { (old @doubtful).has(kept) or latest == kept.found }
   claim every anchor in anchors.all {
     (old anchors).all.has(anchor)
       or (latest is some(found) and offers(found, anchor, old anchors))
-      or any found in old @doubtful { offers(found, anchor, old anchors) }
+      or any earlier in old @doubtful { offers(earlier.found, anchor, old anchors) }
   }
 
-  @heard.push(clip)
+  @heard.add(clip)
   newest = Match.find(Transcript.new(book, clip, words), book.ids) else return
-  @doubtful.insert(0, newest)
+  @doubtful.insert(0, Doubtful { found: newest, sought_word })
+  witnesses = @doubtful.map(doubtful => doubtful.found)
 
-  waiting = replace(edit @doubtful, [])
-  for found in waiting {
-    invariant anchors.keeps(old anchors)
-    invariant every kept in @doubtful { waiting.has(kept) }
-    invariant every anchor in anchors.all {
-      (old anchors).all.has(anchor) or any source in waiting { offers(source, anchor, old anchors) }
+  // One match's anchors may settle another that has just been judged, and its clip won't be heard
+  // again.
+  loop {
+    waiting = replace(edit @doubtful, [])
+    for doubtful in waiting {
+      match trust.judge(anchors, doubtful.found, witnesses) {
+        :trusted => add_match(edit anchors, doubtful.found)
+        :doubtful => @doubtful.push(doubtful)
+        :contradicted => {}
+      }
     }
 
-    match trust.judge(anchors, found, waiting) {
-      :trusted => add_match(edit anchors, found)
-      :doubtful => @doubtful.push(found)
-      :contradicted => {}
-    }
+    if @doubtful.size == waiting.size { break }
   }
 }
 

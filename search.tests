@@ -7,12 +7,12 @@ fn an_hour_with(places: [(Size, Millis)]) -> Anchors {
 
 test "the last clips to try overlap the anchors on each side, to narrow the range" {
   anchors = an_hour_with([(1000, 400_000), (2000, 800_000)])
-  expect Search.new(1500).times_to_try(anchors, 16_000).last_items(2) == [404_000, 796_000]
+  expect times_to_try(anchors, 1500, 16_000).last_items(2) == [404_000, 796_000]
 }
 
 test "with only a few words between two anchors, just the guesses are tried" {
   anchors = an_hour_with([(1000, 400_000), (1008, 800_000)])
-  expect Search.new(1004).times_to_try(anchors, 16_000) == pace.guesses(anchors, 1004)
+  expect times_to_try(anchors, 1004, 16_000) == pace.guesses(anchors, 1004)
 }
 
 test "a match that an anchor contradicts is dropped, and no witness is paid for" {
@@ -21,8 +21,8 @@ test "a match that an anchor contradicts is dropped, and no witness is paid for"
   clip = Clip { start_ms: 20_000, length_ms: 15_000 }
   is_contradicted = each(false, true)
   var anchors = an_hour_with([(if is_contradicted { 2000 } else { 4000 }, 1_600_000)])
-  var search = Search.new(10)
-  search.hear(edit anchors, book, clip, words)
+  var search = Search.new()
+  search.hear(edit anchors, book, 10, clip, words)
   expect anchors.all.size == 1
   expect search.doubtful.is_empty() == is_contradicted
 }

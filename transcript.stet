@@ -7,6 +7,10 @@ import ./book { Book, WordId }
 // A part of the recording.
 pub data Clip { start_ms: Millis, length_ms: Millis }
 
+pub fn Clip.precedes(self, other: Clip) -> Bool {
+  @start_ms < other.start_ms or (@start_ms == other.start_ms and @length_ms < other.length_ms)
+}
+
 pub const longest_clip_ms = 60_000
 
 // A word of a transcript. `offset_ms` is when it starts, counted from the start of its clip.
