@@ -13,6 +13,7 @@ pub fn Clips.new() -> Clips { Clips {} }
 
 pub fn Clips.add(edit self, clip: Clip) {
   require clip.length_ms <= longest_clip_ms
+  claim if every other in old @all { other.precedes(clip) } { @all == old @all + [clip] }
   claim every other: Clip { @all.has(other) == ((old @all).has(other) or other == clip) }
 
   at = @all.partition_point(other => other.precedes(clip))

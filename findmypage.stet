@@ -5,10 +5,12 @@ must not panic
 
 import ./anchors { Anchor, Anchors, Millis }
 import ./book { Book, Fingerprint }
+import ./clips { Clips }
 import ./pace
 import ./matching { Match }
-import ./search { Search, offers, offers_hold_for_fewer }
+import ./search { Doubtful, Search, offers, offers_hold_for_fewer }
 import ./transcript { Clip, HeardWord, Transcript, longest_clip_ms }
+import ./trust
 
 // The server's speech recognition, for the recording of the book that's being searched.
 pub port Transcriber {
@@ -30,6 +32,8 @@ pub type Problem =
   | other_text
   | other_recording
   | bad_anchor(Size)
+  | bad_clip(Size)
+  | bad_match(Size)
 
 Problem is Shown {
   fn text(self) -> Text {
@@ -40,6 +44,8 @@ Problem is Shown {
       :other_text => "that was saved for another text"
       :other_recording => "that was saved for a recording of another length"
       :bad_anchor(index) => "saved anchor {index} is out of order, or outside the book or recording"
+      :bad_clip(index) => "saved clip {index} is out of order, or couldn't have been requested"
+      :bad_match(index) => "saved match {index} is out of order, or outside the book or recording"
     }
   }
 }
@@ -67,7 +73,13 @@ pub type Ending = found | allowance_spent | transcriber_unavailable | no_clear_m
 pub data Answer { position: Position, ending: Ending, requested_ms: Millis }
 
 // All that a finder has learned, and which words and length of recording it's for.
-pub data Saved { fingerprint: Fingerprint, duration_ms: Millis, anchors: List<Anchor> }
+pub data Saved {
+  fingerprint: Fingerprint,
+  duration_ms: Millis,
+  anchors: List<Anchor>,
+  heard: List<Clip>,
+  doubtful: List<Doubtful>,
+}
 
 // A book, and what's been learned about one recording of it.
 pub type Finder { book: Book, anchors: Anchors, search: Search }
@@ -104,7 +116,13 @@ export fn Finder.trusted_anchors(self) -> List<Anchor> {
 
 // Returns what the server has to store, to make this finder again with `restore`.
 export fn Finder.save(self) -> Saved {
-  Saved { fingerprint: @book.fingerprint, duration_ms: @anchors.duration_ms, anchors: @anchors.all }
+  Saved {
+    fingerprint: @book.fingerprint,
+    duration_ms: @anchors.duration_ms,
+    anchors: @anchors.all,
+    heard: @search.heard.all,
+    doubtful: @search.doubtful,
+  }
 }
 
 // Makes the finder that was saved. The text has to give the same words in the same order, and the
@@ -118,7 +136,7 @@ export fn Finder.restore(text: Str, duration_ms: Millis, saved: Saved) -> Finder
   claim succeeds
     == (is_same_text
       and duration_ms == saved.duration_ms
-      and can_be_restored(saved.anchors, Book.new(text).ids.size, duration_ms))
+      and can_be_restored(saved, Book.new(text).ids.size, duration_ms))
   claim if succeeds {
     result.is_for(Book.new(text), duration_ms) and result.save() == saved
   }
@@ -135,15 +153,65 @@ export fn Finder.restore(text: Str, duration_ms: Millis, saved: Saved) -> Finder
     if not (is_next and finder.anchors.add(anchor)) { fail :bad_anchor(index) }
   }
 
+  var heard = Clips.new()
+  for index, clip in saved.heard {
+    invariant heard.all == saved.heard[..index]
+
+    is_next = index == 0 or saved.heard[index - 1].precedes(clip)
+    if not (is_next and can_be_requested(clip, duration_ms)) { fail :bad_clip(index) }
+    heard.add(clip)
+  }
+
+  for index, doubtful in saved.doubtful {
+    if not can_wait(doubtful, finder.anchors) { fail :bad_match(index) }
+  }
+
+  finder.search = Search.new(heard, saved.doubtful)
   finder
 }
 
-spec fn can_be_restored(saved: [Anchor], word_count: Int, duration_ms: Int) -> Bool {
+fn can_be_requested(clip: Clip, duration_ms: Millis) -> Bool {
+  min(shortest_clip_ms, duration_ms) <= clip.length_ms <= longest_clip_ms
+    and clip.start_ms <= duration_ms - clip.length_ms
+}
+
+fn can_wait(doubtful: Doubtful, anchors: Anchors) -> Bool {
+  words = doubtful.found.anchors
+  for at in 1..words.size {
+    if not words[at - 1].precedes(words[at]) { return false }
+  }
+
+  doubtful.sought_word < anchors.word_count
+    and words.all(heard => heard.word < anchors.word_count and heard.time_ms < anchors.duration_ms)
+    and trust.agrees(anchors, doubtful.found)
+}
+
+spec fn can_be_restored(saved: Saved, word_count: Int, duration_ms: Int) -> Bool {
   word_count > 0
     and duration_ms > 0
-    and every anchor in saved { anchor.word < word_count and anchor.time_ms < duration_ms }
-    and every i in 1..saved.size {
-      saved[i - 1].word < saved[i].word and saved[i - 1].time_ms < saved[i].time_ms
+    and are_in_order(saved.anchors, word_count, duration_ms)
+    and every clip in saved.heard { is_useful(clip, duration_ms) }
+    and every i in 1..saved.heard.size { saved.heard[i - 1].precedes(saved.heard[i]) }
+    and every doubtful in saved.doubtful {
+      is_sound(doubtful, saved.anchors, word_count, duration_ms)
+    }
+}
+
+spec fn is_useful(clip: Clip, duration_ms: Int) -> Bool {
+  min(5000, duration_ms) <= clip.length_ms <= 60_000
+    and clip.start_ms + clip.length_ms <= duration_ms
+}
+
+spec fn is_sound(doubtful: Doubtful, known: [Anchor], word_count: Int, duration_ms: Int) -> Bool {
+  doubtful.sought_word < word_count
+    and are_in_order(doubtful.found.anchors, word_count, duration_ms)
+    and not trust.is_at_odds(doubtful.found, known)
+}
+
+spec fn are_in_order(anchors: [Anchor], word_count: Int, duration_ms: Int) -> Bool {
+  (every anchor in anchors { anchor.word < word_count and anchor.time_ms < duration_ms })
+    and every i in 1..anchors.size {
+      anchors[i - 1].word < anchors[i].word and anchors[i - 1].time_ms < anchors[i].time_ms
     }
 }
 

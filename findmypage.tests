@@ -42,3 +42,50 @@ test "saved anchors that can't be right are refused" {
   saved = [Anchor { word: 1, time_ms: 3000 }, Anchor { word, time_ms }]
   expect restore_with("one two three four", saved) fails :bad_anchor(1)
 }
+
+const ten_words = "a b c d e f g h i j"
+
+fn saved_with_an_anchor() -> Saved {
+  Saved { ..Finder.new(ten_words, 90_000).save(), anchors: [Anchor { word: 5, time_ms: 50_000 }] }
+}
+
+test "saved clips that are out of order, or couldn't have been requested, are refused" {
+  var saved = saved_with_an_anchor()
+  saved.heard = [Clip { start_ms: 1000, length_ms: 6000 }, Clip { start_ms: 1000, length_ms: 7000 }]
+  expect Finder.restore(ten_words, 90_000, saved).save() == saved
+
+  (start_ms, length_ms) = each(
+    (999, 7000),
+    (1000, 6000),
+    (1000, 5000),
+    (2000, 4999),
+    (2000, 60_001),
+    (85_001, 5000),
+    (Int.max_value(), 5000),
+  )
+  saved.heard[1] = Clip { start_ms, length_ms }
+  expect Finder.restore(ten_words, 90_000, saved) fails :bad_clip(1)
+}
+
+test "saved matches that are out of order, or outside the book or the recording, are refused" {
+  var saved = saved_with_an_anchor()
+  anchors = List.filled_by(3, at => Anchor { word: 7 + at, time_ms: 60_000 + 400 * at })
+  saved.doubtful = List.filled(2, Doubtful { found: Match { anchors }, sought_word: 9 })
+  expect Finder.restore(ten_words, 90_000, saved).save() == saved
+
+  // The last two are on the wrong side of the trusted anchor.
+  (at, word, time_ms) = each(
+    (1, 7, 60_400),
+    (1, 8, 60_000),
+    (2, 10, 60_800),
+    (2, 9, 90_000),
+    (0, 4, 60_000),
+    (0, 7, 48_999),
+  )
+  var damaged = copy saved
+  damaged.doubtful[1].found.anchors[at] = Anchor { word, time_ms }
+  expect Finder.restore(ten_words, 90_000, damaged) fails :bad_match(1)
+
+  saved.doubtful[0].sought_word = 10
+  expect Finder.restore(ten_words, 90_000, saved) fails :bad_match(0)
+}

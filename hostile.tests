@@ -26,7 +26,8 @@ Liar is Transcriber {
 }
 
 fn survives(duration_ms: Millis, requests: [(Word, Allowance)], replies: [Reply]) {
-  var finder = Finder.new(List.filled_by(200, at => "w{at}").join(" "), duration_ms)
+  text = List.filled_by(200, at => "w{at}").join(" ")
+  var finder = Finder.new(text, duration_ms)
   var liar = Liar { replies }
   for (word, allowance) in requests {
     liar.asked.clear()
@@ -35,6 +36,8 @@ fn survives(duration_ms: Millis, requests: [(Word, Allowance)], replies: [Reply]
     expect answer.requested_ms <= allowance.total_ms
     expect liar.asked.all(clip => clip.start_ms <= duration_ms - clip.length_ms)
     expect Set.of(liar.asked.map(clip => clip.start_ms)).size == liar.asked.size
+
+    expect Finder.restore(text, duration_ms, finder.save()).save() == finder.save()
 
     anchors = finder.trusted_anchors()
     for at in 1..anchors.size {

@@ -18,23 +18,22 @@ const least_lead = 3 * heard_right
 // A word or two can be paired by chance, so only the words of a longer run become anchors.
 const least_run = 3
 
-// A clip that fits one passage clearly. Only `Match.find` makes one.
-pub type Match { pub readonly place: Size, pub readonly anchors: List<Anchor> }
-  where anchors.size >= least_run
+// The words of a clip that fits one passage clearly.
+pub data Match { anchors: List<Anchor> } where anchors.size >= least_run
 
 pub fn Match.first(self) -> Anchor { @anchors[0] }
 pub fn Match.last(self) -> Anchor { @anchors[@anchors.size - 1] }
 
 pub fn Match.find(heard: Transcript, book: [WordId]) -> Match? {
-  // **No coin tosses.**
-  claim if result is some(found) { stands_out(heard.ids, book, found.place) }
-
-  // Its anchors are that passage's words, at the times when they were heard.
+  // **No coin tosses.** The anchors are the words of a passage that stands out, at the times when
+  // they were heard.
   claim if result is some(found) {
-    every anchor in found.anchors {
-      any at in 0..heard.ids.size {
-        heard.times[at] == anchor.time_ms
-          and is_right_pair(Pair { heard: at, word: anchor.word }, heard.ids, book, found.place)
+    any best: Size {
+      stands_out(heard.ids, book, best) and every anchor in found.anchors {
+        any at in 0..heard.ids.size {
+          heard.times[at] == anchor.time_ms
+            and is_right_pair(Pair { heard: at, word: anchor.word }, heard.ids, book, best)
+        }
       }
     }
   }
@@ -48,7 +47,7 @@ pub fn Match.find(heard: Transcript, book: [WordId]) -> Match? {
     if not anchors[at - 1].precedes(anchors[at]) { return none }
   }
 
-  Match { place, anchors }
+  Match { anchors }
 }
 
 // A clip fits this place better than any other, and far better than any other passage.

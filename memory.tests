@@ -2,7 +2,7 @@
 
 import ./findmypage { Allowance, Answer, ClipLength, Finder, Transcriber }
 import ./recordings { Break, Percent, Seed, record }
-import ./studio { Metronome, Studio, story }
+import ./studio { Metronome, Studio, long_book, story }
 import ./transcript { Clip }
 
 const no_limit = Allowance { total_ms: Int.max_value() }
@@ -21,21 +21,33 @@ fn confirmed_ms(answer: Answer) -> Int? {
   timing.time_ms
 }
 
+fn restarted(finder: Finder) -> Finder {
+  saved = finder.save()
+  Finder.restore(long_book().join(" "), saved.duration_ms, saved)
+}
+
 test "small allowances get past a long introduction, by the clips of one large one" {
   with Transcriber = long_introduction {
     var at_once = long_introduction.finder(), finder = copy at_once
     expect at_once.locate(10, no_limit).requested_ms == 135_000
     clips = clips_after(0)
 
-    answers = List.filled_by(10, _ => finder.locate(10, Allowance { total_ms: 60_000 }))
+    restarts = each(false, true)
+    answers = List.filled_by(4, _ => {
+      if restarts { finder = restarted(finder) }
+      finder.locate(10, Allowance { total_ms: 60_000 })
+    })
+
     expect clips_after(clips.size) == clips
-    expect confirmed_ms(answers[9]) == 2_404_000
+    expect answers.map(answer => answer.requested_ms) == [60_000, 60_000, 15_000, 0]
+    expect answers.map(answer => confirmed_ms(answer)) == [none, none, 2_404_000, 2_404_000]
   }
 }
 
 test "a match that waits for a witness gets one from the next request" {
   var finder = Metronome {}.finder()
   expect finder.locate(100, one_clip).position is :estimate(_)
+  if each(false, true) { finder = restarted(finder) }
   expect confirmed_ms(finder.locate(100, one_clip)) == 40_000
   expect clips_after(0) is [first, second] and first != second
 }
@@ -140,4 +152,23 @@ test "requests for one word buy just the clips that one with their total would" 
 
   expect clips_after(paid_before + clips.size) == clips
   expect answers[3].position == at_once.position and answers[3].ending == at_once.ending
+}
+
+test "a restart before each request changes no answer and no clip" (
+  seed: Seed,
+  recording: Recording,
+  requests: [Request; 4],
+) {
+  var studio = studio_for(recording, seed), finder = studio.finder()
+  var other_studio = copy studio, other_finder = copy finder
+  for request in requests[..] + requests {
+    paid_before = Transcriber.transcribe.calls.size
+    asked = Request { ..request, total_ms: request.total_ms % 50_000, has_outage: false }
+    answer = ask(edit finder, edit studio, asked)
+    clips = clips_after(paid_before)
+
+    other_finder = Finder.restore(studio.text(), studio.duration_ms, other_finder.save())
+    expect ask(edit other_finder, edit other_studio, asked) == answer
+    expect clips_after(paid_before + clips.size) == clips
+  }
 }

@@ -17,7 +17,9 @@ pub data Doubtful { found: Match, sought_word: Size }
 // The `doubtful` matches are newest first.
 pub type Search { pub readonly heard: Clips, pub readonly doubtful: List<Doubtful> }
 
-pub fn Search.new() -> Search { Search { heard: Clips.new(), doubtful: [] } }
+pub fn Search.new(take heard: Clips = Clips.new(), take doubtful: List<Doubtful> = []) -> Search {
+  Search { heard, doubtful }
+}
 
 // Returns the most promising clip that hasn't been heard, or none if no more audio would help.
 pub fn Search.next_clip(self, anchors: Anchors, word: Size, length_ms: Millis) -> Clip? {

@@ -69,7 +69,9 @@ pub fn Studio.announce(edit self, words: [Text]) {
 
 pub fn Studio.play_music(edit self, length_ms: Size) { @duration_ms += length_ms }
 
-pub fn Studio.finder(self) -> Finder { Finder.new(@book.join(" "), @duration_ms) }
+pub fn Studio.text(self) -> Text { @book.join(" ") }
+
+pub fn Studio.finder(self) -> Finder { Finder.new(@text(), @duration_ms) }
 
 fn Studio.is_said_near(self, text: Str, at: Size) -> Bool {
   @spoken[max(at - 8, 0)..].first_items(17).any(word => word.text == text)

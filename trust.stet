@@ -67,8 +67,13 @@ pub fn judge(anchors: Anchors, found: Match, others: [Match]) -> Verdict {
 // The match puts a word past the end of the recording, or over a second to the wrong side of an
 // anchor.
 pub spec fn contradicts(found: Match, anchors: Anchors) -> Bool {
+  (any heard in found.anchors { heard.time_ms > anchors.duration_ms })
+    or is_at_odds(found, anchors.all)
+}
+
+pub spec fn is_at_odds(found: Match, anchors: [Anchor]) -> Bool {
   any heard in found.anchors {
-    heard.time_ms > anchors.duration_ms or any known in anchors.all {
+    any known in anchors {
       (known.word <= heard.word and heard.time_ms < known.time_ms - 1000)
         or (known.word >= heard.word and heard.time_ms > known.time_ms + 1000)
     }
@@ -107,7 +112,7 @@ fn witness_distance_ms(anchors: Anchors) -> Millis {
   min(longest_quotation_ms, anchors.duration_ms / 4)
 }
 
-fn agrees(anchors: Anchors, found: Match) -> Bool {
+pub fn agrees(anchors: Anchors, found: Match) -> Bool {
   claim result == not contradicts(found, anchors)
 
   found.anchors.all(anchor => anchors.range_of(anchor.word).has(anchor.time_ms))

@@ -51,6 +51,27 @@ fn saved_anchors_outlive_a_restart_with_the_same_book() {
 }
 
 #[test]
+fn a_search_carries_on_over_restarts_a_clip_at_a_time() {
+    let (mut at_once, mut recording) = start();
+    let whole = at_once.locate(0, &ALLOWANCE, &mut recording).unwrap();
+    assert!(whole.requested_ms > 15_000);
+
+    let (finder, mut recording) = start();
+    let mut saved = finder.save().unwrap();
+    for _ in 0..12 {
+        let mut finder = Finder::restore(BOOK, recording.duration_ms, &saved).unwrap();
+        finder.locate(0, &Allowance::with_defaults(15_000), &mut recording).unwrap();
+        saved = finder.save().unwrap();
+    }
+    assert_eq!(recording.billed_ms, whole.requested_ms);
+    assert_eq!(saved, at_once.save().unwrap());
+
+    saved.heard.reverse();
+    let damaged = Finder::restore(BOOK, recording.duration_ms, &saved);
+    assert!(matches!(damaged, Err(stet::Error::Failed(Problem::BadClip(1)))));
+}
+
+#[test]
 fn every_word_of_the_story_is_inside_its_range() {
     for word in BOOK.split_whitespace() {
         let (mut finder, mut recording) = start();
