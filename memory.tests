@@ -52,6 +52,43 @@ test "a match that waits for a witness gets one from the next request" {
   expect clips_after(0) is [first, second] and first != second
 }
 
+test "a waiting match gets its witness from a request for any of its words" {
+  var finder = Metronome {}.finder()
+  _ = finder.locate(100, one_clip)
+  word = each(85, 101, 115)
+  expect confirmed_ms(finder.locate(word, one_clip)) == 400 * word
+}
+
+test "a waiting match takes no clip from a request for a word that's far from it" {
+  var finder = Metronome {}.finder()
+  _ = finder.locate(100, one_clip)
+  expect confirmed_ms(finder.locate(45_000, one_clip)) == 18_000_000
+}
+
+test "a waiting match leads a request for another word past the introduction" {
+  with Transcriber = long_introduction {
+    var finder = long_introduction.finder()
+    _ = finder.locate(10, Allowance { total_ms: 90_000 })
+    expect finder.trusted_anchors().is_empty()
+    expect confirmed_ms(finder.locate(500, Allowance { total_ms: 60_000 })) == 2_600_000
+  }
+}
+
+test "many matches that never got a witness don't keep a later one from getting its own" {
+  // The teasers are out of step with each other, and the reading is far from them all.
+  var studio = Studio.new(story(0, 9000))
+  studio.error_rate = 0.0
+  for from in reverse 0..12 { studio.quote(300 * from, 300 * from + 40) }
+  studio.play_music(600_000)
+  studio.read(0, 9000)
+  var finder = studio.finder()
+  with Transcriber = edit studio {
+    for word in 0..400 by 20 { _ = finder.locate(word, one_clip) }
+    expect finder.save().doubtful.size > 8
+    expect finder.locate(10, no_limit).ending is :found
+  }
+}
+
 test "a dedication that isn't read costs nothing the second time" {
   recording = Metronome { first_word: 300 }
   with Transcriber = recording {

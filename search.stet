@@ -14,6 +14,10 @@ import ./trust
 // A match that isn't trusted unless a witness turns up, and the word whose request paid for it.
 pub data Doubtful { found: Match, sought_word: Size }
 
+fn Doubtful.words_from(self, word: Size) -> Int {
+  max(max(@found.first().word - word, word - @found.last().word), 0)
+}
+
 // The `doubtful` matches are newest first.
 pub type Search { pub readonly heard: Clips, pub readonly doubtful: List<Doubtful> }
 
@@ -31,7 +35,13 @@ pub fn Search.next_clip(self, anchors: Anchors, word: Size, length_ms: Millis) -
   claim if result is some(clip) { not @heard.all.has(clip) }
   claim if @heard.all.is_empty() { result is not none }
 
-  times = @witness_times(anchors, word, length_ms) + times_to_try(anchors, word, length_ms)
+  // Another word's match that's some way off only gets a witness if the guesses fail.
+  leads = @leads(anchors, word)
+  close_leads = leads.filter(lead => lead.sought_word == word or lead.words_from(word) == 0)
+  times = witness_times(anchors, close_leads, length_ms)
+    + pace.guesses(anchors, word)
+    + witness_times(anchors, leads, length_ms)
+    + times_to_try(anchors, word, length_ms)
   for at, time_ms in times {
     invariant at == 0 or not @heard.all.is_empty()
 
@@ -47,17 +57,23 @@ pub fn Search.next_clip(self, anchors: Anchors, word: Size, length_ms: Millis) -
 // and following up more than the first few would lead through the whole of it.
 const most_followed_up = 8
 
-// Only a match between the word's nearest anchors could narrow the search.
-fn Search.witness_times(self, anchors: Anchors, word: Size, length_ms: Millis) -> List<Millis> {
+// Returns the matches to find witnesses for. Only one between the word's nearest anchors could
+// narrow the search. Those of other words come last, since they may have been given up on long ago.
+fn Search.leads(self, anchors: Anchors, word: Size) -> List<Doubtful> {
+  (lower, upper) = anchors.limits_of(word)
+  useful = @doubtful.filter(lead => {
+    lower.word < lead.found.last().word and lead.found.first().word < upper.word
+  })
+
+  own = useful.filter(lead => lead.sought_word == word)
+  others = useful.filter(lead => lead.sought_word != word).sorted_by(lead => lead.words_from(word))
+  copy (own.last_items(most_followed_up) + others).first_items(most_followed_up)
+}
+
+fn witness_times(anchors: Anchors, leads: [Doubtful], length_ms: Millis) -> List<Millis> {
   require length_ms <= longest_clip_ms
 
-  (lower, upper) = anchors.limits_of(word)
-  @doubtful
-    .filter(doubtful => doubtful.sought_word == word)
-    .map(doubtful => doubtful.found)
-    .filter(found => lower.word < found.last().word and found.first().word < upper.word)
-    .last_items(most_followed_up)
-    .flat_map(found => trust.witness_times(anchors, found, length_ms))
+  leads.flat_map(lead => trust.witness_times(anchors, lead.found, length_ms))
 }
 
 // With this few words between the anchors, there's nothing to match away from the guesses.
