@@ -20,14 +20,18 @@ pub fn Clips.add(edit self, clip: Clip) {
   if @all.get(at) != clip { @all.insert(at, clip) }
 }
 
-// Returns whether a clip would add little to one that has been heard.
-pub fn Clips.has_one_like(self, clip: Clip, duration_ms: Millis) -> Bool {
+// Returns whether a clip would add little to one that has been heard, in a search for what's read
+// at about `guess_ms`.
+pub fn Clips.has_one_like(self, clip: Clip, guess_ms: Millis, duration_ms: Millis) -> Bool {
   claim if @all.has(clip) and clip.start_ms + clip.length_ms <= duration_ms { result }
   claim if @all.is_empty() { not result }
 
   from = @all.partition_point(other => other.start_ms < clip.start_ms - longest_clip_ms)
   to = @all.partition_point(other => other.start_ms - longest_clip_ms <= clip.start_ms)
-  @all[from..to].any(earlier => is_much_the_same(earlier, clip, duration_ms))
+  @all[from..to].any(earlier => {
+    is_much_the_same(earlier, clip, duration_ms)
+      and (earlier.has(guess_ms) or not clip.has(guess_ms))
+  })
 }
 
 // Clips may overlap a good deal, since a word at the edge of one is often heard better in the

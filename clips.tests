@@ -1,7 +1,7 @@
-fn is_like_heard(heard: Clip, start_ms: Millis, length_ms: Millis) -> Bool {
+fn is_like_heard(heard: Clip, start_ms: Millis, length_ms: Millis, guess_ms: Millis = 0) -> Bool {
   var clips = Clips.new()
   clips.add(heard)
-  clips.has_one_like(Clip { start_ms, length_ms }, 3_600_000)
+  clips.has_one_like(Clip { start_ms, length_ms }, guess_ms, 3_600_000)
 }
 
 test "a clip is like a heard one that's as long, and starts within a quarter of its length" {
@@ -17,4 +17,10 @@ test "a clip isn't like a shorter one, even at an end of the recording" {
 
 test "a long clip at the end has heard what a short one there would" {
   expect is_like_heard(Clip { start_ms: 3_540_000, length_ms: 60_000 }, 3_595_000, 5000)
+}
+
+test "a heard clip that just misses the guess isn't like one that has it" {
+  heard = Clip { start_ms: 100_000, length_ms: 15_000 }
+  expect is_like_heard(heard, 98_000, 15_000, guess_ms: each(97_999, 100_000))
+  expect not is_like_heard(heard, 98_000, 15_000, guess_ms: each(98_000, 99_999))
 }

@@ -255,3 +255,23 @@ test "few searches give up, even if three words in ten are misheard" {
 
   expect given_up <= 6
 }
+
+test "few searches give up on a recording that has been heard all over, and they cost little" {
+  var given_up = 0, requested_ms = 0
+  for seed in 0..20 {
+    var studio = record(10 * seed, [:talk(20), :music(5), :talk(20)])
+    var finder = studio.finder()
+    for request in 0..500 {
+      answer = with Transcriber = edit studio {
+        finder.locate(request * 617 % 1000, Allowance { total_ms: 180_000 })
+      }
+
+      if answer.ending is not :found { given_up += 1 }
+      requested_ms += answer.requested_ms
+    }
+  }
+
+  // Most of those are for a first or last word, which only one clip reaches.
+  expect given_up <= 70
+  expect requested_ms / 10_000 <= 1300
+}

@@ -38,8 +38,9 @@ pub fn Search.next_clip(self, anchors: Anchors, word: Size, length_ms: Millis) -
   // Another word's match that's some way off only gets a witness if the guesses fail.
   leads = @leads(anchors, word)
   close_leads = leads.filter(lead => lead.sought_word == word or lead.words_from(word) == 0)
+  guesses = pace.guesses(anchors, word)
   times = witness_times(anchors, close_leads, length_ms)
-    + pace.guesses(anchors, word)
+    + guesses
     + witness_times(anchors, leads, length_ms)
     + times_to_try(anchors, word, length_ms)
   for at, time_ms in times {
@@ -47,7 +48,7 @@ pub fn Search.next_clip(self, anchors: Anchors, word: Size, length_ms: Millis) -
 
     start_ms = (time_ms - length_ms / 2).clamp(0, anchors.duration_ms - length_ms)
     clip = Clip { start_ms, length_ms }
-    if not @heard.has_one_like(clip, anchors.duration_ms) { return clip }
+    if not @heard.has_one_like(clip, guesses[0], anchors.duration_ms) { return clip }
   }
 
   none
@@ -86,11 +87,9 @@ fn times_to_try(anchors: Anchors, word: Size, length_ms: Millis) -> List<Millis>
   claim not result.is_empty()
 
   var times = pace.guesses(anchors, word)
-  (lower, upper) = anchors.limits_of(word)
-  if upper.word - lower.word <= too_few_words { return times }
 
-  // With an anchor this close, the word was probably misheard, and may come out right a second
-  // time.
+  // With an anchor this close, the word was probably misheard, and may come out right in a clip
+  // that starts elsewhere.
   bracket = anchors.around(word)
   guess_ms = times[0]
   is_near_anchor = [bracket.lower, bracket.upper].any(side => {
@@ -102,6 +101,9 @@ fn times_to_try(anchors: Anchors, word: Size, length_ms: Millis) -> List<Millis>
     times.push(max(guess_ms - shift_ms, 0))
     times.push(guess_ms + min(shift_ms, anchors.duration_ms - guess_ms))
   }
+
+  (lower, upper) = anchors.limits_of(word)
+  if upper.word - lower.word <= too_few_words { return times }
 
   for first_step_ms in [length_ms, 2 * length_ms] {
     var step_ms = first_step_ms

@@ -10,9 +10,15 @@ test "the last clips to try overlap the anchors on each side, to narrow the rang
   expect times_to_try(anchors, 1500, 16_000).last_items(2) == [404_000, 796_000]
 }
 
-test "with only a few words between two anchors, just the guesses are tried" {
+test "with only a few words between two distant anchors, just the guesses are tried" {
   anchors = an_hour_with([(1000, 400_000), (1008, 800_000)])
   expect times_to_try(anchors, 1004, 16_000) == pace.guesses(anchors, 1004)
+}
+
+test "a word that's missed beside a pause gets a second chance, from a clip that starts elsewhere" {
+  anchors = an_hour_with([(1000, 400_000), (1002, 406_000)])
+  guess_ms = pace.guesses(anchors, 1001)[0]
+  expect times_to_try(anchors, 1001, 15_000).last_items(2) == [guess_ms - 6000, guess_ms + 6000]
 }
 
 test "a match that an anchor contradicts is dropped, and no witness is paid for" {

@@ -7,6 +7,8 @@ import ./book { Book, WordId }
 // A part of the recording.
 pub data Clip { start_ms: Millis, length_ms: Millis }
 
+pub fn Clip.has(self, time_ms: Millis) -> Bool { 0 <= time_ms - @start_ms < @length_ms }
+
 pub fn Clip.precedes(self, other: Clip) -> Bool {
   @start_ms < other.start_ms or (@start_ms == other.start_ms and @length_ms < other.length_ms)
 }
