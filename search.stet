@@ -153,13 +153,16 @@ pub fn Search.hear(
   @heard.add(clip)
   newest = Match.find(Transcript.new(book, clip, words), book.ids) else return
   @doubtful.insert(0, Doubtful { found: newest, sought_word })
-  witnesses = @doubtful.map(doubtful => doubtful.found)
+  matches = @doubtful.map(doubtful => doubtful.found)
 
   // One match's anchors may settle another that has just been judged, and its clip won't be heard
   // again.
   loop {
+    count = @doubtful.size
     waiting = replace(edit @doubtful, [])
-    for doubtful in waiting {
+    for doubtful in take waiting {
+      // There may be thousands of older matches, which have already failed to bear each other out.
+      witnesses = if doubtful.found == newest { matches[..] } else { matches[..1] }
       match trust.judge(anchors, doubtful.found, witnesses) {
         :trusted => add_match(edit anchors, doubtful.found)
         :doubtful => @doubtful.push(doubtful)
@@ -167,7 +170,7 @@ pub fn Search.hear(
       }
     }
 
-    if @doubtful.size == waiting.size { break }
+    if @doubtful.size == count { break }
   }
 }
 
