@@ -84,8 +84,17 @@ pub data Saved {
 // A book, and what's been learned about one recording of it.
 pub type Finder { book: Book, anchors: Anchors, search: Search }
   claim @anchors.word_count == @book.ids.size and @book.ids.size > 0 and @anchors.duration_ms > 0
-  // **Memory.** No call loses an anchor, or swaps the book or the recording for another.
-  claim every method { @anchors.keeps(old @anchors) and identical(@book, old @book) }
+  claim every clip in @search.heard.all { is_useful(clip, @anchors.duration_ms) }
+  claim every doubtful in @search.doubtful {
+    is_sound(doubtful, @anchors.all, @anchors.word_count, @anchors.duration_ms)
+  }
+  // **Memory.** No call loses an anchor or a heard clip, or swaps the book or the recording for
+  // another.
+  claim every method {
+    @anchors.keeps(old @anchors)
+      and identical(@book, old @book)
+      and every clip in (old @search).heard.all { @search.heard.all.has(clip) }
+  }
 
 spec fn Finder.is_for(self, book: Book, duration_ms: Int) -> Bool {
   identical(@book, book) and @anchors.duration_ms == duration_ms
@@ -95,7 +104,10 @@ spec fn Finder.is_for(self, book: Book, duration_ms: Int) -> Bool {
 export fn Finder.new(text: Str, duration_ms: Millis) -> Finder fails Problem {
   claim fails == (Book.new(text).ids.is_empty() or duration_ms == 0)
   claim if succeeds {
-    result.is_for(Book.new(text), duration_ms) and result.anchors.all.is_empty()
+    result.is_for(Book.new(text), duration_ms)
+      and result.anchors.all.is_empty()
+      and result.search.heard.all.is_empty()
+      and result.search.doubtful.is_empty()
   }
 
   Finder.of(Book.new(text), duration_ms)
@@ -176,6 +188,8 @@ fn can_be_requested(clip: Clip, duration_ms: Millis) -> Bool {
 }
 
 fn can_wait(doubtful: Doubtful, anchors: Anchors) -> Bool {
+  claim result == is_sound(doubtful, anchors.all, anchors.word_count, anchors.duration_ms)
+
   words = doubtful.found.anchors
   for at in 1..words.size {
     if not words[at - 1].precedes(words[at]) { return false }
@@ -269,6 +283,11 @@ export fn Finder.locate(edit self, word: Size, allowance: Allowance) -> Answer f
       and clip.start_ms + clip.length_ms <= duration_ms
   }
 
+  // **Paid once.** A clip is remembered just when its transcript has come, and isn't asked for
+  // again.
+  claim before Transcriber.transcribe(clip) { not was_heard(clip, old self) }
+  claim every clip: Clip { @search.heard.all.has(clip) == was_heard(clip, old self) }
+
   // A search gives the true reason for ending, and doesn't give up before it has listened.
   claim before Transcriber.transcribe(_) { Transcriber.transcribe never returned :unavailable }
   claim if succeeds {
@@ -296,6 +315,8 @@ export fn Finder.locate(edit self, word: Size, allowance: Allowance) -> Answer f
     (old @anchors).all.has(anchor) or was_matched(anchor, old self)
   }
 
+  claim every doubtful in @search.doubtful { was_found(doubtful.found, old self) }
+
   // **Memory.**
   claim @anchors.keeps(old @anchors)
   claim if is_pinned(old @anchors, word) { Transcriber.transcribe never called }
@@ -310,11 +331,11 @@ export fn Finder.locate(edit self, word: Size, allowance: Allowance) -> Answer f
       == allowance.total_ms
     invariant @anchors.keeps(old @anchors)
     invariant Transcriber.transcribe never returned :unavailable
+    invariant every clip: Clip { @search.heard.all.has(clip) == was_heard(clip, old self) }
+    invariant every clip in @search.heard.all { is_useful(clip, @anchors.duration_ms) }
+    invariant every doubtful in @search.doubtful { was_found(doubtful.found, old self) }
     invariant every doubtful in @search.doubtful {
-      (old @search).doubtful.has(doubtful)
-        or any Transcriber.transcribe(clip) returned :heard(words) {
-          Match.find(Transcript.new(@book, clip, words), @book.ids) == doubtful.found
-        }
+      is_sound(doubtful, @anchors.all, @anchors.word_count, @anchors.duration_ms)
     }
 
     invariant every anchor in @anchors.all {
@@ -347,6 +368,17 @@ export fn Finder.locate(edit self, word: Size, allowance: Allowance) -> Answer f
   }
 
   Answer { position: @recall(word), ending, requested_ms: allowance.total_ms - left_ms }
+}
+
+spec fn was_heard(clip: Clip, earlier: Finder) -> Bool {
+  earlier.search.heard.all.has(clip) or Transcriber.transcribe(clip) returned :heard(_)
+}
+
+spec fn was_found(found: Match, earlier: Finder) -> Bool {
+  (any doubtful in earlier.search.doubtful { doubtful.found == found })
+    or any Transcriber.transcribe(clip) returned :heard(words) {
+      Match.find(Transcript.new(earlier.book, clip, words), earlier.book.ids) == found
+    }
 }
 
 spec fn was_matched(anchor: Anchor, earlier: Finder) -> Bool {

@@ -38,6 +38,10 @@ pub fn Match.find(heard: Transcript, book: [WordId]) -> Match? {
     }
   }
 
+  claim if result is some(found) {
+    every at in 1..found.anchors.size { found.anchors[at - 1].precedes(found.anchors[at]) }
+  }
+
   place = try clear_winner(fit.fits(heard.ids, book))
   anchors = solid_anchors(heard, book, fit.pairs_at(heard.ids, book, place))
   if anchors.size < least_run { return none }

@@ -134,6 +134,9 @@ pub fn Search.hear(
 ) {
   require clip.length_ms <= longest_clip_ms
   claim anchors.keeps(old anchors)
+  claim every other: Clip {
+    @heard.all.has(other) == ((old @heard).all.has(other) or other == clip)
+  }
 
   // **No coin tosses.** A clip that isn't a match is neither an anchor nor a witness, now or later.
   claim if Match.find(Transcript.new(book, clip, words), book.ids) is none {
@@ -143,7 +146,14 @@ pub fn Search.hear(
   // Each new anchor is from this clip's match or a doubtful one, which no earlier anchor
   // contradicts.
   spec latest = Match.find(Transcript.new(book, clip, words), book.ids)
-  claim every kept in @doubtful { (old @doubtful).has(kept) or latest == kept.found }
+  claim every kept in @doubtful {
+    (old @doubtful).has(kept) or (latest == kept.found and kept.sought_word == sought_word)
+  }
+
+  claim if latest is not none {
+    every kept in @doubtful { not trust.contradicts(kept.found, anchors) }
+  }
+
   claim every anchor in anchors.all {
     (old anchors).all.has(anchor)
       or (latest is some(found) and offers(found, anchor, old anchors))
@@ -157,10 +167,31 @@ pub fn Search.hear(
 
   // One match's anchors may settle another that has just been judged, and its clip won't be heard
   // again.
+  spec candidates = @doubtful
   loop {
+    decreases @doubtful.size
+    invariant anchors.keeps(old anchors)
+    invariant every kept in @doubtful { candidates.has(kept) }
+    invariant every anchor in anchors.all {
+      (old anchors).all.has(anchor)
+        or any source in candidates { offers(source.found, anchor, old anchors) }
+    }
+
     count = @doubtful.size
     waiting = replace(edit @doubtful, [])
-    for doubtful in take waiting {
+    for at, doubtful in take waiting {
+      invariant anchors.keeps(old anchors)
+      invariant @doubtful.size <= at
+      invariant every kept in @doubtful { candidates.has(kept) }
+      invariant if @doubtful.size == at {
+        every kept in @doubtful { not trust.contradicts(kept.found, anchors) }
+      }
+
+      invariant every anchor in anchors.all {
+        (old anchors).all.has(anchor)
+          or any source in candidates { offers(source.found, anchor, old anchors) }
+      }
+
       // There may be thousands of older matches, which have already failed to bear each other out.
       witnesses = if doubtful.found == newest { matches[..] } else { matches[..1] }
       match trust.judge(anchors, doubtful.found, witnesses) {
