@@ -72,7 +72,8 @@ pub type Ending = found | allowance_spent | transcriber_unavailable | no_clear_m
 // `requested_ms` counts every clip that was asked for, whether or not its transcript came.
 pub data Answer { position: Position, ending: Ending, requested_ms: Millis }
 
-// All that a finder has learned, and which words and length of recording it's for.
+// All that a finder has learned, and which words and length of recording it's for. The clips that
+// were `heard` are in order of start and then length, and the `doubtful` matches are newest first.
 pub data Saved {
   fingerprint: Fingerprint,
   duration_ms: Millis,
@@ -342,6 +343,7 @@ export fn Finder.locate(edit self, word: Size, allowance: Allowance) -> Answer f
       (old @anchors).all.has(anchor) or was_matched(anchor, old self)
     }
 
+    // If no full clip is promising, a scrap of allowance isn't spent on a shorter one.
     var next = @search.next_clip(@anchors, word, full_ms)
     if next is not none and left_ms < full_ms {
       if left_ms < shortest_clip_ms {

@@ -89,13 +89,14 @@ test "many matches that never got a witness don't keep a later one from getting 
   }
 }
 
-test "a dedication that isn't read costs nothing the second time" {
+test "a dedication that isn't read costs the next member nothing" {
   recording = Metronome { first_word: 300 }
   with Transcriber = recording {
     var finder = recording.finder()
     first = finder.locate(20, Allowance { total_ms: 180_000 })
     expect first.position is :estimate(_) and first.ending is :no_clear_match
-    expect finder.locate(20, Allowance { total_ms: 180_000 }) == Answer { ..first, requested_ms: 0 }
+    again = finder.locate(each(20, 0, 250), Allowance { total_ms: each(180_000, 5000, 0) })
+    expect again == Answer { ..first, requested_ms: 0 }
   }
 }
 
@@ -207,5 +208,30 @@ test "a restart before each request changes no answer and no clip" (
     other_finder = Finder.restore(studio.text(), studio.duration_ms, other_finder.save())
     expect ask(edit other_finder, edit other_studio, asked) == answer
     expect clips_after(paid_before + clips.size) == clips
+  }
+}
+
+type Depth = Int where 0 <= it <= 2000
+
+test "a quotation that waits for a witness isn't trusted later, whatever else is asked for" (
+  seed: Seed,
+  depth: Depth,
+  percents: [Percent; 6],
+) {
+  set_time_limit(120s)
+  var studio = Studio.new(story(seed, 6000), seed)
+  studio.has_lucky_mistakes = false
+  studio.quote(depth, depth + 60)
+  studio.talk(1000)
+  studio.read(0, 6000)
+  var finder = studio.finder()
+  for percent in [0] + percents[..] + [0] {
+    request = Request { percent, total_ms: 15_000, clip_ms: 15_000, has_outage: false }
+    _ = ask(edit finder, edit studio, request)
+  }
+
+  for anchor in finder.trusted_anchors() {
+    expect studio.true_ms.get(anchor.word) is some(true_ms)
+      and (anchor.time_ms - true_ms).abs() <= 1000
   }
 }

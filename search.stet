@@ -123,7 +123,8 @@ fn times_to_try(anchors: Anchors, word: Size, length_ms: Millis) -> List<Millis>
   times
 }
 
-// Adds whatever anchors a clip's transcript can be trusted for.
+// Remembers a clip, and adds whatever anchors its transcript and the earlier ones can be trusted
+// for.
 pub fn Search.hear(
   edit self,
   edit anchors: Anchors,

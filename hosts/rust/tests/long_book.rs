@@ -29,4 +29,9 @@ fn pages_are_found_in_a_book_as_long_as_war_and_peace() {
         let Position::Confirmed(timing) = answer.position else { panic!("{word}: {answer:?}") };
         assert!((timing.time_ms - recording.true_ms(starts[word]).unwrap()).abs() <= 1000);
     }
+
+    let started = Instant::now();
+    let restored = Finder::restore(&book, recording.duration_ms, &finder.save().unwrap()).unwrap();
+    println!("restored in {:?}", started.elapsed());
+    assert_eq!(restored.recall(123_456).unwrap(), finder.recall(123_456).unwrap());
 }
