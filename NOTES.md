@@ -1,24 +1,24 @@
 # Notes
 
 ## Open questions about the spec
-- **Should clips that gave no anchor be remembered?** They aren't, nor are doubtful matches. So an
-  allowance that's too small to get past an introduction, or to reach a witness, pays for the same
-  clips on every request. Remembering them would deny a misheard clip its second chance.
+None.
 
 ## Rules that must always hold
 1. **Order.** Trusted anchors always increase in both word position and time.
 2. **No coin tosses.** A clip that fits two passages equally well never becomes an anchor. Every
-   anchor that a search adds is a word that was heard, at that time, in a clip that matched.
+   anchor that a search adds is a word that was heard, at that time, in a clip that matched, in
+   that request or an earlier one.
 3. **Allowance.** The total audio requested stays within the allowance.
 4. **Honest labels.** A position is confirmed when its word is a trusted anchor, or lies between two
    that are at most 8 words and 5 seconds apart. Any other is labeled an estimate.
 5. **Honest ranges.** The time is inside its range, and the range is inside the recording and only
    as narrow as the trusted anchors make it. A word that's an anchor gets that anchor's time.
 6. **Memory.** An anchor is never lost, and a place that has been confirmed costs nothing to find
-   again. Saving and restoring a finder's anchors changes none of its answers.
+   again. Saving and restoring changes no later answer, and no clip that's requested.
 7. **The same book.** What was saved is never restored for other words, or for a recording of another
    length.
-8. **No panics.** No book, request or transcript makes a call panic, which would close the finder.
+8. **Paid once.** A finder never pays again for a clip whose transcript it has had, even an empty one.
+9. **No panics.** No book, request or transcript makes a call panic, which would close the finder.
 
 ## Other rules
 - "Two passages" means anywhere in the book, and not just between the nearest anchors. So a place
@@ -31,7 +31,7 @@
 - A clip is 5 to 60 seconds long, or the whole of a shorter recording. The last clip of a search may
   be cut down to what's left of the allowance, but under 5 seconds of it goes unspent.
 - A clip counts against the allowance even if the transcriber is unavailable. The search then ends,
-  and isn't retried.
+  and the clip hasn't been heard, so a later request may ask for it again.
 - A clip needs about eight words heard right to match, and about three more than any other passage
   would explain. Places up to five words apart are one passage, but a tie between them is refused.
 - Only words heard right in a run of three or more timed words become anchors. A word has no time if
@@ -53,6 +53,17 @@
   clips or more.
 - Text that the narrator leaves out gives an estimate of where it would have been. A gap of under 8
   words can't be told from mishearing, and is confirmed.
-- A search gives up when it has run out of promising clips, even with allowance left. It looks for
-  witnesses to at most eight waiting matches at a time. Only anchors are remembered, so asking again
-  for a word that can't be confirmed costs audio again.
+- Successive requests for one word, with one clip length and allowances that are multiples of it,
+  request just the clips that one request with their total would.
+- A clip isn't requested if a heard one is at least as long, and starts within a quarter of its own
+  length. But one that misses the guessed time, or an end of the recording, doesn't stand in for one
+  that has it. So a misheard word's second chance is a clip that starts elsewhere, or a longer one.
+- A search ends with no clear match when nothing promising is left unheard, whatever is left of its
+  allowance, and then asking again costs nothing. If what's left only pays for a shorter clip, it
+  also ends so when no such clip is promising, though a full one may still be.
+- A match waits for its witness until it's trusted or contradicted. A search follows up at most eight
+  at a time: those from requests for its own word, and then the nearest others. Another word's match
+  is followed up after the guesses, unless it spans the word.
+- Saved anchors, clips and waiting matches are refused if they're out of order or out of bounds, and
+  so is a waiting match that a saved anchor contradicts. A negative number, or a match of under three
+  words, is refused as an invalid argument.

@@ -3,7 +3,8 @@
 A library for Rust servers that finds where a passage of a book is read in its recording. It guesses
 from the reading pace, asks the server for the transcript of a short clip, matches that against the
 book, and guesses again between the *anchors* that it has come to trust: words whose times it knows.
-It returns a time and a range, and remembers the anchors for later requests.
+It returns a time and a range. It remembers the anchors, the clips that it has heard and the matches
+that still wait for a witness, so asking again carries on, and no clip is paid for twice.
 
 ## Try it
 Build the crate, and run the small caller, which simulates a recording of any text file:
@@ -60,18 +61,19 @@ fn listen_from(finder: &mut Finder, byte_offset: usize) -> Result<(), stet::Erro
 - **Answer `Unavailable` when transcription fails.** An `Err` ends the call and closes the finder.
 
 On simulated four-hour recordings with 15% of the words misheard, a book's first request took about
-five clips, and later ones two, or one more near either end. Allow for at least a dozen: a search
-that finds no anchor starts from the same clips next time. In a book of 600,000 words, matching a
-clip takes about 70 ms.
+five clips, and later ones two, or one more near either end. If an answer ends with
+`AllowanceSpent`, ask again to carry on. In a book of 600,000 words, matching a clip takes about
+70 ms.
 
 ## What's proved
 These hold for every book, every request and whatever a transcriber answers.
 - **Order.** Trusted anchors always increase in both word position and time, including restored ones.
-- **No coin tosses.** Each anchor that `locate` adds is from a clip that it heard in that call, and
-  that fits one place better than every other place in the book. "Fits" is the alignment score in
-  fit.stet. Apart from any score, a clip whose words are in the book twice, exactly, never matches.
-  That's about the clip as a whole: leaving out a phrase that fits twice within it is only tested.
-  Only `restore` adds anchors otherwise, and it can check just their order and bounds.
+- **No coin tosses.** Each anchor that `locate` adds is from a clip that it heard, in that call or
+  as a match left waiting, and that fits one place better than every other place in the book. "Fits"
+  is the alignment score in fit.stet. Apart from any score, a clip whose words are in the book
+  twice, exactly, never matches. That's about the clip as a whole: leaving out a phrase that fits
+  twice within it is only tested. Only `restore` adds anchors or waiting matches otherwise. It
+  checks just their order and bounds.
 - **No invented anchors.** The transcriber said each such anchor's word at that very time, inside the
   clip. The word is within two clips' worth of words of where the matched place puts it.
 - **Anchors come first.** A match gives no anchor if it's over a second at odds with one that the
@@ -79,19 +81,24 @@ These hold for every book, every request and whatever a transcriber answers.
   that tells a reading from a quotation.
 - **Allowance.** A search never requests more audio than its allowance, and reports just what it
   requested. No clip is too short, too long or past the recording, and no other call requests audio.
+- **Paid once.** A clip is remembered just when its transcript has come, and that very clip is never
+  requested again.
 - **Endings.** A search stops at the first `Unavailable`, and says so. It only says that its
-  allowance is spent when under 5 seconds are left, and that there's no clear match after a clip.
+  allowance is spent when under 5 seconds are left, and that there's no clear match once the
+  finder has heard a clip.
 - **Honest labels.** A position is confirmed exactly when its word is a trusted anchor, or is between
   two that are at most 8 words and 5 seconds apart. Every other position is an estimate.
-- **Honest ranges.** The time is inside its range, and between the nearest anchors, so a word that's an
-  anchor gets that anchor's time. The range runs a second beyond those anchors, or to the recording's
-  end. A confirmed range is at most 7 seconds wide. So *if* the book is read in order and the anchors
-  are right within a second, no range misses its word, and a confirmed time is at most 6 seconds off.
-- **Memory.** A call that returns has lost no anchor, and a search for a confirmed word requests
-  nothing. `trusted_anchors` returns them all. Restoring what `save` gave, with the same text and
-  duration, always succeeds, and gives an identical finder.
+- **Honest ranges.** The time is inside its range, and between the nearest anchors, so a word that's
+  an anchor gets that anchor's time. The range runs a second beyond those anchors, or to the
+  recording's end. A confirmed range is at most 7 seconds wide. So *if* the book is read in order
+  and the anchors are right within a second, no range misses its word, and a confirmed time is at
+  most 6 seconds off.
+- **Memory.** A call that returns has lost no anchor or heard clip, and a search for a confirmed
+  word requests nothing. `trusted_anchors` returns them all. Restoring what `save` gave, with the
+  same text and duration, always succeeds, and gives an identical finder.
 - **The same book.** `restore` refuses another length, and a text whose fingerprint isn't the saved
-  one. It says which, and says the text if both differ.
+  one. It says which, and says the text if both differ. It accepts anything else just if its anchors,
+  clips and waiting matches are in order and in bounds.
 - **No panics.** No index, sum or contract can fail. That leaves running out of memory, and an `Err`
   from the transcriber. An argument outside its type, such as a negative allowance, is refused at
   run time.
@@ -105,11 +112,14 @@ true to the recording. So these are only tested:
 - The guesses, the choice of clips, and where a time falls between two anchors.
 - Telling a quotation from the reading: which matches are doubted, what counts as in step, and that
   a doubtful match waits for its witness.
-- That a search gives up by itself, well before a large allowance is spent.
+- That a search gives up by itself, well before a large allowance is spent, and that asking again
+  then costs nothing.
+- That small allowances buy the clips that their total would, that a waiting match is kept and serves
+  other words, and that requests stay quick after thousands of them.
 
 The tests use simulated recordings with introductions, teasers, interludes, refrains, repeated titles
 and unread text, and a transcriber that lies or drops whole phrases. Generated recordings check the
-range of every word that's read, and two tests check how often searches succeed and what they cost.
+range of every word that's read, and three tests check how often searches succeed and what they cost.
 None uses real speech recognition.
 
 ## Limits
@@ -127,6 +137,9 @@ one contradicts are refused, and the remedy is a new finder. These can plant one
 No word is confirmed in Thai, or in other scripts without spaces apart from Chinese and Japanese, and
 few are in an abridgment that has a cut every page. Cuts of whole chapters do no harm.
 
+A word that's misheard in the recording's first or last seconds, which only one clip reaches, stays
+an estimate unless longer clips are asked for.
+
 `restore` can't notice another recording of just the same length.
 
 An `Err` from the transcriber closes the finder, and loses whatever wasn't saved.
@@ -135,7 +148,7 @@ An `Err` from the transcriber closes the finder, and loses whatever wasn't saved
 | File | What it does |
 |-|-|
 | findmypage.stet | The calls that Rust sees, and the loop that spends the allowance |
-| search.stet, pace.stet | Choose the next clip |
+| search.stet, pace.stet, clips.stet | Choose the next clip, and remember what has been heard |
 | words.stet, book.stet, transcript.stet | Turn the book and the transcripts into comparable words |
 | fit.stet, matching.stet, repeats.stet | Find the one passage that a clip fits, and its anchors |
 | trust.stet, anchors.stet | Decide which matches to keep, and keep them in order |
