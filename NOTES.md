@@ -1,7 +1,11 @@
 # Notes
 
 ## Open questions about the spec
-None.
+- **Should a request for a time pay for a witness in the middle of the book?** The ticket says that a
+  teaser mustn't open the book at a later chapter, but also that matches wait "as today", and that
+  one clip should usually do. Today a match away from the ends is trusted at once, unless it's far
+  from where the pace puts it. That rule is kept, so a teaser *between two chapters* can still be
+  taken for the reading. A witness for every match would end that, at a second clip for most requests.
 
 ## Rules that must always hold
 1. **Order.** Trusted anchors always increase in both word position and time.
@@ -9,8 +13,9 @@ None.
    anchor that a search adds is a word that was heard, at that time, in a clip that matched, in
    that request or an earlier one.
 3. **Allowance.** The total audio requested stays within the allowance.
-4. **Honest labels.** A position is confirmed when its word is a trusted anchor, or lies between two
-   that are at most 8 words and 5 seconds apart. Any other is labeled an estimate.
+4. **Honest labels.** A word's position is confirmed when the word is a trusted anchor, or lies
+   between two that are at most 8 words and 5 seconds apart. A time's place is confirmed when its
+   range has at most 20 words, and an anchor sets at least one end. Any other is labeled an estimate.
 5. **Honest ranges.** The time is inside its range, and the range is inside the recording and only
    as narrow as the trusted anchors make it. A word that's an anchor gets that anchor's time.
 6. **Memory.** An anchor is never lost, and a place that has been confirmed costs nothing to find
@@ -19,6 +24,14 @@ None.
    length.
 8. **Paid once.** A finder never pays again for a clip whose transcript it has had, even an empty one.
 9. **No panics.** No book, request or transcript makes a call panic, which would close the finder.
+10. **The way back.** A time's range runs from the last anchor that's at least a second before it, to
+    the word before the first that's over a second after it, or else to that end of the book. If the
+    book is read in order and the anchors are right within a second, it has the word being read.
+11. **No going backward.** A time's word is in its range. It's never before an anchor that has been
+    reached, and is before every other, unless it's the first word. So an anchor's time gives that
+    anchor's word. With the same anchors, a later time never gives an earlier word.
+
+These hold for any mix of requests for words and for times, which share all that a finder learns.
 
 ## Other rules
 - "Two passages" means anywhere in the book, and not just between the nearest anchors. So a place
@@ -27,7 +40,10 @@ None.
 - Words are compared without case, accents, Hebrew or Arabic vowel points, or apostrophes, and a
   hyphen separates two words. Each Chinese or Japanese character is a word, along with any voicing
   mark. "12" and "twelve" differ, like any misheard word.
-- A byte offset inside a word leads to the next word.
+- A byte offset inside a word leads to the next word. A word's own offset leads back to it.
+- The word being read at a time is the last one that the narrator has started, or else the first.
+- Between anchors, a time's word is in proportion if the pace there is steady. If it isn't, the word
+  is counted from the nearer anchor, but not past halfway to another.
 - A clip is 5 to 60 seconds long, or the whole of a shorter recording. The last clip of a search may
   be cut down to what's left of the allowance, but under 5 seconds of it goes unspent.
 - A clip counts against the allowance even if the transcriber is unavailable. The search then ends,
@@ -53,8 +69,9 @@ None.
   clips or more.
 - Text that the narrator leaves out gives an estimate of where it would have been. A gap of under 8
   words can't be told from mishearing, and is confirmed.
-- Successive requests for one word, with one clip length and allowances that are multiples of it,
-  request just the clips that one request with their total would.
+- Successive requests for one word or time, with one clip length and allowances that are multiples of
+  it, request just the clips that one request with their total would.
+- A search for a time listens there first, and then looks for the reading on either side.
 - A clip isn't requested if a heard one is at least as long, and starts within a quarter of its own
   length. But one that misses the guessed time, or an end of the recording, doesn't stand in for one
   that has it. So a misheard word's second chance is a clip that starts elsewhere, or a longer one.
