@@ -48,3 +48,6 @@ pub fn Book.word_from(self, offset: Size) -> Size? {
   if offset > @text_size or @starts.is_empty() { return none }
   min(@starts.partition_point(start => start < offset), @starts.size - 1)
 }
+
+// Returns the byte offset at which a word starts, or none for a word outside the book.
+pub fn Book.offset_of(self, word: Size) -> Size? { @starts.get(word) }

@@ -249,6 +249,12 @@ export fn Finder.word_from(self, byte_offset: Size) -> Size fails Problem {
   @book.word_from(byte_offset) else fail :outside_book
 }
 
+// Returns the byte offset at which a word starts, in the text that this finder was made or restored
+// with.
+export fn Finder.offset_of(self, word: Size) -> Size fails Problem {
+  @book.offset_of(word) else fail :outside_book
+}
+
 // Returns what's already known of a word, and requests no audio.
 export fn Finder.recall(self, word: Size) -> Position fails Problem {
   claim fails == (word >= @word_count())

@@ -10,6 +10,20 @@ test "a position outside the book is refused" {
   expect finder.recall(4) fails :outside_book
 }
 
+test "a word's offset is in the text that the finder was made or restored with" {
+  finder = Finder.new("Élan, said the ferry-man.", 2000)
+  expect List.filled_by(5, word => finder.offset_of(word)) == [0, 7, 12, 16, 22]
+  expect finder.offset_of(5) fails :outside_book
+
+  restored = Finder.restore("Elan said the ferry man", 2000, finder.save())
+  expect List.filled_by(5, word => restored.offset_of(word)) == [0, 5, 10, 14, 20]
+}
+
+test "a word's offset leads back to that word, in any text" (more: Text) {
+  finder = Finder.new("{more} 'Tis 渡し\u{3099}舟, \u{301}e\u{ad}lan-{more}", 2000)
+  for word in 0..finder.word_count() { expect finder.word_from(finder.offset_of(word)) == word }
+}
+
 test "before any audio, a position is an estimate that could be anywhere" {
   finder = Finder.new("one two three four", 2000)
   expect finder.recall(1) == :estimate(Timing { time_ms: 500, earliest_ms: 0, latest_ms: 2000 })
