@@ -84,10 +84,19 @@ pub fn Anchors.around(self, word: Size) -> Bracket {
   Bracket { lower: @all.get(@index_from(word + 1) - 1), upper: @all.get(@index_from(word)) }
 }
 
-// Returns the anchors around a word. Where there's none, the start or the end of both the book and
-// the recording stands in for it.
-pub fn Anchors.limits_of(self, word: Size) -> (Anchor, Anchor) {
-  bracket = @around(word)
+// Returns the last anchor that's at least `margin_ms` before a time, and the first that's more than
+// that after it.
+pub fn Anchors.around_time(self, time_ms: Millis, margin_ms: Millis = 0) -> Bracket {
+  reached = @all.partition_point(anchor => anchor.time_ms <= time_ms - margin_ms)
+  ahead = @all.partition_point(anchor => anchor.time_ms - margin_ms <= time_ms)
+  Bracket { lower: @all.get(reached - 1), upper: @all.get(ahead) }
+}
+
+pub fn Anchors.limits_of(self, word: Size) -> (Anchor, Anchor) { @limits(@around(word)) }
+
+// Returns a bracket's anchors. Where there's none, the start or the end of both the book and the
+// recording stands in for it.
+pub fn Anchors.limits(self, bracket: Bracket) -> (Anchor, Anchor) {
   lower = bracket.lower else Anchor { word: 0, time_ms: 0 }
   upper = bracket.upper else Anchor { word: @word_count, time_ms: @duration_ms }
   (lower, upper)
@@ -120,4 +129,19 @@ pub fn Anchors.confirms(self, word: Size) -> Bool {
   upper = bracket.upper else return false
   upper.word - lower.word <= confirming_gap_words
     and upper.time_ms - lower.time_ms <= confirming_gap_ms
+}
+
+// Returns the first and the last word that could be being read at a time, if the anchors are right.
+pub fn Anchors.words_at(self, time_ms: Millis) -> (Size, Size) {
+  (lower, upper) = @limits(@around_time(time_ms, timing_margin_ms))
+  (lower.word, max(upper.word - 1, 0))
+}
+
+// A range of this many words is a line or two, which a reader takes in at a glance.
+const confirming_range_words = 20
+
+pub fn Anchors.confirms_time(self, time_ms: Millis) -> Bool {
+  bracket = @around_time(time_ms, timing_margin_ms)
+  (first, last) = @words_at(time_ms)
+  last - first < confirming_range_words and (bracket.lower is not none or bracket.upper is not none)
 }

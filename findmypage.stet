@@ -1,4 +1,4 @@
-// Finds where a passage of a book is read in its recording.
+// Finds where a passage of a book is read in its recording, and which is read at a time.
 
 // A panic would close the finder, and lose the anchors that the server hadn't saved.
 must not panic
@@ -29,6 +29,7 @@ pub type Problem =
   | no_words
   | no_audio
   | outside_book
+  | outside_recording
   | other_text
   | other_recording
   | bad_anchor(Size)
@@ -41,6 +42,7 @@ Problem is Shown {
       :no_words => "the book has no words"
       :no_audio => "the recording is empty"
       :outside_book => "that position is outside the book"
+      :outside_recording => "that time is outside the recording"
       :other_text => "that was saved for another text"
       :other_recording => "that was saved for a recording of another length"
       :bad_anchor(index) => "saved anchor {index} is out of order, or outside the book or recording"
@@ -56,6 +58,14 @@ pub data Timing { time_ms: Millis, earliest_ms: Millis, latest_ms: Millis }
 
 // Whether a time was heard in the recording, or only worked out from the narrator's pace.
 pub type Position = confirmed(Timing) | estimate(Timing)
+
+// The word that's being read at a time, and the range that the trusted anchors leave for it, which
+// includes both of its ends.
+pub data Passage { word: Size, first_word: Size, last_word: Size }
+  where first_word <= word <= last_word
+
+// Whether a passage was heard in the recording, or only worked out from the narrator's pace.
+pub type Place = confirmed(Passage) | estimate(Passage)
 
 // A shorter clip seldom has enough words to match.
 const shortest_clip_ms = 5000
@@ -266,6 +276,15 @@ export fn Finder.recall(self, word: Size) -> Position fails Problem {
   time_ms = pace.guesses(@anchors, word)[0]
   timing = Timing { time_ms, earliest_ms: range.from_ms, latest_ms: range.to_ms }
   if @anchors.confirms(word) { :confirmed(timing) } else { :estimate(timing) }
+}
+
+// Returns what's already known of a time, and requests no audio.
+export fn Finder.recall_time(self, time_ms: Millis) -> Place fails Problem {
+  if time_ms > @anchors.duration_ms { fail :outside_recording }
+
+  (first_word, last_word) = @anchors.words_at(time_ms)
+  passage = Passage { word: pace.word_at(@anchors, time_ms), first_word, last_word }
+  if @anchors.confirms_time(time_ms) { :confirmed(passage) } else { :estimate(passage) }
 }
 
 // Finds when a word is read, by requesting clips until it's confirmed or the search can't go on.
