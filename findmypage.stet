@@ -8,7 +8,7 @@ import ./book { Book, Fingerprint }
 import ./clips { Clips }
 import ./pace
 import ./matching { Match }
-import ./search { Doubtful, Search, offers, offers_hold_for_fewer }
+import ./search { Doubtful, Goal, Search, offers, offers_hold_for_fewer }
 import ./transcript { Clip, HeardWord, Transcript, longest_clip_ms }
 import ./trust
 
@@ -20,10 +20,11 @@ pub port Transcriber {
 }
 
 // **Allowance.** No other call requests audio.
-claim never uses Transcriber.transcribe except [Finder.locate]
+claim never uses Transcriber.transcribe except [Finder.listen_for]
+claim never uses Finder.listen_for except [Finder.locate]
 
 // **No coin tosses.** No other call adds an anchor.
-claim never uses Anchors.add except [Finder.locate, Finder.restore]
+claim never uses Anchors.add except [Finder.listen_for, Finder.restore]
 
 pub type Problem =
   | no_words
@@ -291,40 +292,14 @@ export fn Finder.recall_time(self, time_ms: Millis) -> Place fails Problem {
 // What was heard is remembered either way, so a later search carries on from it.
 export fn Finder.locate(edit self, word: Size, allowance: Allowance) -> Answer fails Problem {
   claim fails == (word >= @word_count())
-
-  // **Allowance.** It holds before each request, so also if the call is cut short.
-  claim before Transcriber.transcribe(clip) {
-    Transcriber.transcribe.calls.sum(call => call.args.clip.length_ms) + clip.length_ms
-      <= allowance.total_ms
-  }
-
+  claim if fails { Transcriber.transcribe never called }
+  claim Finder.listen_for.calls.size <= 1
+  claim before Finder.listen_for(allowance: given) { given == allowance }
   claim if succeeds {
-    result.requested_ms == Transcriber.transcribe.calls.sum(call => call.args.clip.length_ms)
+    is_true_account(result.ending, result.requested_ms, allowance, self)
   }
 
-  // Nothing is paid for that's too short, too long or past the end of the recording.
-  spec duration_ms = old @anchors.duration_ms
-  claim before Transcriber.transcribe(clip) {
-    0 < min(5000, duration_ms) <= clip.length_ms <= min(allowance.clip_ms, 60_000)
-      and clip.start_ms + clip.length_ms <= duration_ms
-  }
-
-  // **Paid once.** A clip is remembered just when its transcript has come, and isn't asked for
-  // again.
-  claim before Transcriber.transcribe(clip) { not was_heard(clip, old self) }
-  claim every clip: Clip { @search.heard.all.has(clip) == was_heard(clip, old self) }
-
-  // A search gives the true reason for ending, and doesn't give up before it has listened.
-  claim before Transcriber.transcribe(_) { Transcriber.transcribe never returned :unavailable }
-  claim if succeeds {
-    (result.ending is :transcriber_unavailable) == (Transcriber.transcribe returned :unavailable)
-  }
-
-  claim if succeeds and result.ending is :allowance_spent {
-    allowance.total_ms - result.requested_ms < min(5000, duration_ms)
-  }
-
-  claim if succeeds and result.ending is :no_clear_match { not @search.heard.all.is_empty() }
+  claim learned_fairly(self, old self)
 
   // **Honest labels** and **honest ranges.**
   claim if succeeds {
@@ -335,23 +310,47 @@ export fn Finder.locate(edit self, word: Size, allowance: Allowance) -> Answer f
     (result.ending is :found) == (result.position is :confirmed(_))
   }
 
-  // **No coin tosses.** Each new anchor is from the match of a clip that this search heard, or from
-  // one that was waiting for a witness.
-  claim every anchor in @anchors.all {
-    (old @anchors).all.has(anchor) or was_matched(anchor, old self)
-  }
-
-  claim every doubtful in @search.doubtful { was_found(doubtful.found, old self) }
-
   // **Memory.**
-  claim @anchors.keeps(old @anchors)
   claim if is_pinned(old @anchors, word) { Transcriber.transcribe never called }
 
   if word >= @word_count() { fail :outside_book }
 
+  Effort { ending, requested_ms } = @listen_for(:word(word), allowance)
+  Answer { position: @recall(word), ending, requested_ms }
+}
+
+data Effort { ending: Ending, requested_ms: Millis }
+
+// Requests clips until a goal is confirmed, or the search can't go on.
+fn Finder.listen_for(edit self, goal: Goal, allowance: Allowance) -> Effort {
+  require goal.is_inside(@anchors)
+
+  // **Allowance.** It holds before each request, so also if the call is cut short.
+  claim before Transcriber.transcribe(clip) {
+    Transcriber.transcribe.calls.sum(call => call.args.clip.length_ms) + clip.length_ms
+      <= allowance.total_ms
+  }
+
+  // Nothing is paid for that's too short, too long or past the end of the recording.
+  spec duration_ms = old @anchors.duration_ms
+  claim before Transcriber.transcribe(clip) {
+    0 < min(5000, duration_ms) <= clip.length_ms <= min(allowance.clip_ms, 60_000)
+      and clip.start_ms + clip.length_ms <= duration_ms
+  }
+
+  // **Paid once.**
+  claim before Transcriber.transcribe(clip) { not was_heard(clip, old self) }
+
+  // A search stops at the first outage.
+  claim before Transcriber.transcribe(_) { Transcriber.transcribe never returned :unavailable }
+  claim is_true_account(result.ending, result.requested_ms, allowance, self)
+  claim (result.ending is :found) == goal.is_confirmed(@anchors)
+  claim if goal.is_confirmed(old @anchors) { Transcriber.transcribe never called }
+  claim learned_fairly(self, old self)
+
   full_ms = min(allowance.clip_ms, @anchors.duration_ms)
   var left_ms = allowance.total_ms, ending = Ending.found
-  while not @anchors.confirms(word) {
+  while not goal.is_confirmed(@anchors) {
     decreases left_ms
     invariant Transcriber.transcribe.calls.sum(call => call.args.clip.length_ms) + left_ms
       == allowance.total_ms
@@ -369,14 +368,14 @@ export fn Finder.locate(edit self, word: Size, allowance: Allowance) -> Answer f
     }
 
     // If no full clip is promising, a scrap of allowance isn't spent on a shorter one.
-    var next = @search.next_clip(@anchors, word, full_ms)
+    var next = @search.next_clip(@anchors, goal, full_ms)
     if next is not none and left_ms < full_ms {
       if left_ms < shortest_clip_ms {
         ending = :allowance_spent
         break
       }
 
-      next = @search.next_clip(@anchors, word, left_ms)
+      next = @search.next_clip(@anchors, goal, left_ms)
     }
 
     clip = next else {
@@ -391,10 +390,39 @@ export fn Finder.locate(edit self, word: Size, allowance: Allowance) -> Answer f
     }
 
     proof offers_hold_for_fewer(@anchors, old @anchors)
-    @search.hear(edit @anchors, @book, word, clip, words)
+    @search.hear(edit @anchors, @book, goal.sought_word(), clip, words)
   }
 
-  Answer { position: @recall(word), ending, requested_ms: allowance.total_ms - left_ms }
+  Effort { ending, requested_ms: allowance.total_ms - left_ms }
+}
+
+// A search reports just what it requested, which is within its **allowance.** It gives the true
+// reason for ending, and doesn't give up before it has listened.
+spec fn is_true_account(
+  ending: Ending,
+  requested_ms: Int,
+  allowance: Allowance,
+  finder: Finder,
+) -> Bool {
+  left_ms = allowance.total_ms - requested_ms
+  requested_ms == Transcriber.transcribe.calls.sum(call => call.args.clip.length_ms)
+    and left_ms >= 0
+    and (ending is :transcriber_unavailable) == (Transcriber.transcribe returned :unavailable)
+    and (ending is not :allowance_spent or left_ms < min(5000, finder.anchors.duration_ms))
+    and (ending is not :no_clear_match or not finder.search.heard.all.is_empty())
+}
+
+// **No coin tosses.** Each new anchor is from the match of a clip that this search heard, or from
+// one that was waiting for a witness. A clip is remembered just when its transcript has come.
+spec fn learned_fairly(finder: Finder, earlier: Finder) -> Bool {
+  finder.anchors.keeps(earlier.anchors)
+    and every anchor in finder.anchors.all {
+      earlier.anchors.all.has(anchor) or was_matched(anchor, earlier)
+    }
+    and every doubtful in finder.search.doubtful { was_found(doubtful.found, earlier) }
+    and every clip: Clip {
+      finder.search.heard.all.has(clip) == was_heard(clip, earlier)
+    }
 }
 
 spec fn was_heard(clip: Clip, earlier: Finder) -> Bool {

@@ -100,6 +100,21 @@ test "a dedication that isn't read costs the next member nothing" {
   }
 }
 
+// These were requested before a finder could be asked for a time, which mustn't change them.
+test "requests for words buy the same clips from one release to the next" {
+  recording = Metronome { talk_ms: 2_400_000, first_word: 300 }
+  var finder = recording.finder()
+  with Transcriber = recording {
+    for word in [10, 45_000, 89_990] { _ = finder.locate(word, no_limit) }
+  }
+
+  expect clips_after(0).map(clip => clip.start_ms) == [
+    0, 11_753, 56_753, 236_753, 956_753, 3_836_753, 4_024_300, 2_276_500, 2_291_500, 2_261_500,
+    2_336_500, 2_216_500, 2_516_500, 2_704_300, 35_014, 2_036_500, 1_316_500, 2_306_500, 2_246_500,
+    2_396_500, 72_500, 2_156_500, 1_796_500, 356_500, 2_388_750, 20_272_500, 38_265_000, 38_062_700,
+  ]
+}
+
 test "a clip whose transcript was unavailable is requested again" {
   var finder = Metronome {}.finder()
   Transcriber.transcribe.answer_next(:unavailable)

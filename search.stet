@@ -11,6 +11,28 @@ import ./pace
 import ./transcript { Clip, HeardWord, Transcript, longest_clip_ms }
 import ./trust
 
+// What a request is for.
+pub type Goal = word(Size)
+
+pub fn Goal.is_inside(self, anchors: Anchors) -> Bool {
+  match self {
+    :word(word) => word < anchors.word_count
+  }
+}
+
+pub fn Goal.is_confirmed(self, anchors: Anchors) -> Bool {
+  match self {
+    :word(word) => anchors.confirms(word)
+  }
+}
+
+// Returns the word that a waiting match is saved under.
+pub fn Goal.sought_word(self) -> Size {
+  match self {
+    :word(word) => word
+  }
+}
+
 // A match that isn't trusted unless a witness turns up, and the word whose request paid for it.
 pub data Doubtful { found: Match, sought_word: Size }
 
@@ -26,8 +48,8 @@ pub fn Search.new(take heard: Clips = Clips.new(), take doubtful: List<Doubtful>
 }
 
 // Returns the most promising clip that hasn't been heard, or none if no more audio would help.
-pub fn Search.next_clip(self, anchors: Anchors, word: Size, length_ms: Millis) -> Clip? {
-  require 0 < length_ms <= min(anchors.duration_ms, longest_clip_ms), word < anchors.word_count
+pub fn Search.next_clip(self, anchors: Anchors, goal: Goal, length_ms: Millis) -> Clip? {
+  require 0 < length_ms <= min(anchors.duration_ms, longest_clip_ms), goal.is_inside(anchors)
   claim if result is some(clip) {
     clip.length_ms == length_ms and clip.start_ms + length_ms <= anchors.duration_ms
   }
@@ -35,23 +57,33 @@ pub fn Search.next_clip(self, anchors: Anchors, word: Size, length_ms: Millis) -
   claim if result is some(clip) { not @heard.all.has(clip) }
   claim if @heard.all.is_empty() { result is not none }
 
-  // Another word's match that's some way off only gets a witness if the guesses fail.
-  leads = @leads(anchors, word)
-  close_leads = leads.filter(lead => lead.sought_word == word or lead.words_from(word) == 0)
-  guesses = pace.guesses(anchors, word)
-  times = witness_times(anchors, close_leads, length_ms)
-    + guesses
-    + witness_times(anchors, leads, length_ms)
-    + times_to_try(anchors, word, length_ms)
+  (guess_ms, times) = match goal {
+    :word(word) => (pace.guesses(anchors, word)[0], @plan_for_word(anchors, word, length_ms))
+  }
+
   for at, time_ms in times {
     invariant at == 0 or not @heard.all.is_empty()
 
     start_ms = (time_ms - length_ms / 2).clamp(0, anchors.duration_ms - length_ms)
     clip = Clip { start_ms, length_ms }
-    if not @heard.has_one_like(clip, guesses[0], anchors.duration_ms) { return clip }
+    if not @heard.has_one_like(clip, guess_ms, anchors.duration_ms) { return clip }
   }
 
   none
+}
+
+// Returns the times to listen at, with the most promising first.
+fn Search.plan_for_word(self, anchors: Anchors, word: Size, length_ms: Millis) -> List<Millis> {
+  require 0 < length_ms <= longest_clip_ms, word < anchors.word_count
+  claim not result.is_empty()
+
+  // Another word's match that's some way off only gets a witness if the guesses fail.
+  leads = @leads(anchors, word)
+  close_leads = leads.filter(lead => lead.sought_word == word or lead.words_from(word) == 0)
+  witness_times(anchors, close_leads, length_ms)
+    + pace.guesses(anchors, word)
+    + witness_times(anchors, leads, length_ms)
+    + times_to_try(anchors, word, length_ms)
 }
 
 // A clip that's heard for a witness may be doubtful itself. In an abridged recording they all are,
