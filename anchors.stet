@@ -94,6 +94,10 @@ pub fn Anchors.around_time(self, time_ms: Millis, margin_ms: Millis = 0) -> Brac
 
 pub fn Anchors.limits_of(self, word: Size) -> (Anchor, Anchor) { @limits(@around(word)) }
 
+pub fn Anchors.limits_at(self, time_ms: Millis) -> (Anchor, Anchor) {
+  @limits(@around_time(time_ms, timing_margin_ms))
+}
+
 // Returns a bracket's anchors. Where there's none, the start or the end of both the book and the
 // recording stands in for it.
 pub fn Anchors.limits(self, bracket: Bracket) -> (Anchor, Anchor) {
@@ -133,7 +137,7 @@ pub fn Anchors.confirms(self, word: Size) -> Bool {
 
 // Returns the first and the last word that could be being read at a time, if the anchors are right.
 pub fn Anchors.words_at(self, time_ms: Millis) -> (Size, Size) {
-  (lower, upper) = @limits(@around_time(time_ms, timing_margin_ms))
+  (lower, upper) = @limits_at(time_ms)
   (lower.word, max(upper.word - 1, 0))
 }
 

@@ -21,7 +21,7 @@ pub port Transcriber {
 
 // **Allowance.** No other call requests audio.
 claim never uses Transcriber.transcribe except [Finder.listen_for]
-claim never uses Finder.listen_for except [Finder.locate]
+claim never uses Finder.listen_for except [Finder.locate, Finder.locate_time]
 
 // **No coin tosses.** No other call adds an anchor.
 claim never uses Anchors.add except [Finder.listen_for, Finder.restore]
@@ -82,6 +82,9 @@ pub type Ending = found | allowance_spent | transcriber_unavailable | no_clear_m
 
 // `requested_ms` counts every clip that was asked for, whether or not its transcript came.
 pub data Answer { position: Position, ending: Ending, requested_ms: Millis }
+
+// The same, for a request with a time.
+pub data TimeAnswer { place: Place, ending: Ending, requested_ms: Millis }
 
 // All that a finder has learned, and which words and length of recording it's for. The clips that
 // were `heard` are in order of start and then length, and the `doubtful` matches are newest first.
@@ -319,6 +322,16 @@ export fn Finder.locate(edit self, word: Size, allowance: Allowance) -> Answer f
   Answer { position: @recall(word), ending, requested_ms }
 }
 
+// Finds which word is being read at a time. It searches as `locate` does, and shares what's
+// learned.
+export fn Finder.locate_time(edit self, time_ms: Millis, allowance: Allowance) -> TimeAnswer
+    fails Problem {
+  if time_ms > @anchors.duration_ms { fail :outside_recording }
+
+  Effort { ending, requested_ms } = @listen_for(:time(time_ms), allowance)
+  TimeAnswer { place: @recall_time(time_ms), ending, requested_ms }
+}
+
 data Effort { ending: Ending, requested_ms: Millis }
 
 // Requests clips until a goal is confirmed, or the search can't go on.
@@ -390,7 +403,7 @@ fn Finder.listen_for(edit self, goal: Goal, allowance: Allowance) -> Effort {
     }
 
     proof offers_hold_for_fewer(@anchors, old @anchors)
-    @search.hear(edit @anchors, @book, goal.sought_word(), clip, words)
+    @search.hear(edit @anchors, @book, goal.sought_word(@anchors), clip, words)
   }
 
   Effort { ending, requested_ms: allowance.total_ms - left_ms }

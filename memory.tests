@@ -5,23 +5,23 @@ import ./recordings { Break, Percent, Seed, record }
 import ./studio { Metronome, Studio, long_book, story }
 import ./transcript { Clip }
 
-const no_limit = Allowance { total_ms: Int.max_value() }
-const one_clip = Allowance { total_ms: 15_000 }
-const long_introduction = Metronome { talk_ms: 2_400_000 }
+pub const no_limit = Allowance { total_ms: Int.max_value() }
+pub const one_clip = Allowance { total_ms: 15_000 }
+pub const long_introduction = Metronome { talk_ms: 2_400_000 }
 
 with Transcriber = Metronome {}
 
 // The clips that this test has requested, after the first `count`.
-fn clips_after(count: Size) -> List<Clip> {
+pub fn clips_after(count: Size) -> List<Clip> {
   Transcriber.transcribe.calls[count..].map(call => call.args.clip)
 }
 
-fn confirmed_ms(answer: Answer) -> Int? {
+pub fn confirmed_ms(answer: Answer) -> Int? {
   :confirmed(timing) = answer.position else return none
   timing.time_ms
 }
 
-fn restarted(finder: Finder) -> Finder {
+pub fn restarted(finder: Finder) -> Finder {
   saved = finder.save()
   Finder.restore(long_book().join(" "), saved.duration_ms, saved)
 }

@@ -1,4 +1,5 @@
-// Narrows down where a word is read, a clip at a time. It decides, and its caller does the asking.
+// Narrows down where a word is read, or what's read at a time, a clip at a time. It decides, and
+// its caller does the asking.
 //
 // One Search serves all of a finder's requests, and a request keeps no state of its own. So the
 // next clip is the same whether or not the allowance ran out just before it.
@@ -11,34 +12,55 @@ import ./pace
 import ./transcript { Clip, HeardWord, Transcript, longest_clip_ms }
 import ./trust
 
-// What a request is for.
-pub type Goal = word(Size)
+// What a request is for: when a word is read, or what's read at a time.
+pub type Goal = word(Size) | time(Millis)
 
 pub fn Goal.is_inside(self, anchors: Anchors) -> Bool {
   match self {
     :word(word) => word < anchors.word_count
+    :time(time_ms) => time_ms <= anchors.duration_ms and anchors.word_count > 0
   }
 }
 
 pub fn Goal.is_confirmed(self, anchors: Anchors) -> Bool {
   match self {
     :word(word) => anchors.confirms(word)
+    :time(time_ms) => anchors.confirms_time(time_ms)
   }
 }
 
-// Returns the word that a waiting match is saved under.
-pub fn Goal.sought_word(self) -> Size {
+// Returns the word that marks a request's waiting matches as its own. A time's may change when
+// anchors are added, but until then it's the same for each request, even after a restart.
+pub fn Goal.sought_word(self, anchors: Anchors) -> Size {
+  require @is_inside(anchors)
+
   match self {
     :word(word) => word
+    :time(time_ms) => pace.word_at(anchors, time_ms)
   }
+}
+
+// Returns the anchors that set a goal's range.
+fn Goal.limits(self, anchors: Anchors) -> (Anchor, Anchor) {
+  match self {
+    :word(word) => anchors.limits_of(word)
+    :time(time_ms) => anchors.limits_at(time_ms)
+  }
+}
+
+// Returns how far away a match is, in words or in milliseconds. It's 0 if the match spans the goal.
+fn Goal.distance_to(self, found: Match) -> Int {
+  (before, after) = match self {
+    :word(word) => (found.first().word - word, word - found.last().word)
+    :time(time_ms) => (found.first().time_ms - time_ms, time_ms - found.last().time_ms)
+  }
+
+  max(max(before, after), 0)
 }
 
 // A match that isn't trusted unless a witness turns up, and the word whose request paid for it.
+// For a request with a time, that's the word that was then thought to be read there.
 pub data Doubtful { found: Match, sought_word: Size }
-
-fn Doubtful.words_from(self, word: Size) -> Int {
-  max(max(@found.first().word - word, word - @found.last().word), 0)
-}
 
 // The `doubtful` matches are newest first.
 pub type Search { pub readonly heard: Clips, pub readonly doubtful: List<Doubtful> }
@@ -57,49 +79,48 @@ pub fn Search.next_clip(self, anchors: Anchors, goal: Goal, length_ms: Millis) -
   claim if result is some(clip) { not @heard.all.has(clip) }
   claim if @heard.all.is_empty() { result is not none }
 
-  (guess_ms, times) = match goal {
-    :word(word) => (pace.guesses(anchors, word)[0], @plan_for_word(anchors, word, length_ms))
+  (guesses, last_resorts) = match goal {
+    :word(word) => (pace.guesses(anchors, word), times_to_try(anchors, word, length_ms))
+    :time(time_ms) => (List.filled(1, time_ms), List<Millis>())
   }
 
+  // Another request's match that's some way off only gets a witness if the guesses fail.
+  word = goal.sought_word(anchors)
+  leads = @leads(anchors, goal)
+  close_leads = leads.filter(lead => lead.sought_word == word or goal.distance_to(lead.found) == 0)
+  times = witness_times(anchors, close_leads, length_ms)
+    + guesses
+    + witness_times(anchors, leads, length_ms)
+    + last_resorts
   for at, time_ms in times {
     invariant at == 0 or not @heard.all.is_empty()
 
     start_ms = (time_ms - length_ms / 2).clamp(0, anchors.duration_ms - length_ms)
     clip = Clip { start_ms, length_ms }
-    if not @heard.has_one_like(clip, guess_ms, anchors.duration_ms) { return clip }
+    if not @heard.has_one_like(clip, guesses[0], anchors.duration_ms) { return clip }
   }
 
   none
-}
-
-// Returns the times to listen at, with the most promising first.
-fn Search.plan_for_word(self, anchors: Anchors, word: Size, length_ms: Millis) -> List<Millis> {
-  require 0 < length_ms <= longest_clip_ms, word < anchors.word_count
-  claim not result.is_empty()
-
-  // Another word's match that's some way off only gets a witness if the guesses fail.
-  leads = @leads(anchors, word)
-  close_leads = leads.filter(lead => lead.sought_word == word or lead.words_from(word) == 0)
-  witness_times(anchors, close_leads, length_ms)
-    + pace.guesses(anchors, word)
-    + witness_times(anchors, leads, length_ms)
-    + times_to_try(anchors, word, length_ms)
 }
 
 // A clip that's heard for a witness may be doubtful itself. In an abridged recording they all are,
 // and following up more than the first few would lead through the whole of it.
 const most_followed_up = 8
 
-// Returns the matches to find witnesses for. Only one between the word's nearest anchors could
+// Returns the matches to find witnesses for. Only one between the goal's nearest anchors could
 // narrow the search. Those of other words come last, since they may have been given up on long ago.
-fn Search.leads(self, anchors: Anchors, word: Size) -> List<Doubtful> {
-  (lower, upper) = anchors.limits_of(word)
+fn Search.leads(self, anchors: Anchors, goal: Goal) -> List<Doubtful> {
+  require goal.is_inside(anchors)
+
+  word = goal.sought_word(anchors)
+  (lower, upper) = goal.limits(anchors)
   useful = @doubtful.filter(lead => {
     lower.word < lead.found.last().word and lead.found.first().word < upper.word
   })
 
   own = useful.filter(lead => lead.sought_word == word)
-  others = useful.filter(lead => lead.sought_word != word).sorted_by(lead => lead.words_from(word))
+  others =
+    useful.filter(lead => lead.sought_word != word).sorted_by(lead => goal.distance_to(lead.found))
   copy (own.last_items(most_followed_up) + others).first_items(most_followed_up)
 }
 
