@@ -1,9 +1,10 @@
 // Whole searches for a time, in a book that's read at a steady pace and transcribed exactly.
 
 import ./findmypage { Allowance, Finder, TimeAnswer, Transcriber }
-import ./memory { clips_after, confirmed_ms, no_limit, one_clip, restarted }
-import ./places { passage }
-import ./studio { Metronome }
+import ./memory { clips_after, confirmed_ms, long_introduction, no_limit, one_clip, restarted }
+import ./places { passage, passage_of }
+import ./studio { Metronome, long_book }
+import ./transcript { Clip, HeardWord }
 
 const three_minutes = Allowance { total_ms: 180_000 }
 
@@ -77,4 +78,117 @@ test "a waiting match takes no clip from a request for a time that's far from it
   var finder = Metronome {}.finder()
   _ = finder.locate(100, one_clip)
   expect finder.locate_time(18_000_000, one_clip).ending is :found
+}
+
+// A recording with a beat every 400 ms, which is a word, or else is empty for music.
+data Tape { beats: List<Text> }
+
+Tape is Transcriber {
+  fn transcribe(self, clip: Clip) -> Transcriber.transcribe {
+    var heard = List<HeardWord>()
+    for time_ms in clip.start_ms.round_up(400)..clip.start_ms + clip.length_ms by 400 {
+      text = @beats[time_ms / 400]
+      if text != "" {
+        heard.push(HeardWord { text, offset_ms: time_ms - clip.start_ms })
+      }
+    }
+
+    :heard(heard)
+  }
+}
+
+fn Tape.finder(self, book: [Text]) -> Finder { Finder.new(book.join(" "), 400 * @beats.size) }
+
+fn music(seconds: Size) -> List<Text> { List.filled(seconds * 5 / 2, "") }
+
+fn has_word(answer: TimeAnswer, word: Size) -> Bool {
+  passage_of(answer.place).first_word <= word <= passage_of(answer.place).last_word
+}
+
+test "a time in an interlude is confirmed, with the word before it in its range" {
+  book = long_book()
+  tape = Tape { beats: book[..45_000] + music(60) + book[45_000..] }
+  var finder = tape.finder(book)
+  time_ms = each(18_030_000, 18_000_000, 18_059_999)
+  answer = with Transcriber = tape { finder.locate_time(time_ms, three_minutes) }
+  expect answer.place is :confirmed(_) and has_word(answer, 44_999)
+}
+
+test "a teaser doesn't open the book at a later chapter" {
+  book = long_book()
+  tape = Tape { beats: book[50_000..50_150] + book }
+  var finder = tape.finder(book)
+  with Transcriber = tape {
+    expect finder.locate_time(30_000, one_clip).place == :estimate(passage(0, 74, 89_999))
+    expect finder.locate_time(30_000, no_limit).place is :confirmed(found) and found.first_word == 0
+    expect confirmed_ms(finder.locate(50_000, three_minutes)) == 20_060_000
+  }
+}
+
+test "small allowances and restarts get out of a long introduction, by the clips of one request" {
+  with Transcriber = long_introduction {
+    var at_once = long_introduction.finder(), finder = copy at_once
+    whole = at_once.locate_time(600_000, no_limit)
+    expect whole.place is :confirmed(found) and found.first_word == 0
+    clips = clips_after(0)
+
+    answers = List.filled_by(3, _ => {
+      finder = restarted(finder)
+      finder.locate_time(600_000, Allowance { total_ms: 60_000 })
+    })
+
+    expect clips_after(clips.size) == clips
+    expect answers.map(answer => answer.ending) == [:allowance_spent, :allowance_spent, :found]
+    expect answers[2].place == whole.place
+  }
+}
+
+test "a time in a refrain is a close estimate, and asking again costs nothing" {
+  words = long_book()
+  tape = Tape { beats: words[..60_000] + words[30_000..30_300] + words[60_300..] }
+  var finder = tape.finder(tape.beats)
+  with Transcriber = tape {
+    first = finder.locate_time(24_060_000, no_limit)
+    expect first.ending is :no_clear_match and has_word(first, 60_150)
+    expect first.place is :estimate(found)
+      and found.first_word >= 59_900
+      and found.last_word <= 60_400
+    expect finder.locate_time(24_060_000, no_limit) == TimeAnswer { ..first, requested_ms: 0 }
+  }
+}
+
+test "a break at which text is left out is an estimate whose range is that text" {
+  book = long_book()[..9000]
+  tape = Tape { beats: book[..4000] + music(20) + book[4400..] }
+  var finder = tape.finder(book)
+  answer = with Transcriber = tape { finder.locate_time(1_604_000, three_minutes) }
+  expect answer.ending is :no_clear_match
+  expect answer.place is :estimate(found) and (found.first_word, found.last_word) == (3999, 4399)
+}
+
+test "a short chapter is found between two interludes" {
+  book = long_book()[..9000]
+  tape = Tape { beats: book[..4000] + music(150) + book[4000..4150] + music(100) + book[4150..] }
+  var finder = tape.finder(book)
+  answer = with Transcriber = tape { finder.locate_time(1_900_000, no_limit) }
+  expect answer.place is :confirmed(_) and has_word(answer, 4149)
+}
+
+test "a short reading is found beyond the last step out of its introduction" {
+  book = long_book()[..800]
+  tape = Tape { beats: music(600) + book }
+  var finder = tape.finder(book)
+  answer = with Transcriber = tape { finder.locate_time(100_000, no_limit) }
+  expect answer.place == :confirmed(passage(0, 0, 0))
+}
+
+test "a time in an afterword has the last word" {
+  book = long_book()[..9000]
+  tape = Tape { beats: book + music(600) }
+  var finder = tape.finder(book)
+  answer = with Transcriber = tape {
+    finder.locate_time(each(3_900_000, 4_200_000), three_minutes)
+  }
+
+  expect answer.place == :confirmed(passage(8999, 8999, 8999))
 }

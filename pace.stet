@@ -13,7 +13,7 @@ pub fn between(first: Anchor, last: Anchor) -> F64 {
 
 // Returns the milliseconds per word near a word. It's a median, so an interlude or a skipped
 // footnote doesn't sway it.
-fn measure(anchors: Anchors, word: Size) -> F64 {
+pub fn measure(anchors: Anchors, word: Size) -> F64 {
   at = anchors.index_from(word)
   near = anchors.all[max(at - nearby, 0)..min(at + nearby, anchors.all.size)]
   if near.size < 2 { return F64(anchors.duration_ms) / F64(anchors.word_count) }

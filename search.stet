@@ -7,6 +7,7 @@
 import ./anchors { Anchor, Anchors, Millis }
 import ./book { Book }
 import ./clips { Clips }
+import ./edges
 import ./matching { Match }
 import ./pace
 import ./transcript { Clip, HeardWord, Transcript, longest_clip_ms }
@@ -81,7 +82,8 @@ pub fn Search.next_clip(self, anchors: Anchors, goal: Goal, length_ms: Millis) -
 
   (guesses, last_resorts) = match goal {
     :word(word) => (pace.guesses(anchors, word), times_to_try(anchors, word, length_ms))
-    :time(time_ms) => (List.filled(1, time_ms), List<Millis>())
+    :time(time_ms) =>
+      (edges.guesses(anchors, time_ms, length_ms), edges.last_resorts(anchors, time_ms, length_ms))
   }
 
   // Another request's match that's some way off only gets a witness if the guesses fail.
