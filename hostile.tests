@@ -25,15 +25,27 @@ Liar is Transcriber {
   }
 }
 
-fn survives(duration_ms: Millis, requests: [(Word, Allowance)], replies: [Reply]) {
+// A `time` is that many 199ths of the way through the recording.
+type Goal = word(Word) | time(Word)
+
+fn survives(duration_ms: Millis, requests: [(Goal, Allowance)], replies: [Reply]) {
   text = List.filled_by(200, at => "w{at}").join(" ")
   var finder = Finder.new(text, duration_ms)
   var liar = Liar { replies }
-  for (word, allowance) in requests {
+  for (goal, allowance) in requests {
     liar.asked.clear()
-    answer = with Transcriber = edit liar { finder.locate(word, allowance) }
-    expect liar.asked.sum(clip => clip.length_ms) == answer.requested_ms
-    expect answer.requested_ms <= allowance.total_ms
+    requested_ms = with Transcriber = edit liar {
+      match goal {
+        :word(word) => finder.locate(word, allowance).requested_ms
+        :time(share) => {
+          time_ms = duration_ms.mul_div(share, 199, :floor) else never
+          finder.locate_time(time_ms, allowance).requested_ms
+        }
+      }
+    }
+
+    expect liar.asked.sum(clip => clip.length_ms) == requested_ms
+    expect requested_ms <= allowance.total_ms
     expect liar.asked.all(clip => clip.start_ms <= duration_ms - clip.length_ms)
     expect Set.of(liar.asked.map(clip => clip.start_ms)).size == liar.asked.size
 
@@ -51,17 +63,17 @@ type SomeAudio = Int where it >= 1
 
 test "any replies, with any duration and allowances" (
   duration_ms: SomeAudio,
-  requests: [(Word, Allowance); 3],
+  requests: [(Goal, Allowance); 3],
   replies: List<Reply>,
 ) {
   survives(duration_ms, requests, replies)
 }
 
 test "passages at any time, with no limit on audio" (
-  words: [Word; 3],
+  goals: [Goal; 3],
   passages: List<(Word, Gap)>,
 ) {
-  requests = words.map(word => (word, Allowance { total_ms: Int.max_value() }))
+  requests = goals.map(goal => (goal, Allowance { total_ms: Int.max_value() }))
   replies: List<Reply> = passages.map(((from, gap_ms)) => Reply.passage(from, gap_ms))
   survives(each(80_000, 3_600_000, Int.max_value()), requests, replies)
 }

@@ -1,6 +1,6 @@
 // What a finder has paid for serves its later requests.
 
-import ./findmypage { Allowance, Answer, ClipLength, Finder, Transcriber }
+import ./findmypage { Allowance, Answer, ClipLength, Ending, Finder, Place, Position, Transcriber }
 import ./recordings { Break, Percent, Seed, record }
 import ./studio { Metronome, Studio, long_book, story }
 import ./transcript { Clip }
@@ -154,13 +154,36 @@ fn studio_for(recording: Recording, seed: Seed) -> Studio {
 
 type Spend = Int where 0 <= it <= 1_000_000
 
-data Request { percent: Percent, total_ms: Spend, clip_ms: ClipLength, has_outage: Bool }
+// It's for the word that's `percent` of the way through the book, or that time in the recording.
+data Request {
+  is_time: Bool,
+  percent: Percent,
+  total_ms: Spend,
+  clip_ms: ClipLength,
+  has_outage: Bool,
+}
 
-fn ask(edit finder: Finder, edit studio: Studio, request: Request) -> Answer {
+type Found = word(Position) | time(Place)
+data Reply { found: Found, ending: Ending, requested_ms: Int }
+
+fn ask(edit finder: Finder, edit studio: Studio, request: Request) -> Reply {
   word = finder.word_count() * request.percent / 100
+  time_ms = studio.duration_ms * request.percent / 100
   allowance = Allowance { total_ms: request.total_ms, clip_ms: request.clip_ms }
   if request.has_outage { Transcriber.transcribe.answer_next(:unavailable) }
-  with Transcriber = edit studio { finder.locate(word, allowance) }
+  with Transcriber = edit studio {
+    if request.is_time {
+      answer = finder.locate_time(time_ms, allowance)
+      Reply { found: :time(answer.place), ending: answer.ending, requested_ms: answer.requested_ms }
+    } else {
+      answer = finder.locate(word, allowance)
+      Reply {
+        found: :word(answer.position),
+        ending: answer.ending,
+        requested_ms: answer.requested_ms,
+      }
+    }
+  }
 }
 
 test "no clip is paid for again once its transcript has come, whatever is asked" (
@@ -182,10 +205,25 @@ test "no clip is paid for again once its transcript has come, whatever is asked"
 
 type ClipCount = Int where 1 <= it <= 4
 
-test "requests for one word buy just the clips that one with their total would" (
+test "a search that has given up costs nothing when it's asked again" (
   seed: Seed,
   recording: Recording,
   earlier: Request,
+  request: Request,
+) {
+  var studio = studio_for(recording, seed), finder = studio.finder()
+  _ = ask(edit finder, edit studio, Request { ..earlier, has_outage: false })
+  unlimited = Request { ..request, total_ms: 1_000_000, clip_ms: 15_000, has_outage: false }
+  first = ask(edit finder, edit studio, unlimited)
+  expect first.ending is :found | :no_clear_match
+  expect ask(edit finder, edit studio, unlimited) == Reply { ..first, requested_ms: 0 }
+}
+
+test "requests for one word or time buy just the clips that one with their total would" (
+  seed: Seed,
+  recording: Recording,
+  earlier: Request,
+  is_time: Bool,
   percent: Percent,
   clip_ms: ClipLength,
   counts: [ClipCount; 4],
@@ -195,7 +233,7 @@ test "requests for one word buy just the clips that one with their total would" 
   paid_before = Transcriber.transcribe.calls.size
 
   var other_studio = copy studio, other_finder = copy finder
-  whole = Request { percent, total_ms: counts.sum() * clip_ms, clip_ms, has_outage: false }
+  whole = Request { is_time, percent, total_ms: counts.sum() * clip_ms, clip_ms, has_outage: false }
   at_once = ask(edit other_finder, edit other_studio, whole)
   clips = clips_after(paid_before)
 
@@ -204,7 +242,7 @@ test "requests for one word buy just the clips that one with their total would" 
   })
 
   expect clips_after(paid_before + clips.size) == clips
-  expect answers[3].position == at_once.position and answers[3].ending == at_once.ending
+  expect answers[3].found == at_once.found and answers[3].ending == at_once.ending
 }
 
 test "a restart before each request changes no answer and no clip" (
@@ -232,6 +270,7 @@ test "a quotation that waits for a witness isn't trusted later, whatever else is
   seed: Seed,
   depth: Depth,
   percents: [Percent; 6],
+  are_times: [Bool; 8],
 ) {
   set_time_limit(120s)
   var studio = Studio.new(story(seed, 6000), seed)
@@ -240,8 +279,15 @@ test "a quotation that waits for a witness isn't trusted later, whatever else is
   studio.talk(1000)
   studio.read(0, 6000)
   var finder = studio.finder()
-  for percent in [0] + percents[..] + [0] {
-    request = Request { percent, total_ms: 15_000, clip_ms: 15_000, has_outage: false }
+  for at, percent in [0] + percents[..] + [0] {
+    request = Request {
+      is_time: are_times[at],
+      percent,
+      total_ms: 15_000,
+      clip_ms: 15_000,
+      has_outage: false,
+    }
+
     _ = ask(edit finder, edit studio, request)
   }
 

@@ -69,6 +69,11 @@ pub fn Studio.announce(edit self, words: [Text]) {
 
 pub fn Studio.play_music(edit self, length_ms: Size) { @duration_ms += length_ms }
 
+// The last word that the narrator has started by a time, or else the first.
+pub fn Studio.word_at(self, time_ms: Int) -> Size {
+  @true_ms.filter_map((word, true_ms) => if true_ms <= time_ms { word } else { none }).max() else 0
+}
+
 pub fn Studio.text(self) -> Text { @book.join(" ") }
 
 pub fn Studio.finder(self) -> Finder { Finder.new(@text(), @duration_ms) }
