@@ -77,6 +77,10 @@ pub fn last_resorts(anchors: Anchors, time_ms: Millis, clip_ms: Millis) -> List<
     offsets += sides.map(side => side.at(clip_ms * 2 / 5))
   }
 
+  // A clip with reading from both sides of a break may fit both about as well, and so match
+  // neither.
+  offsets += anchored.map(side => side.at(side.length_ms.saturating_add(clip_ms / 5)))
+
   // A short stretch of reading may lie between two breaks, or beyond the last step.
   for first_ms in [clip_ms, 2 * clip_ms] {
     offsets += outward(sides.flat_map(side => side.steps(first_ms).map(step => side.at(step))))

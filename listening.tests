@@ -41,10 +41,13 @@ type Seconds = Int where 1 <= it <= 900
 type Word = Int where 0 <= it <= 2000
 type FullClip = Int where 10_000 <= it <= 60_000
 
+// `talk` is made of the book's own words, and an `announcement` isn't.
+type Filling = music | announcement | talk
+
 test "any time in a break of any length is confirmed, if the transcripts are right" (
   seed: Seed,
   seconds: Seconds,
-  is_music: Bool,
+  filling: Filling,
   next_word: Word,
   percent: Percent,
   clip_ms: FullClip,
@@ -54,11 +57,34 @@ test "any time in a break of any length is confirmed, if the transcripts are rig
   next = 1000 + next_word
   studio.read(0, next)
   from_ms = studio.duration_ms
-  if is_music { studio.play_music(1000 * seconds) } else { studio.talk(2 * seconds) }
+  match filling {
+    :music => studio.play_music(1000 * seconds)
+    :announcement => studio.announce(List.filled(2 * seconds, "news"))
+    :talk => studio.talk(2 * seconds)
+  }
+
   time_ms = from_ms + (studio.duration_ms - from_ms) * percent / 100
   studio.read(next, 4000)
   var finder = studio.finder()
-  expect stop_at(edit studio, edit finder, time_ms, clip_ms).ending is :found
+  answer = stop_at(edit studio, edit finder, time_ms, clip_ms)
+
+  // By rare chance, the talk's first words make every clip over the edge fit two places about as
+  // well, so none matches. What's left is then under half a clip of reading.
+  passage = passage_of(answer.place)
+  expect answer.ending is :found
+    or (filling is :talk
+      and (passage.last_word - passage.first_word) * studio.word_ms < clip_ms / 2)
+}
+
+test "an edge is found even if the clip over it has enough of the other side to tie" {
+  var studio = Studio.new(story(12_159, 4000), 12_159)
+  studio.error_rate = 0.0
+  studio.read(0, 2210)
+  studio.talk(28)
+  time_ms = studio.duration_ms - 150
+  studio.read(2210, 4000)
+  var finder = studio.finder()
+  expect stop_at(edit studio, edit finder, time_ms, 49_297).ending is :found
 }
 
 type Quoted = Int where 2000 <= it <= 8000
