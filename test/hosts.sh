@@ -6,3 +6,4 @@ stet build --lib rust findmypage.stet -o dist/rust
 cd hosts/rust
 cargo test --offline --quiet
 cargo run --offline --quiet -- ferry.txt "Marta told him" | grep confirmed
+cargo run --offline --quiet -- ferry.txt --at 0:01:40 | grep 'told him to hush.* confirmed'

@@ -45,6 +45,12 @@ impl Recording {
         let is_reached = |word: &&Spoken| word.byte_offset.is_some_and(|at| at <= byte_offset);
         self.spoken.iter().rfind(is_reached).map(|word| word.time_ms)
     }
+
+    /// Where the text that's really being read at a time starts.
+    pub fn true_offset(&self, time_ms: i64) -> usize {
+        let started = self.spoken.iter().take_while(|word| word.time_ms <= time_ms);
+        started.filter_map(|word| word.byte_offset).last().unwrap_or(0)
+    }
 }
 
 impl Transcriber for Recording {

@@ -38,6 +38,14 @@ fn requests_stay_quick_after_thousands_of_them() {
     let (early, late) = (quickest(&times[..200]), quickest(&times[times.len() - 200..]));
     assert!(late < 4 * early, "{early:?} at first, and {late:?} in the end");
 
+    let asked_by_time = (0..200).filter_map(|request| {
+        let started = Instant::now();
+        let answer = finder.locate_time(request * 59_999, &one_clip, &mut Abridged).unwrap();
+        (answer.requested_ms > 0).then(|| started.elapsed())
+    });
+    let by_time = asked_by_time.min().unwrap();
+    assert!(by_time < 4 * early, "{early:?} at first, and {by_time:?} for a time in the end");
+
     let saved = finder.save().unwrap();
     assert!(saved.doubtful.len() > 2000);
     assert_eq!(Finder::restore(&book, duration_ms, &saved).unwrap().save().unwrap(), saved);

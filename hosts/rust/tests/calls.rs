@@ -23,6 +23,20 @@ fn find(finder: &mut Finder, recording: &mut Recording, offset: usize) -> Answer
     answer
 }
 
+/// Finds the place at a time, and checks the answer against the true word and the bill.
+fn open_at(finder: &mut Finder, recording: &mut Recording, time_ms: i64) -> TimeAnswer {
+    let billed_before = recording.billed_ms;
+    let answer = finder.locate_time(time_ms, &ALLOWANCE, recording).unwrap();
+    assert_eq!(answer.requested_ms, recording.billed_ms - billed_before);
+    assert!(answer.requested_ms <= ALLOWANCE.total_ms);
+
+    let (Place::Confirmed(passage) | Place::Estimate(passage)) = &answer.place;
+    let true_word = finder.word_from(recording.true_offset(time_ms)).unwrap();
+    let range = passage.first_word..=passage.last_word;
+    assert!(range.contains(&true_word), "{answer:?} {true_word}");
+    answer
+}
+
 #[test]
 fn a_passage_is_confirmed_and_then_remembered() {
     let (mut finder, mut recording) = start();
@@ -80,6 +94,19 @@ fn every_word_of_the_story_is_inside_its_range() {
 }
 
 #[test]
+fn every_second_of_the_recording_has_its_word_inside_its_range() {
+    for time_ms in (0..=start().1.duration_ms).step_by(1000) {
+        let (mut finder, mut recording) = start();
+        let first = open_at(&mut finder, &mut recording, time_ms);
+        let mut restored =
+            Finder::restore(BOOK, recording.duration_ms, &finder.save().unwrap()).unwrap();
+        assert_eq!(restored.recall_time(time_ms).unwrap(), first.place);
+        let again = open_at(&mut restored, &mut recording, time_ms);
+        assert_eq!(again, TimeAnswer { requested_ms: 0, ..first });
+    }
+}
+
+#[test]
 fn the_middle_of_the_song_is_an_estimate_if_no_clip_reaches_the_prose() {
     let short_clips = Allowance { clip_ms: 8000, ..ALLOWANCE };
     for (offset, _) in BOOK.match_indices("the longest way across") {
@@ -103,6 +130,25 @@ fn members_who_ask_at_once_pay_for_one_search() {
         members.into_iter().map(|member| member.join().unwrap().requested_ms).sum()
     });
     assert_eq!(paid_ms, one_search_ms);
+}
+
+#[test]
+fn readers_and_listeners_who_ask_at_once_pay_for_no_clip_twice() {
+    let (finder, recording) = start();
+    let shared = Mutex::new(finder);
+    let ask = |member: i64| {
+        let (finder, recording) = (&mut shared.lock().unwrap(), &mut recording.clone());
+        match member % 2 {
+            0 => find(finder, recording, 500 * (member as usize / 4)).requested_ms,
+            _ => open_at(finder, recording, 40_000 * (member / 4)).requested_ms,
+        }
+    };
+    let paid_ms: i64 = thread::scope(|scope| {
+        let members: Vec<_> = (0..16).map(|member| scope.spawn(move || ask(member))).collect();
+        members.into_iter().map(|member| member.join().unwrap()).sum()
+    });
+    let heard = shared.lock().unwrap().save().unwrap().heard;
+    assert_eq!(paid_ms, heard.iter().map(|clip| clip.length_ms).sum());
 }
 
 struct Down;
@@ -144,6 +190,10 @@ fn bad_arguments_are_refused_and_cost_nothing() {
     let (mut finder, mut recording) = start();
     let outside = finder.locate(9999, &ALLOWANCE, &mut recording);
     assert!(matches!(outside, Err(stet::Error::Failed(Problem::OutsideBook))));
+    let late = finder.locate_time(recording.duration_ms + 1, &ALLOWANCE, &mut recording);
+    assert!(matches!(late, Err(stet::Error::Failed(Problem::OutsideRecording))));
+    let negative = finder.locate_time(-1, &ALLOWANCE, &mut recording);
+    assert!(matches!(negative, Err(stet::Error::Call(_))));
     for (total_ms, clip_ms) in [(-1, 15_000), (60_000, 4999), (60_000, 60_001)] {
         let refused = finder.locate(0, &Allowance { total_ms, clip_ms }, &mut recording);
         assert!(matches!(refused, Err(stet::Error::Call(_))));

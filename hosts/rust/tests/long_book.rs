@@ -30,6 +30,18 @@ fn pages_are_found_in_a_book_as_long_as_war_and_peace() {
         assert!((timing.time_ms - recording.true_ms(starts[word]).unwrap()).abs() <= 1000);
     }
 
+    let mut listeners = Finder::new(&book, recording.duration_ms).unwrap();
+    for time_ms in [recording.duration_ms / 3, 10_000, recording.duration_ms] {
+        let started = Instant::now();
+        let allowance = Allowance::with_defaults(180_000);
+        let answer = listeners.locate_time(time_ms, &allowance, &mut recording).unwrap();
+        println!("{time_ms} ms: {} ms of audio in {:?}", answer.requested_ms, started.elapsed());
+        let Place::Confirmed(passage) = answer.place else { panic!("{time_ms}: {answer:?}") };
+        let offset_of = |word| listeners.offset_of(word).unwrap();
+        let range = offset_of(passage.first_word)..=offset_of(passage.last_word);
+        assert!(range.contains(&recording.true_offset(time_ms)));
+    }
+
     let started = Instant::now();
     let restored = Finder::restore(&book, recording.duration_ms, &finder.save().unwrap()).unwrap();
     println!("restored in {:?}", started.elapsed());
