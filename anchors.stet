@@ -15,6 +15,7 @@ pub type Anchors {
   pub readonly duration_ms: Millis,
   pub readonly all: List<Anchor> = [],
 }
+  claim @word_count > 0 and @duration_ms > 0
   // **Order.**
   claim every i in 0..@all.size {
     every j in 0..i {
@@ -24,6 +25,8 @@ pub type Anchors {
   claim every anchor in @all { anchor.word < @word_count and anchor.time_ms < @duration_ms }
 
 pub fn Anchors.new(word_count: Size, duration_ms: Millis) -> Anchors {
+  require word_count > 0, duration_ms > 0
+
   Anchors { word_count, duration_ms }
 }
 
@@ -87,6 +90,20 @@ pub fn Anchors.around(self, word: Size) -> Bracket {
 // Returns the last anchor that's at least `margin_ms` before a time, and the first that's more than
 // that after it.
 pub fn Anchors.around_time(self, time_ms: Millis, margin_ms: Millis = 0) -> Bracket {
+  claim if result.lower is some(lower) { @all.has(lower) and lower.time_ms <= time_ms - margin_ms }
+  claim if result.upper is some(upper) { @all.has(upper) and upper.time_ms > time_ms + margin_ms }
+  claim every anchor in @all {
+    if anchor.time_ms <= time_ms - margin_ms {
+      result.lower is some(lower) and anchor.word <= lower.word
+    }
+  }
+
+  claim every anchor in @all {
+    if anchor.time_ms > time_ms + margin_ms {
+      result.upper is some(upper) and upper.word <= anchor.word
+    }
+  }
+
   reached = @all.partition_point(anchor => anchor.time_ms <= time_ms - margin_ms)
   ahead = @all.partition_point(anchor => anchor.time_ms - margin_ms <= time_ms)
   Bracket { lower: @all.get(reached - 1), upper: @all.get(ahead) }

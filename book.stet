@@ -22,6 +22,10 @@ pub type Book {
   vocabulary: Map<Text, WordId>,
   text_size: Size,
 }
+  claim @starts.size == @ids.size and every start in @starts { start <= @text_size }
+  claim every i in 0..@starts.size {
+    every j in 0..i { @starts[j] < @starts[i] }
+  }
 
 pub fn Book.new(text: Str) -> Book {
   var ids = List<WordId>(), starts = List<Size>(), vocabulary = Map<Text, WordId>()

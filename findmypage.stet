@@ -232,6 +232,7 @@ spec fn is_useful(clip: Clip, duration_ms: Int) -> Bool {
 }
 
 spec fn is_sound(doubtful: Doubtful, known: [Anchor], word_count: Int, duration_ms: Int) -> Bool {
+  opaque
   doubtful.sought_word < word_count
     and are_in_order(doubtful.found.anchors, word_count, duration_ms)
     and not trust.is_at_odds(doubtful.found, known)
@@ -266,6 +267,9 @@ export fn Finder.word_from(self, byte_offset: Size) -> Size fails Problem {
 // Returns the byte offset at which a word starts, in the text that this finder was made or restored
 // with.
 export fn Finder.offset_of(self, word: Size) -> Size fails Problem {
+  claim fails == (word >= @word_count())
+  claim if succeeds { @word_from(result) == word }
+
   @book.offset_of(word) else fail :outside_book
 }
 
@@ -284,6 +288,10 @@ export fn Finder.recall(self, word: Size) -> Position fails Problem {
 
 // Returns what's already known of a time, and requests no audio.
 export fn Finder.recall_time(self, time_ms: Millis) -> Place fails Problem {
+  claim fails == (time_ms > @anchors.duration_ms)
+  claim if succeeds { is_honest_place(result, @anchors, time_ms) }
+  claim if succeeds { (result is :confirmed(_)) == @anchors.confirms_time(time_ms) }
+
   if time_ms > @anchors.duration_ms { fail :outside_recording }
 
   (first_word, last_word) = @anchors.words_at(time_ms)
@@ -326,6 +334,26 @@ export fn Finder.locate(edit self, word: Size, allowance: Allowance) -> Answer f
 // learned.
 export fn Finder.locate_time(edit self, time_ms: Millis, allowance: Allowance) -> TimeAnswer
     fails Problem {
+  claim fails == (time_ms > @anchors.duration_ms)
+  claim if fails { Transcriber.transcribe never called }
+  claim Finder.listen_for.calls.size <= 1
+  claim before Finder.listen_for(allowance: given) { given == allowance }
+  claim if succeeds {
+    is_true_account(result.ending, result.requested_ms, allowance, self)
+  }
+
+  claim learned_fairly(self, old self)
+
+  // **Honest labels** and **the way back.**
+  claim if succeeds {
+    is_honest_place(result.place, @anchors, time_ms) and result.place == @recall_time(time_ms)
+  }
+
+  claim if succeeds { (result.ending is :found) == (result.place is :confirmed(_)) }
+
+  // **Memory.**
+  claim if (old @anchors).confirms_time(time_ms) { Transcriber.transcribe never called }
+
   if time_ms > @anchors.duration_ms { fail :outside_recording }
 
   Effort { ending, requested_ms } = @listen_for(:time(time_ms), allowance)
@@ -402,8 +430,9 @@ fn Finder.listen_for(edit self, goal: Goal, allowance: Allowance) -> Effort {
       break
     }
 
+    sought_word = goal.sought_word(@anchors)
     proof offers_hold_for_fewer(@anchors, old @anchors)
-    @search.hear(edit @anchors, @book, goal.sought_word(@anchors), clip, words)
+    @search.hear(edit @anchors, @book, sought_word, clip, words)
   }
 
   Effort { ending, requested_ms: allowance.total_ms - left_ms }
@@ -525,5 +554,101 @@ pub proof fn right_anchors_never_mislead(finder: Finder, true_ms: [Int], word: S
     timing.earliest_ms <= true_ms[word] <= timing.latest_ms
       and (position is :estimate(_) or error_ms <= 6000)
       and (error_ms <= 1000 or every anchor in finder.anchors.all { anchor.word != word })
+  }
+}
+
+spec fn passage_in(place: Place) -> Passage {
+  match place {
+    :confirmed(passage) | :estimate(passage) => passage
+  }
+}
+
+spec fn is_honest_place(place: Place, anchors: Anchors, time_ms: Int) -> Bool {
+  passage = passage_in(place)
+  has_anchored_end = any anchor in anchors.all {
+    anchor.time_ms <= time_ms - 1000 or anchor.time_ms > time_ms + 1000
+  }
+
+  (place is :confirmed(_))
+      == (passage.last_word - passage.first_word + 1 <= 20 and has_anchored_end)
+    and is_exact_range(passage, anchors, time_ms)
+    and every anchor in anchors.all {
+      if anchor.time_ms <= time_ms {
+        anchor.word <= passage.word
+      } else {
+        passage.word < anchor.word or passage.word == 0
+      }
+    }
+}
+
+// Each end of the range is an end of the book, or is set by an anchor that's clear of the time on
+// that side. No other such anchor would make it narrower.
+spec fn is_exact_range(passage: Passage, anchors: Anchors, time_ms: Int) -> Bool {
+  passage.first_word <= passage.word <= passage.last_word < anchors.word_count
+    and (passage.first_word == 0 or any lower in anchors.all {
+      lower.time_ms <= time_ms - 1000 and passage.first_word == lower.word
+    })
+    and (passage.last_word == anchors.word_count - 1 or any upper in anchors.all {
+      upper.time_ms > time_ms + 1000 and passage.last_word == max(upper.word - 1, 0)
+    })
+    and every anchor in anchors.all {
+      (anchor.time_ms > time_ms - 1000 or anchor.word <= passage.first_word)
+        and (anchor.time_ms <= time_ms + 1000 or passage.last_word <= max(anchor.word - 1, 0))
+    }
+}
+
+// **The way back,** from the reader's side. `true_ms` has the time when each word is really
+// started, and `word` is the last that has been by `time_ms`, or else the first. If the anchors are
+// right within a second, the range has that word, and a confirmed word is under 20 words from it.
+pub proof fn right_anchors_open_the_right_page(
+  finder: Finder,
+  true_ms: [Int],
+  time_ms: Millis,
+  word: Size,
+) {
+  require time_ms <= finder.anchors.duration_ms,
+    word < true_ms.size,
+    true_ms.size == finder.word_count()
+  require every at in 0..true_ms.size {
+    every earlier in 0..at { true_ms[earlier] <= true_ms[at] }
+  }
+
+  require word == 0 or true_ms[word] <= time_ms
+  require every later in word + 1..true_ms.size { true_ms[later] > time_ms }
+  require every anchor in finder.anchors.all {
+    (anchor.time_ms - true_ms[anchor.word]).abs() <= 1000
+  }
+
+  claim {
+    place = finder.recall_time(time_ms)
+    passage = passage_in(place)
+    passage.first_word <= word <= passage.last_word
+      and (place is :estimate(_) or (passage.word - word).abs() < 20)
+  }
+}
+
+pub proof fn an_anchors_time_gives_its_word(finder: Finder, anchor: Anchor) {
+  require finder.anchors.all.has(anchor)
+  claim passage_in(finder.recall_time(anchor.time_ms)).word == anchor.word
+}
+
+// **No going backward.**
+pub proof fn a_later_time_never_gives_an_earlier_word(
+  finder: Finder,
+  earlier_ms: Millis,
+  later_ms: Millis,
+) {
+  require earlier_ms <= later_ms <= finder.anchors.duration_ms
+  claim passage_in(finder.recall_time(earlier_ms)).word
+    <= passage_in(finder.recall_time(later_ms)).word
+
+  pace.word_at_never_goes_back(finder.anchors, earlier_ms, later_ms)
+}
+
+// **Memory.** No call loses an anchor, so a time that has been confirmed stays so.
+pub proof fn a_confirmed_time_stays_confirmed(earlier: Finder, later: Finder, time_ms: Millis) {
+  require later.anchors.keeps(earlier.anchors), time_ms <= earlier.anchors.duration_ms
+  claim if earlier.recall_time(time_ms) is :confirmed(_) {
+    later.recall_time(time_ms) is :confirmed(_)
   }
 }

@@ -1,6 +1,6 @@
 // Guesses when a word is read, or which is read at a time, from the anchors and the reading pace.
 
-import ./anchors { Anchor, Anchors, Millis }
+import ./anchors { Anchor, Anchors, Bracket, Millis }
 
 // The pace is measured over stretches of this many anchors, up to `nearby` anchors to each side.
 const stretch = 12
@@ -57,36 +57,82 @@ pub fn guesses(anchors: Anchors, word: Size) -> List<Millis> {
   times.map(time => time.round().to_int_clamped(lower.time_ms, upper.time_ms))
 }
 
-// Returns the word that's likeliest to be being read at a time. It counts in whole numbers, so that
-// no rounding can give a later time an earlier word.
+// How the words between two anchors are shared out over the time between them.
+type Count = in_proportion | from_lower | from_upper | from_nearer
+
+// It has only whole numbers, so that no rounding can give a later time an earlier word.
+data Gap { words: Size, length_ms: Millis, word_ms: Millis, count: Count }
+  where words > 0 and length_ms > 0 and word_ms > 0
+
+// Returns the word that's likeliest to be being read at a time.
 pub fn word_at(anchors: Anchors, time_ms: Millis) -> Size {
-  require time_ms <= anchors.duration_ms, anchors.duration_ms > 0
+  require time_ms <= anchors.duration_ms
+  claim result < anchors.word_count
 
   bracket = anchors.around_time(time_ms)
   (lower, upper) = anchors.limits(bracket)
   if upper.word == 0 { return 0 }
+  lower.word + Gap.of(anchors, bracket).words_after(time_ms - lower.time_ms)
+}
 
-  (words, taken_ms) = (upper.word - lower.word, upper.time_ms - lower.time_ms)
-  into_ms = time_ms - lower.time_ms
+fn Gap.of(anchors: Anchors, bracket: Bracket) -> Gap {
+  require anchors.limits(bracket).0.precedes(anchors.limits(bracket).1)
+
+  (lower, upper) = anchors.limits(bracket)
   pace = measure(anchors, upper.word)
-  word_ms = pace.round().to_int_clamped(1)
-  from_lower = into_ms / word_ms
-  from_upper = words - (taken_ms - into_ms).ceil_div(word_ms)
 
   // As for a word's time, counting from an anchor is still right if something was added or skipped
   // further away.
-  count = if anchors.all.is_empty() or is_steady(between(lower, upper), pace) {
-    words.mul_div(into_ms, taken_ms, :floor) else never
-  } else if bracket.upper is none {
-    from_lower
-  } else if bracket.lower is none {
-    from_upper
-  } else if into_ms <= taken_ms / 2 {
-    min(from_lower, words / 2)
-  } else {
-    max(from_upper, words / 2)
+  count: Count = match (bracket.lower, bracket.upper) {
+    _ if is_steady(between(lower, upper), pace) => :in_proportion
+    (none, none) => :in_proportion
+    (some(_), none) => :from_lower
+    (none, some(_)) => :from_upper
+    (some(_), some(_)) => :from_nearer
+  }
+
+  Gap {
+    words: upper.word - lower.word,
+    length_ms: upper.time_ms - lower.time_ms,
+    word_ms: pace.round().to_int_clamped(1),
+    count,
+  }
+}
+
+// Returns how many words past the gap's first the narrator is, at a time since that one.
+fn Gap.words_after(self, into_ms: Millis) -> Size {
+  require into_ms <= @length_ms
+
+  from_lower = into_ms / @word_ms
+  from_upper = @words - (@length_ms - into_ms).ceil_div(@word_ms)
+  words = match @count {
+    :in_proportion => @words.mul_div(into_ms, @length_ms, :floor) else never
+    :from_lower => from_lower
+    :from_upper => from_upper
+    :from_nearer if into_ms <= @length_ms / 2 => min(from_lower, @words / 2)
+    :from_nearer => max(from_upper, @words / 2)
   }
 
   // An introduction or an interlude has time for more words than there are.
-  lower.word + count.clamp(0, words - 1)
+  words.clamp(0, @words - 1)
+}
+
+proof fn a_gap_never_goes_back(gap: Gap, earlier_ms: Millis, later_ms: Millis) {
+  require earlier_ms <= later_ms <= gap.length_ms
+  claim gap.words_after(earlier_ms) <= gap.words_after(later_ms) by { cases gap.count }
+}
+
+pub proof fn word_at_never_goes_back(anchors: Anchors, earlier_ms: Millis, later_ms: Millis) {
+  require earlier_ms <= later_ms <= anchors.duration_ms
+  claim word_at(anchors, earlier_ms) <= word_at(anchors, later_ms)
+
+  bracket = anchors.around_time(earlier_ms)
+  (lower, upper) = anchors.limits(bracket)
+  if upper.word > 0 and bracket == anchors.around_time(later_ms) {
+    a_gap_never_goes_back(
+      Gap.of(anchors, bracket),
+      earlier_ms - lower.time_ms,
+      later_ms - lower.time_ms,
+    )
+  }
 }

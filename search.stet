@@ -19,7 +19,7 @@ pub type Goal = word(Size) | time(Millis)
 pub fn Goal.is_inside(self, anchors: Anchors) -> Bool {
   match self {
     :word(word) => word < anchors.word_count
-    :time(time_ms) => time_ms <= anchors.duration_ms and anchors.word_count > 0
+    :time(time_ms) => time_ms <= anchors.duration_ms
   }
 }
 
@@ -34,6 +34,7 @@ pub fn Goal.is_confirmed(self, anchors: Anchors) -> Bool {
 // anchors are added, but until then it's the same for each request, even after a restart.
 pub fn Goal.sought_word(self, anchors: Anchors) -> Size {
   require @is_inside(anchors)
+  claim result < anchors.word_count
 
   match self {
     :word(word) => word

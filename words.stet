@@ -29,6 +29,11 @@ fn role(char: Char) -> Role {
 
 // After a change in a text's keys, or in where its words start, what was saved for it is refused.
 pub fn split(text: Str) -> List<Word> {
+  claim every word in result { word.start < text.size }
+  claim every i in 0..result.size {
+    every j in 0..i { result[j].start < result[i].start }
+  }
+
   var words = List<Word>(), previous = Role.separator
   for (start, char) in unicode.char_indices(text) {
     kind = role(char)
