@@ -119,7 +119,7 @@ fn Gap.words_after(self, into_ms: Millis) -> Size {
 
 proof fn a_gap_never_goes_back(gap: Gap, earlier_ms: Millis, later_ms: Millis) {
   require earlier_ms <= later_ms <= gap.length_ms
-  claim gap.words_after(earlier_ms) <= gap.words_after(later_ms) by { cases gap.count }
+  claim gap.words_after(earlier_ms) <= gap.words_after(later_ms)
 }
 
 pub proof fn word_at_never_goes_back(anchors: Anchors, earlier_ms: Millis, later_ms: Millis) {
