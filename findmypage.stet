@@ -433,6 +433,13 @@ fn Finder.listen_for(edit self, goal: Goal, allowance: Allowance) -> Effort {
     sought_word = goal.sought_word(@anchors)
     proof offers_hold_for_fewer(@anchors, old @anchors)
     @search.hear(edit @anchors, @book, sought_word, clip, words)
+
+    // The proof that the matches are still sound is quicker and steadier in two halves.
+    prove every doubtful in @search.doubtful {
+      are_in_order(doubtful.found.anchors, @anchors.word_count, @anchors.duration_ms)
+    }
+
+    prove every doubtful in @search.doubtful { not trust.is_at_odds(doubtful.found, @anchors.all) }
   }
 
   Effort { ending, requested_ms: allowance.total_ms - left_ms }
