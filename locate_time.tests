@@ -125,6 +125,18 @@ test "a teaser doesn't open the book at a later chapter" {
   }
 }
 
+test "more teasers than a search follows up don't keep it from the reading" {
+  book = long_book()
+  teasers = List
+    .filled_by(each(12, 40), at => copy book[80_000 - 1500 * at..][..40])
+    .flat_map(teaser => copy teaser)
+  tape = Tape { beats: teasers + music(600) + book }
+  var finder = tape.finder(book)
+  answer = with Transcriber = tape { finder.locate_time(each(8000, 104_000), no_limit) }
+  expect answer.place == :confirmed(passage(0, 0, 0))
+  expect answer.requested_ms <= 600_000
+}
+
 test "small allowances and restarts get out of a long introduction, by the clips of one request" {
   with Transcriber = long_introduction {
     var at_once = long_introduction.finder(), finder = copy at_once
