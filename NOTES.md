@@ -16,8 +16,8 @@
 4. **Honest labels.** A word's position is confirmed when the word is a trusted anchor, or lies
    between two that are at most 8 words and 5 seconds apart. A time's place is confirmed when its
    range has at most 20 words, and an anchor sets at least one end. Any other is labeled an estimate.
-5. **Honest ranges.** The time is inside its range, and the range is inside the recording and only
-   as narrow as the trusted anchors make it. A word that's an anchor gets that anchor's time.
+5. **Honest ranges.** A word's time is inside its range, which is inside the recording and only as
+   narrow as the trusted anchors make it. A word that's an anchor gets that anchor's time.
 6. **Memory.** An anchor is never lost, and a place that has been confirmed costs nothing to find
    again. Saving and restoring changes no later answer, and no clip that's requested.
 7. **The same book.** What was saved is never restored for other words, or for a recording of another
@@ -71,7 +71,9 @@ These hold for any mix of requests for words and for times, which share all that
   words can't be told from mishearing, and is confirmed.
 - Successive requests for one word or time, with one clip length and allowances that are multiples of
   it, request just the clips that one request with their total would.
-- A search for a time listens there first, and then looks for the reading on either side.
+- A search for a time listens there first, unless a waiting match of its own or one that spans the
+  time needs a witness. It then steps outward on both sides, and closes in on where the reading stops.
+- Giving up on one time doesn't make the times near it free. Each may pay for clips of its own.
 - A clip isn't requested if a heard one is at least as long, and starts within a quarter of its own
   length. But one that misses the guessed time, or an end of the recording, doesn't stand in for one
   that has it. So a misheard word's second chance is a clip that starts elsewhere, or a longer one.
@@ -80,7 +82,8 @@ These hold for any mix of requests for words and for times, which share all that
   also ends so when no such clip is promising, though a full one may still be.
 - A match waits for its witness until it's trusted or contradicted. A search follows up at most eight
   at a time: those from requests for its own word, and then the nearest others. Another word's match
-  is followed up after the guesses, unless it spans the word.
+  is followed up after the guesses, unless it spans the word. The same goes for a time, whose matches
+  are saved under the word that the anchors then gave for it.
 - Saved anchors, clips and waiting matches are refused if they're out of order or out of bounds, and
   so is a waiting match that a saved anchor contradicts. A negative number, or a match of under three
   words, is refused as an invalid argument.

@@ -3,8 +3,9 @@
 A library for Rust servers that finds where a passage of a book is read in its recording. It guesses
 from the reading pace, asks the server for the transcript of a short clip, matches that against the
 book, and guesses again between the *anchors* that it has come to trust: words whose times it knows.
-It returns a time and a range. It remembers the anchors, the clips that it has heard and the matches
-that still wait for a witness, so asking again carries on, and no clip is paid for twice.
+It returns a time and a range. It also finds the way back, from a time in the recording to the word
+that's being read. It remembers the anchors, the clips that it has heard and the matches that still
+wait for a witness, so asking again carries on, and no clip is paid for twice.
 
 ## Try it
 Build the crate, and run the small caller, which simulates a recording of any text file:
@@ -15,6 +16,13 @@ Build the crate, and run the small caller, which simulates a recording of any te
 
     "At dusk": 0:00:32 (0:00:31 to 0:00:33), confirmed, for 60 s of audio
     "Marta told him": 0:01:39 (0:01:38 to 0:01:40), confirmed, for 15 s of audio
+    "hush and listen": 0:01:40 (0:01:39 to 0:01:41), confirmed, for 0 s of audio
+
+With `--at`, it takes a time and shows the text there:
+
+    cargo run -q -- ferry.txt --at 0:01:40 "hush and listen"
+
+    0:01:40: "told him to hush and listen, because each", word 198 (195 to 202), confirmed, for 15 s of audio
     "hush and listen": 0:01:40 (0:01:39 to 0:01:41), confirmed, for 0 s of audio
 
 `cargo test` there runs the caller's tests.
@@ -65,10 +73,36 @@ five clips, and later ones two, or one more near either end. If an answer ends w
 `AllowanceSpent`, ask again to carry on. In a book of 600,000 words, matching a clip takes about
 70 ms.
 
+### The way back
+```rust
+/// Returns the byte offset at which to open the book.
+fn read_from(finder: &mut Finder, time_ms: i64) -> Result<usize, stet::Error<Problem>> {
+    let three_minutes = Allowance::with_defaults(180_000);
+    let passage = match finder.locate_time(time_ms, &three_minutes, &mut Speech)?.place {
+        Place::Confirmed(passage) => passage,
+        Place::Estimate(passage) => {
+            println!("somewhere in words {} to {}", passage.first_word, passage.last_word);
+            passage
+        }
+    };
+    finder.offset_of(passage.word)
+}
+```
+
+- The word being read is the last one that the narrator has started. So in a pause or an interlude
+  it's the word before, and in an introduction it's the first word. The range includes both its ends.
+- A time after the recording's length fails with `OutsideRecording`.
+- `recall_time(time_ms)` answers from the anchors alone, at no cost.
+- `offset_of(word)` is in the text that the finder was made or restored with.
+- Both kinds of request share all that a finder learns and saves.
+
+With 15% of the words misheard, a new finder took one clip for a time in plain reading, away from the
+ends. It took about 3 in a break of 20 seconds, 7 in one of a minute, and 17 in one of ten minutes.
+
 ## What's proved
-These hold for every book, every request and whatever a transcriber answers.
+These hold for every book, every mix of requests and whatever a transcriber answers.
 - **Order.** Trusted anchors always increase in both word position and time, including restored ones.
-- **No coin tosses.** Each anchor that `locate` adds is from a clip that it heard, in that call or
+- **No coin tosses.** Each anchor that a search adds is from a clip that it heard, in that call or
   as a match left waiting, and that fits one place better than every other place in the book. "Fits"
   is the alignment score in fit.stet. Apart from any score, a clip whose words are in the book
   twice, exactly, never matches. That's about the clip as a whole: leaving out a phrase that fits
@@ -86,16 +120,26 @@ These hold for every book, every request and whatever a transcriber answers.
 - **Endings.** A search stops at the first `Unavailable`, and says so. It only says that its
   allowance is spent when under 5 seconds are left, and that there's no clear match once the
   finder has heard a clip.
-- **Honest labels.** A position is confirmed exactly when its word is a trusted anchor, or is between
-  two that are at most 8 words and 5 seconds apart. Every other position is an estimate.
-- **Honest ranges.** The time is inside its range, and between the nearest anchors, so a word that's
-  an anchor gets that anchor's time. The range runs a second beyond those anchors, or to the
+- **Honest labels.** A word's position is confirmed exactly when the word is a trusted anchor, or is
+  between two that are at most 8 words and 5 seconds apart. A time's place is confirmed exactly when
+  its range has at most 20 words, and an anchor sets at least one end. Any other is an estimate.
+- **Honest ranges.** A word's time is inside its range, and between the nearest anchors, so a word
+  that's an anchor gets that anchor's time. The range runs a second beyond those anchors, or to the
   recording's end. A confirmed range is at most 7 seconds wide. So *if* the book is read in order
   and the anchors are right within a second, no range misses its word, and a confirmed time is at
   most 6 seconds off.
+- **The way back.** A time's range runs from the last anchor that's at least a second before it, to
+  the word before the first that's over a second after it, or else to that end of the book. So *if*
+  the book is read in order and the anchors are right within a second, the range has the word that's
+  being read, and a confirmed word is under 20 words off. A time is refused just when it's past the
+  recording's length, and then costs nothing.
+- **No going backward.** A time's word is in its range. It's never before an anchor that has been
+  reached, and is before every other, unless it's the first word. An anchor's time gives that
+  anchor's word, and with the same anchors, a later time never gives an earlier word.
+- **Offsets.** Just the book's words have offsets, and each leads back to its word.
 - **Memory.** A call that returns has lost no anchor or heard clip, and a search for a confirmed
-  word requests nothing. `trusted_anchors` returns them all. Restoring what `save` gave, with the
-  same text and duration, always succeeds, and gives an identical finder.
+  word or time requests nothing. `trusted_anchors` returns the anchors. Restoring what `save` gave,
+  with the same text and duration, always succeeds, and gives an identical finder.
 - **The same book.** `restore` refuses another length, and a text whose fingerprint isn't the saved
   one. It says which, and says the text if both differ. It accepts anything else just if its anchors,
   clips and waiting matches are in order and in bounds.
@@ -106,28 +150,30 @@ These hold for every book, every request and whatever a transcriber answers.
 ## What's only tested
 The proofs start from a text's words, and don't say that a search finds any anchor or that one is
 true to the recording. So these are only tested:
-- Splitting text into words, and finding the word at a byte offset.
+- Splitting text into words, where each one starts, and which word any other byte offset leads to.
 - That the fingerprint, a SHA-256 of the words, changes just when the words or their order do.
 - Which of a matched clip's words become anchors, and which of a transcript's times are believed.
-- The guesses, the choice of clips, and where a time falls between two anchors.
+- The guesses, the choice of clips, and where a time or a word falls between two anchors.
+- That a search for a time finds the reading on either side of a break.
 - Telling a quotation from the reading: which matches are doubted, what counts as in step, and that
   a doubtful match waits for its witness.
 - That a search gives up by itself, well before a large allowance is spent, and that asking again
   then costs nothing.
 - That small allowances buy the clips that their total would, that a waiting match is kept and serves
-  other words, and that requests stay quick after thousands of them.
+  other words and times, and that requests stay quick after thousands of them.
 
 The tests use simulated recordings with introductions, teasers, interludes, refrains, repeated titles
 and unread text, and a transcriber that lies or drops whole phrases. Generated recordings check the
-range of every word that's read, and three tests check how often searches succeed and what they cost.
-None uses real speech recognition.
+range of every word that's read, and of times all through them. Four tests check how often searches
+succeed and what they cost. None uses real speech recognition.
 
 ## Limits
 A range is only as right as the anchors, and an anchor is never taken back. True matches that a wrong
 one contradicts are refused, and the remedy is a new finder. These can plant one:
 - Text that's read out of its order: a teaser from the first pages just before the reading begins, a
-  recap in the middle of the book, or a quotation that lasts three minutes. Two quotations that are
-  in step can also vouch for each other.
+  recap or a teaser in the middle of the book, or a quotation that lasts three minutes. Two
+  quotations that are in step can also vouch for each other. A request for a time inside one of
+  these goes straight to it, where a request for a word would only meet it by chance.
 - A mistake in a transcript that happens to be the book's next word, or an announcement that shares
   three words with the text beside it. With 15% of words misheard, 1 of 15,000 simulated recordings
   got an anchor that was over a second off. The generated tests leave that kind of mistake out.
@@ -140,6 +186,10 @@ few are in an abridgment that has a cut every page. Cuts of whole chapters do no
 A word that's misheard in the recording's first or last seconds, which only one clip reaches, stays
 an estimate unless longer clips are asked for.
 
+A time in a break stays an estimate if about 20 words or more are left out there, such as front matter
+that isn't read, or if the reading beside it is too short to have a witness. Finding that out took
+about 8 clips in a short break, and 26 in a long introduction.
+
 `restore` can't notice another recording of just the same length.
 
 An `Err` from the transcriber closes the finder, and loses whatever wasn't saved.
@@ -148,7 +198,7 @@ An `Err` from the transcriber closes the finder, and loses whatever wasn't saved
 | File | What it does |
 |-|-|
 | findmypage.stet | The calls that Rust sees, and the loop that spends the allowance |
-| search.stet, pace.stet, clips.stet | Choose the next clip, and remember what has been heard |
+| search.stet, pace.stet, edges.stet, clips.stet | Choose the next clip, and remember what has been heard |
 | words.stet, book.stet, transcript.stet | Turn the book and the transcripts into comparable words |
 | fit.stet, matching.stet, repeats.stet | Find the one passage that a clip fits, and its anchors |
 | trust.stet, anchors.stet | Decide which matches to keep, and keep them in order |
