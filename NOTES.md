@@ -1,17 +1,17 @@
 # Notes
 
 ## Open questions about the spec
-- **Should a request for a time pay for a witness in the middle of the book?** The ticket says that a
-  teaser mustn't open the book at a later chapter, but also that matches wait "as today", and that
-  one clip should usually do. Today a match away from the ends is trusted at once, unless it's far
-  from where the pace puts it. That rule is kept, so a teaser *between two chapters* can still be
-  taken for the reading. A witness for every match would end that, at a second clip for most requests.
+- **Whose anchors win when two finders disagree?** The ticket says that a finder gains the other's
+  anchors and loses none of its own, but anchors have to stay in order (rule 1). So one that's out of
+  order with the finder's own, or is for the same word, is left out, and the rest are gained. The call
+  still succeeds, and says nothing of it. A place that the other found there may stay an estimate
+  here, and two servers that disagree go on disagreeing.
 
 ## Rules that must always hold
 1. **Order.** Trusted anchors always increase in both word position and time.
 2. **No coin tosses.** A clip that fits two passages equally well never becomes an anchor. Every
    anchor that a search adds is a word that was heard, at that time, in a clip that matched, in
-   that request or an earlier one.
+   that request or an earlier one, by this finder or one whose data it took in.
 3. **Allowance.** The total audio requested stays within the allowance.
 4. **Honest labels.** A word's position is confirmed when the word is a trusted anchor, or lies
    between two that are at most 8 words and 5 seconds apart. A time's place is confirmed when its
@@ -20,9 +20,10 @@
    narrow as the trusted anchors make it. A word that's an anchor gets that anchor's time.
 6. **Memory.** An anchor is never lost, and a place that has been confirmed costs nothing to find
    again. Saving and restoring changes no later answer, and no clip that's requested.
-7. **The same book.** What was saved is never restored for other words, or for a recording of another
-   length.
-8. **Paid once.** A finder never pays again for a clip whose transcript it has had, even an empty one.
+7. **The same book.** What was saved is never restored or taken in for other words, or for a recording
+   of another length. Taking in refuses just what restoring does, for the same reason.
+8. **Paid once.** A finder never pays again for a clip whose transcript it has had, even an empty one,
+   or for one that's heard in data that it took in.
 9. **No panics.** No book, request or transcript makes a call panic, which would close the finder.
 10. **The way back.** A time's range runs from the last anchor that's at least a second before it, to
     the word before the first that's over a second after it, or else to that end of the book. If the
@@ -30,8 +31,12 @@
 11. **No going backward.** A time's word is in its range. It's never before an anchor that has been
     reached, and is before every other, unless it's the first word. So an anchor's time gives that
     anchor's word. With the same anchors, a later time never gives an earlier word.
+12. **Taking in.** It requests no audio, and the finder loses none of its own anchors or heard clips.
+    A call that's refused leaves the finder as it was. Taking in the same data a second time, or what
+    the finder has just saved, changes nothing. A new finder becomes the one that restoring would give.
 
-These hold for any mix of requests for words and for times, which share all that a finder learns.
+These hold for any mix of requests for words, requests for times and taking in, which share all that
+a finder learns.
 
 ## Other rules
 - "Two passages" means anywhere in the book, and not just between the nearest anchors. So a place
@@ -59,8 +64,9 @@ These hold for any mix of requests for words and for times, which share all that
   enough silence for them to have been that copy.
 - A transcript's times are taken to be right within a second. A match that disagrees with a trusted
   anchor by more is dropped, and the anchor stays.
-- A match is trusted with no witness if it's about where the pace puts it, away from the ends. Asking
-  for a witness to every match would cost about 30% more audio, and leave as many wrong ranges.
+- A match is trusted with no witness if it's about where the pace puts it, away from the ends, whether
+  a word or a time was asked for. Asking for a witness to every match would cost about 30% more audio,
+  and leave as many wrong ranges.
 - A match may be a quotation if it could only be reached by skipping text, or if the text on just one
   side of it would take twice its time and three minutes more. It's trusted once an anchor nearby is
   in step with it, or another clip three minutes away is (a quarter of a short recording).
@@ -87,3 +93,8 @@ These hold for any mix of requests for words and for times, which share all that
 - Saved anchors, clips and waiting matches are refused if they're out of order or out of bounds, and
   so is a waiting match that a saved anchor contradicts. A negative number, or a match of under three
   words, is refused as an invalid argument.
+- Taking in adds the other's anchors first. Then each waiting match, from either side, is trusted if
+  an anchor or a match from either side is its witness, and dropped if an anchor contradicts it.
+- Matches that are taken in count as the newest, and keep the word whose request paid for them. One
+  that's already waiting here for the same word isn't added again.
+- What's taken in may give a search that had given up new places to try, so asking again may pay.
