@@ -125,13 +125,14 @@ export fn Finder.new(text: Str, duration_ms: Millis) -> Finder fails Problem {
       and result.search.doubtful.is_empty()
   }
 
-  Finder.of(Book.new(text), duration_ms)
+  book = Book.new(text)
+  Finder { anchors: no_anchors(book, duration_ms), book, search: Search.new() }
 }
 
-fn Finder.of(take book: Book, duration_ms: Millis) -> Finder fails Problem {
+fn no_anchors(book: Book, duration_ms: Millis) -> Anchors fails Problem {
   if book.ids.is_empty() { fail :no_words }
   if duration_ms == 0 { fail :no_audio }
-  Finder { anchors: Anchors.new(book.ids.size, duration_ms), book, search: Search.new() }
+  Anchors.new(book.ids.size, duration_ms)
 }
 
 // Returns the trusted anchors in order. To keep them over a restart, use `save`.
@@ -169,15 +170,21 @@ export fn Finder.restore(text: Str, duration_ms: Millis, saved: Saved) -> Finder
   }
 
   book = Book.new(text)
+  (anchors, search) = unpack(saved, book, duration_ms)
+  Finder { book, anchors, search }
+}
+
+// Returns what a finder had learned, unless it's for another book or recording, or can't be right.
+fn unpack(saved: Saved, book: Book, duration_ms: Millis) -> (Anchors, Search) fails Problem {
   if book.fingerprint != saved.fingerprint { fail :other_text }
   if duration_ms != saved.duration_ms { fail :other_recording }
 
-  var finder = Finder.of(book, duration_ms)
+  var anchors = no_anchors(book, duration_ms)
   for index, anchor in saved.anchors {
-    invariant finder.anchors.all == saved.anchors[..index]
+    invariant anchors.all == saved.anchors[..index]
 
     is_next = index == 0 or saved.anchors[index - 1].precedes(anchor)
-    if not (is_next and finder.anchors.add(anchor)) { fail :bad_anchor(index) }
+    if not (is_next and anchors.add(anchor)) { fail :bad_anchor(index) }
   }
 
   var heard = Clips.new()
@@ -190,11 +197,10 @@ export fn Finder.restore(text: Str, duration_ms: Millis, saved: Saved) -> Finder
   }
 
   for index, doubtful in saved.doubtful {
-    if not can_wait(doubtful, finder.anchors) { fail :bad_match(index) }
+    if not can_wait(doubtful, anchors) { fail :bad_match(index) }
   }
 
-  finder.search = Search.new(heard, saved.doubtful)
-  finder
+  (anchors, Search.new(heard, saved.doubtful))
 }
 
 fn can_be_requested(clip: Clip, duration_ms: Millis) -> Bool {
