@@ -220,7 +220,24 @@ pub fn Search.hear(
   @heard.add(clip)
   newest = Match.find(Transcript.new(book, clip, words), book.ids) else return
   @doubtful.insert(0, Doubtful { found: newest, sought_word })
+  @settle(edit anchors, 1)
+}
+
+// Trusts or drops each waiting match that it can. The first `new_count` of them have just come.
+fn Search.settle(edit self, edit anchors: Anchors, new_count: Size) {
+  require new_count <= @doubtful.size
+  claim anchors.keeps(old anchors) and identical(@heard, old @heard)
+  claim every kept in @doubtful {
+    (old @doubtful).has(kept) and not trust.contradicts(kept.found, anchors)
+  }
+
+  claim every anchor in anchors.all {
+    (old anchors).all.has(anchor)
+      or any source in old @doubtful { offers(source.found, anchor, old anchors) }
+  }
+
   matches = @doubtful.map(doubtful => doubtful.found)
+  newest = matches[..new_count]
 
   // One match's anchors may settle another that has just been judged, and its clip won't be heard
   // again.
@@ -250,7 +267,7 @@ pub fn Search.hear(
       }
 
       // There may be thousands of older matches, which have already failed to bear each other out.
-      witnesses = if doubtful.found == newest { matches[..] } else { matches[..1] }
+      witnesses = if newest.has(doubtful.found) { matches[..] } else { newest }
       match trust.judge(anchors, doubtful.found, witnesses) {
         :trusted => add_match(edit anchors, doubtful.found)
         :doubtful => @doubtful.push(doubtful)
