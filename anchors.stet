@@ -44,6 +44,20 @@ pub fn Anchors.index_from(self, word: Int) -> Size {
   @all.partition_point(anchor => anchor.word < word)
 }
 
+// Returns whether an anchor is inside the book and the recording, and in order with every other.
+pub fn Anchors.has_room_for(self, anchor: Anchor) -> Bool {
+  claim result
+    == (anchor.word < @word_count
+      and anchor.time_ms < @duration_ms
+      and every other in @all { other.precedes(anchor) or anchor.precedes(other) })
+
+  at = @index_from(anchor.word)
+  anchor.word < @word_count
+    and anchor.time_ms < @duration_ms
+    and (at == 0 or @all[at - 1].precedes(anchor))
+    and (at == @all.size or anchor.precedes(@all[at]))
+}
+
 // Adds an anchor, unless it's outside the book or the recording, or out of order with another.
 pub fn Anchors.add(edit self, anchor: Anchor) -> Bool {
   claim result
@@ -61,13 +75,22 @@ pub fn Anchors.add(edit self, anchor: Anchor) -> Bool {
     @all.has(other) == ((old @all).has(other) or (result and other == anchor))
   }
 
-  if anchor.word >= @word_count or anchor.time_ms >= @duration_ms { return false }
-
-  at = @index_from(anchor.word)
-  if at > 0 and not @all[at - 1].precedes(anchor) { return false }
-  if at < @all.size and not anchor.precedes(@all[at]) { return false }
-  @all.insert(at, anchor)
+  if not @has_room_for(anchor) { return false }
+  @all.insert(@index_from(anchor.word), anchor)
   true
+}
+
+// Adds each of another finder's anchors that there's room for.
+pub fn Anchors.take_in(edit self, other: Anchors) {
+  claim @keeps(old self)
+  claim every anchor: Anchor {
+    @all.has(anchor)
+      == ((old @all).has(anchor) or (other.all.has(anchor) and (old self).has_room_for(anchor)))
+  }
+
+  // There may be too many to insert one at a time.
+  gained = other.all.filter(anchor => @has_room_for(anchor))
+  @all = (@all + gained).sorted_by(anchor => anchor.word)
 }
 
 // The nearest anchors on each side of a word. They're the same one if the word is an anchor.

@@ -32,3 +32,36 @@ test "only anchors that are close in both words and time confirm a word between 
   expect [10, 14, 18, 27, 29].all(word => anchors.confirms(word))
   expect not [9, 19, 28, 30].any(word => anchors.confirms(word))
 }
+
+test "another finder's anchors are gained, apart from those that are out of order with these" {
+  var anchors = anchors_at([(10, 5000), (20, 9000), (40, 20_000)])
+  anchors.take_in(anchors_at([
+    (5, 2000),
+    (10, 5050),
+    (15, 7000),
+    (19, 9000),
+    (41, 19_000),
+    (50, 30_000),
+  ]))
+  expect anchors.all
+    == anchors_at([(5, 2000), (10, 5000), (15, 7000), (20, 9000), (40, 20_000), (50, 30_000)]).all
+}
+
+type Small = Int where 0 <= it < 30
+
+fn anchors_among(places: [(Small, Small)]) -> Anchors {
+  var anchors = Anchors.new(30, 30)
+  for (word, time_ms) in places { _ = anchors.add(Anchor { word, time_ms }) }
+  anchors
+}
+
+test "taking in anchors is the same as adding them one at a time" (
+  own: List<(Small, Small)>,
+  others: List<(Small, Small)>,
+) {
+  var at_once = anchors_among(own), one_by_one = copy at_once
+  other = anchors_among(others)
+  at_once.take_in(other)
+  for anchor in other.all { _ = one_by_one.add(anchor) }
+  expect at_once.all == one_by_one.all
+}
