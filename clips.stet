@@ -11,6 +11,12 @@ pub type Clips { pub readonly all: List<Clip> = [] }
 
 pub fn Clips.new() -> Clips { Clips {} }
 
+pub fn Clips.has(self, clip: Clip) -> Bool {
+  claim result == @all.has(clip)
+
+  @all.get(@all.partition_point(other => other.precedes(clip))) == clip
+}
+
 pub fn Clips.add(edit self, clip: Clip) {
   require clip.length_ms <= longest_clip_ms
   claim if every other in old @all { other.precedes(clip) } { @all == old @all + [clip] }

@@ -24,7 +24,8 @@ claim never uses Transcriber.transcribe except [Finder.listen_for]
 claim never uses Finder.listen_for except [Finder.locate, Finder.locate_time]
 
 // **No coin tosses.** No other call adds an anchor.
-claim never uses Anchors.add except [Finder.listen_for, Finder.restore]
+claim never uses Anchors.add except [Finder.listen_for, Finder.restore, Finder.take_in]
+claim never uses Anchors.take_in except [Finder.take_in]
 
 pub type Problem =
   | no_words
@@ -142,7 +143,8 @@ export fn Finder.trusted_anchors(self) -> List<Anchor> {
   @anchors.all
 }
 
-// Returns what the server has to store, to make this finder again with `restore`.
+// Returns what the server has to store, to make this finder again with `restore`, or for another
+// finder to `take_in`.
 export fn Finder.save(self) -> Saved {
   Saved {
     fingerprint: @book.fingerprint,
@@ -172,6 +174,13 @@ export fn Finder.restore(text: Str, duration_ms: Millis, saved: Saved) -> Finder
   book = Book.new(text)
   (anchors, search) = unpack(saved, book, duration_ms)
   Finder { book, anchors, search }
+}
+
+// Adds what another finder saved to what this one knows, and requests no audio. It refuses what
+// `restore` would. An anchor that's out of order with this finder's own is left out.
+export fn Finder.take_in(edit self, saved: Saved) fails Problem {
+  (anchors, search) = unpack(saved, @book, @anchors.duration_ms)
+  @search.take_in(edit @anchors, search, anchors)
 }
 
 // Returns what a finder had learned, unless it's for another book or recording, or can't be right.

@@ -6,7 +6,7 @@ import ./places { passage, passage_of }
 import ./studio { Metronome, long_book }
 import ./transcript { Clip, HeardWord }
 
-const three_minutes = Allowance { total_ms: 180_000 }
+pub const three_minutes = Allowance { total_ms: 180_000 }
 
 with Transcriber = Metronome {}
 
@@ -81,9 +81,9 @@ test "a waiting match takes no clip from a request for a time that's far from it
 }
 
 // A recording with a beat every 400 ms, which is a word, or else is empty for music.
-data Tape { beats: List<Text> }
+pub data Tape { beats: List<Text> }
 
-Tape is Transcriber {
+pub Tape is Transcriber {
   fn transcribe(self, clip: Clip) -> Transcriber.transcribe {
     var heard = List<HeardWord>()
     for time_ms in clip.start_ms.round_up(400)..clip.start_ms + clip.length_ms by 400 {
@@ -97,7 +97,7 @@ Tape is Transcriber {
   }
 }
 
-fn Tape.finder(self, book: [Text]) -> Finder { Finder.new(book.join(" "), 400 * @beats.size) }
+pub fn Tape.finder(self, book: [Text]) -> Finder { Finder.new(book.join(" "), 400 * @beats.size) }
 
 fn music(seconds: Size) -> List<Text> { List.filled(seconds * 5 / 2, "") }
 

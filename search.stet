@@ -223,6 +223,31 @@ pub fn Search.hear(
   @settle(edit anchors, 1)
 }
 
+// Adds what another finder of the same book and recording has learned. Where they disagree, the
+// anchors that are already here stay.
+pub fn Search.take_in(edit self, edit anchors: Anchors, other: Search, other_anchors: Anchors) {
+  waiting = Set.of(@doubtful)
+  arrivals = other.doubtful.filter(doubtful => not waiting.has(doubtful))
+
+  // Old data may still list a match that has been settled here, which mustn't be judged afresh.
+  has_news = other_anchors.all.any(anchor => anchors.has_room_for(anchor))
+    or other.heard.all.any(clip => not @heard.has(clip))
+    or arrivals.any(arrival => could_add_to(anchors, arrival.found))
+  if not has_news { return }
+
+  has_own_matches = not (anchors.all.is_empty() and @doubtful.is_empty())
+  anchors.take_in(other_anchors)
+  for clip in other.heard.all { @heard.add(clip) }
+  @doubtful = arrivals + @doubtful
+
+  // With nothing of its own to judge them by, a finder takes the matches as a restart would.
+  if has_own_matches { @settle(edit anchors, arrivals.size) }
+}
+
+fn could_add_to(anchors: Anchors, found: Match) -> Bool {
+  trust.agrees(anchors, found) and found.anchors.any(anchor => anchors.has_room_for(anchor))
+}
+
 // Trusts or drops each waiting match that it can. The first `new_count` of them have just come.
 fn Search.settle(edit self, edit anchors: Anchors, new_count: Size) {
   require new_count <= @doubtful.size
