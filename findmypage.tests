@@ -103,3 +103,41 @@ test "saved matches that are out of order, or outside the book or the recording,
   saved.doubtful[0].sought_word = 10
   expect Finder.restore(ten_words, 90_000, saved) fails :bad_match(0)
 }
+
+test "a new finder takes in matches as a restart does, even ones that a search would have trusted" {
+  var saved = saved_with_an_anchor()
+  anchors = List.filled_by(3, at => Anchor { word: 6 + at, time_ms: 50_400 + 400 * at })
+  saved.doubtful = List.filled(2, Doubtful { found: Match { anchors }, sought_word: 9 })
+  var finder = Finder.new(ten_words, 90_000)
+  for _ in 0..2 {
+    finder.take_in(saved)
+    expect finder.save() == saved
+  }
+}
+
+fn waiting_for_witness(places: [(Size, Millis)]) -> Doubtful {
+  anchors = places.map(((word, time_ms)) => Anchor { word, time_ms })
+  Doubtful { found: Match { anchors }, sought_word: 0 }
+}
+
+test "a match that was trusted doesn't wait again, though its ends gave way to other anchors" {
+  text = List.filled_by(9000, at => "w{at}").join(" ")
+  blank = Finder.new(text, 3_600_000).save()
+
+  // The last is after an interlude, so no anchor is the match's witness.
+  anchors = [
+    Anchor { word: 101, time_ms: 39_900 },
+    Anchor { word: 129, time_ms: 52_100 },
+    Anchor { word: 140, time_ms: 200_000 },
+  ]
+  witness = waiting_for_witness([(600, 240_000), (601, 240_400), (602, 240_800)])
+  found = waiting_for_witness([(100, 40_000), (115, 46_000), (130, 52_000)])
+  other = Saved { ..blank, doubtful: [found] }
+
+  var finder = Finder.restore(text, 3_600_000, Saved { ..blank, anchors, doubtful: [witness] })
+  finder.take_in(other)
+  saved = finder.save()
+  expect saved.anchors.map(anchor => anchor.word) == [101, 115, 129, 140, 600, 601, 602]
+  finder.take_in(other)
+  expect finder.save() == saved
+}

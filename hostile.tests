@@ -77,3 +77,33 @@ test "passages at any time, with no limit on audio" (
   replies: List<Reply> = passages.map(((from, gap_ms)) => Reply.passage(from, gap_ms))
   survives(each(80_000, 3_600_000, Int.max_value()), requests, replies)
 }
+
+fn misled(duration_ms: Millis, words: [Word], passages: [(Word, Gap)]) -> Finder {
+  var finder = Finder.new(List.filled_by(200, at => "w{at}").join(" "), duration_ms)
+  var liar = Liar { replies: passages.map(((from, gap_ms)) => Reply.passage(from, gap_ms)) }
+  for word in words {
+    _ = with Transcriber = edit liar { finder.locate(word, Allowance { total_ms: 30_000 }) }
+  }
+
+  finder
+}
+
+test "a finder keeps what it has, whatever another was told" (
+  words: [Word; 6],
+  passages: [(Word, Gap); 12],
+) {
+  duration_ms = each(80_000, 3_600_000)
+  var finder = misled(duration_ms, words[..3], passages[..6])
+  (own, other) = (finder.save(), misled(duration_ms, words[3..], passages[6..]).save())
+  finder.take_in(other)
+  saved = finder.save()
+  expect own.anchors.all(anchor => saved.anchors.has(anchor))
+  expect Set.of(saved.heard) == Set.of(own.heard + other.heard)
+
+  for again in [other, own, saved] { finder.take_in(again) }
+  expect finder.save() == saved
+
+  var fresh = misled(duration_ms, [], [])
+  fresh.take_in(saved)
+  expect fresh.save() == saved
+}

@@ -135,9 +135,9 @@ type Unread = Int where 0 <= it <= 600
 type Talk = Int where 0 <= it <= 2000
 
 // Each of these gives clips that anchor nothing, or matches that have to wait.
-type Recording = chapters([Break; 3]) | late_start(Talk, Unread) | abridged | a_few_seconds
+pub type Recording = chapters([Break; 3]) | late_start(Talk, Unread) | abridged | a_few_seconds
 
-fn studio_for(recording: Recording, seed: Seed) -> Studio {
+pub fn studio_for(recording: Recording, seed: Seed) -> Studio {
   var studio = Studio.new(story(seed, 1500), seed)
   match recording {
     :chapters(breaks) => return record(seed, breaks)
@@ -155,7 +155,7 @@ fn studio_for(recording: Recording, seed: Seed) -> Studio {
 type Spend = Int where 0 <= it <= 1_000_000
 
 // It's for the word that's `percent` of the way through the book, or that time in the recording.
-data Request {
+pub data Request {
   is_time: Bool,
   percent: Percent,
   total_ms: Spend,
@@ -163,10 +163,10 @@ data Request {
   has_outage: Bool,
 }
 
-type Found = word(Position) | time(Place)
-data Reply { found: Found, ending: Ending, requested_ms: Int }
+pub type Found = word(Position) | time(Place)
+pub data Reply { found: Found, ending: Ending, requested_ms: Int }
 
-fn ask(edit finder: Finder, edit studio: Studio, request: Request) -> Reply {
+pub fn ask(edit finder: Finder, edit studio: Studio, request: Request) -> Reply {
   word = finder.word_count() * request.percent / 100
   time_ms = studio.duration_ms * request.percent / 100
   allowance = Allowance { total_ms: request.total_ms, clip_ms: request.clip_ms }
@@ -264,7 +264,7 @@ test "a restart before each request changes no answer and no clip" (
   }
 }
 
-type Depth = Int where 0 <= it <= 2000
+pub type Depth = Int where 0 <= it <= 2000
 
 test "a quotation that waits for a witness isn't trusted later, whatever else is asked for" (
   seed: Seed,

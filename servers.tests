@@ -1,0 +1,135 @@
+// Two servers ask for anything in a generated recording, and take in what each other saves.
+
+import ./anchors { Anchors }
+import ./findmypage { Finder, Saved, Transcriber }
+import ./memory { Depth, Recording, Request, ask, clips_after, studio_for }
+import ./recordings { Percent, Seed }
+import ./studio { Metronome, Studio, story }
+import ./trust
+
+with Transcriber = Metronome {}
+
+// Small allowances leave the most matches waiting.
+fn brief(request: Request) -> Request {
+  Request { ..request, total_ms: request.total_ms % 50_000, has_outage: false }
+}
+
+fn finder_after(edit studio: Studio, requests: [Request]) -> Finder {
+  var finder = studio.finder()
+  for request in requests { _ = ask(edit finder, edit studio, brief(request)) }
+  finder
+}
+
+test "two finders that take in each other's data before each request pay what one would" (
+  seed: Seed,
+  recording: Recording,
+  requests: [Request; 6],
+) {
+  var studio = studio_for(recording, seed), other_studio = copy studio
+  var alone = studio.finder(), a = copy alone, b = copy alone
+  for request in requests {
+    paid_before = Transcriber.transcribe.calls.size
+    answer = ask(edit alone, edit studio, brief(request))
+    clips = clips_after(paid_before)
+
+    swap(edit a, edit b)
+    a.take_in(b.save())
+    expect ask(edit a, edit other_studio, brief(request)) == answer
+    expect clips_after(paid_before + clips.size) == clips
+  }
+}
+
+test "what either finder had confirmed or heard is free afterward" (
+  seed: Seed,
+  recording: Recording,
+  own: [Request; 3],
+  others: [Request; 3],
+) {
+  var studio = studio_for(recording, seed)
+  studio.has_lucky_mistakes = false
+  a = finder_after(edit studio, own)
+  b = finder_after(edit studio, others)
+  var both = copy a
+  both.take_in(b.save())
+  for word in 0..both.word_count() {
+    if a.recall(word) is :confirmed(_) or b.recall(word) is :confirmed(_) {
+      expect both.recall(word) is :confirmed(_)
+    }
+  }
+
+  paid = clips_after(0)
+  for request in own[..] + others { _ = ask(edit both, edit studio, brief(request)) }
+  expect not clips_after(paid.size).any(clip => paid.has(clip))
+}
+
+// A slow model: all the anchors go in, and then every waiting match is tried against every other,
+// for as long as any is trusted.
+fn anchored_words(word_count: Size, own: Saved, other: Saved) -> List<Size> {
+  var anchors = Anchors.new(word_count, own.duration_ms)
+  for anchor in own.anchors + other.anchors { _ = anchors.add(anchor) }
+  matches = (other.doubtful + own.doubtful).map(doubtful => doubtful.found)
+  loop {
+    count = anchors.all.size
+    for found in matches {
+      if trust.judge(anchors, found, matches) is :trusted {
+        for anchor in found.anchors { _ = anchors.add(anchor) }
+      }
+    }
+
+    if anchors.all.size == count { return anchors.all.map(anchor => anchor.word) }
+  }
+}
+
+test "a match is trusted just if the two finders have its witness, and otherwise it waits" (
+  seed: Seed,
+  recording: Recording,
+  own: [Request; 3],
+  others: [Request; 3],
+) {
+  var studio = studio_for(recording, seed), finder = finder_after(edit studio, own)
+  (saved, other) = (finder.save(), finder_after(edit studio, others).save())
+  finder.take_in(other)
+  expect finder.trusted_anchors().map(anchor => anchor.word)
+    == anchored_words(finder.word_count(), saved, other)
+
+  var anchors = Anchors.new(finder.word_count(), studio.duration_ms)
+  for anchor in finder.trusted_anchors() { expect anchors.add(anchor) }
+  waited = saved.doubtful + other.doubtful
+  matches = waited.map(doubtful => doubtful.found)
+  for doubtful in waited {
+    expect finder.save().doubtful.has(doubtful)
+      == (trust.judge(anchors, doubtful.found, matches) is :doubtful)
+  }
+}
+
+test "a quotation that two finders have both heard isn't trusted" (
+  seed: Seed,
+  depth: Depth,
+  percents: [Percent; 4],
+) {
+  set_time_limit(120s)
+  var studio = Studio.new(story(seed, 6000), seed)
+  studio.has_lucky_mistakes = false
+  studio.quote(depth, depth + 60)
+  studio.talk(1000)
+  studio.read(0, 6000)
+  var a = studio.finder(), b = copy a
+  for percent in [0, 0] + percents[..] {
+    swap(edit a, edit b)
+    request = Request {
+      is_time: true,
+      percent,
+      total_ms: 15_000,
+      clip_ms: 15_000,
+      has_outage: false,
+    }
+
+    _ = ask(edit a, edit studio, request)
+  }
+
+  a.take_in(b.save())
+  for anchor in a.trusted_anchors() {
+    expect studio.true_ms.get(anchor.word) is some(true_ms)
+      and (anchor.time_ms - true_ms).abs() <= 1000
+  }
+}
