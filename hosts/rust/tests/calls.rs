@@ -151,6 +151,43 @@ fn readers_and_listeners_who_ask_at_once_pay_for_no_clip_twice() {
     assert_eq!(paid_ms, heard.iter().map(|clip| clip.length_ms).sum());
 }
 
+#[test]
+fn servers_that_take_in_each_others_data_at_once_lose_no_work() {
+    let stored = [(); 2].map(|_| Mutex::new(start().0.save().unwrap()));
+    let serve = |server: usize| {
+        let (mut finder, mut recording) = start();
+        let offsets = BOOK.match_indices(" the ").map(|(offset, _)| offset + 1);
+        let mut found = Vec::new();
+        for offset in offsets.skip(server).step_by(2) {
+            let theirs = stored[1 - server].lock().unwrap().clone();
+            finder.take_in(&theirs).unwrap();
+            if find(&mut finder, &mut recording, offset).ending == Ending::Found {
+                found.push(offset);
+            }
+            *stored[server].lock().unwrap() = finder.save().unwrap();
+        }
+        found
+    };
+    let found = thread::scope(|scope| {
+        [0, 1].map(|server| scope.spawn(move || serve(server))).map(|server| server.join().unwrap())
+    });
+
+    let (mut restarted, mut recording) = start();
+    for saved in &stored {
+        restarted.take_in(&saved.lock().unwrap()).unwrap();
+    }
+    assert!(found.iter().all(|offsets| !offsets.is_empty()));
+    for offset in found.concat() {
+        assert_eq!(find(&mut restarted, &mut recording, offset).ending, Ending::Found);
+    }
+    assert_eq!(recording.billed_ms, 0);
+
+    let longer = Finder::new(BOOK, recording.duration_ms + 1).unwrap().save().unwrap();
+    let refused = restarted.take_in(&longer);
+    assert!(matches!(refused, Err(stet::Error::Failed(Problem::OtherRecording))));
+    assert!(restarted.recall(0).is_ok());
+}
+
 struct Down;
 
 impl Transcriber for Down {
