@@ -162,6 +162,9 @@ export fn Finder.restore(text: Str, duration_ms: Millis, saved: Saved) -> Finder
   spec is_same_text = Book.new(text).fingerprint == saved.fingerprint
   claim (fails :other_text) == not is_same_text
   claim (fails :other_recording) == (is_same_text and duration_ms != saved.duration_ms)
+  claim every problem: Problem {
+    (fails problem) == (unpack(saved, Book.new(text), duration_ms) fails problem)
+  }
 
   claim succeeds
     == (is_same_text
@@ -179,12 +182,76 @@ export fn Finder.restore(text: Str, duration_ms: Millis, saved: Saved) -> Finder
 // Adds what another finder saved to what this one knows, and requests no audio. It refuses what
 // `restore` would. An anchor that's out of order with this finder's own is left out.
 export fn Finder.take_in(edit self, saved: Saved) fails Problem {
+  // **The same book.** A refusal has the reason that a restart's would, and changes nothing.
+  claim every problem: Problem {
+    (fails problem) == (unpack(saved, @book, @anchors.duration_ms) fails problem)
+  }
+
+  claim if fails { identical(self, old self) }
+
+  // **Taking in,** and **paid once.**
+  claim if succeeds { gained_fairly(self, old self, saved) }
+
+  // The same data changes nothing the second time, and nor does the finder's own.
+  claim if succeeds { @has_all_of(saved) }
+  claim if (old self).has_all_of(saved) { identical(self, old self) }
+  claim if saved == (old self).save() { succeeds and identical(self, old self) }
+
+  // A new finder becomes the one that `restore` would make.
+  claim if succeeds and (old @search).is_blank(old @anchors) { @save() == saved }
+
   (anchors, search) = unpack(saved, @book, @anchors.duration_ms)
   @search.take_in(edit @anchors, search, anchors)
 }
 
+// The finder has both sides' clips, and each saved anchor that's in order with its earlier ones.
+// Any other new anchor is from a match that was waiting on one side, and no such match is lost.
+spec fn gained_fairly(finder: Finder, earlier: Finder, saved: Saved) -> Bool {
+  (every clip: Clip {
+    finder.search.heard.all.has(clip)
+      == (earlier.search.heard.all.has(clip) or saved.heard.has(clip))
+  })
+    and every anchor in saved.anchors {
+      if earlier.anchors.has_room_for(anchor) { finder.anchors.all.has(anchor) }
+    }
+    and every anchor in finder.anchors.all {
+      earlier.anchors.all.has(anchor)
+        or saved.anchors.has(anchor)
+        or (any doubtful in saved.doubtful { offers(doubtful.found, anchor, earlier.anchors) })
+        or any doubtful in earlier.search.doubtful {
+          offers(doubtful.found, anchor, earlier.anchors)
+        }
+    }
+    and every doubtful in finder.search.doubtful {
+      earlier.search.doubtful.has(doubtful) or saved.doubtful.has(doubtful)
+    }
+    and finder.search.accounts_for(earlier.search.doubtful, finder.anchors)
+}
+
+spec fn Finder.has_all_of(self, saved: Saved) -> Bool {
+  (every anchor in saved.anchors { not @anchors.has_room_for(anchor) })
+    and every clip in saved.heard { @search.heard.all.has(clip) }
+    and @search.accounts_for(saved.doubtful, @anchors)
+}
+
 // Returns what a finder had learned, unless it's for another book or recording, or can't be right.
 fn unpack(saved: Saved, book: Book, duration_ms: Millis) -> (Anchors, Search) fails Problem {
+  claim (fails :other_text) == (book.fingerprint != saved.fingerprint)
+  claim (fails :other_recording)
+    == (book.fingerprint == saved.fingerprint and duration_ms != saved.duration_ms)
+  claim succeeds
+    == (book.fingerprint == saved.fingerprint
+      and duration_ms == saved.duration_ms
+      and can_be_restored(saved, book.ids.size, duration_ms))
+  claim if succeeds {
+    (anchors, search) = result
+    anchors.word_count == book.ids.size
+      and anchors.duration_ms == duration_ms
+      and anchors.all == saved.anchors
+      and search.heard.all == saved.heard
+      and search.doubtful == saved.doubtful
+  }
+
   if book.fingerprint != saved.fingerprint { fail :other_text }
   if duration_ms != saved.duration_ms { fail :other_recording }
 

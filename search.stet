@@ -226,6 +226,38 @@ pub fn Search.hear(
 // Adds what another finder of the same book and recording has learned. Where they disagree, the
 // anchors that are already here stay.
 pub fn Search.take_in(edit self, edit anchors: Anchors, other: Search, other_anchors: Anchors) {
+  require anchors.word_count == other_anchors.word_count,
+    anchors.duration_ms == other_anchors.duration_ms
+  claim anchors.keeps(old anchors)
+  claim every clip: Clip {
+    @heard.all.has(clip) == ((old @heard).all.has(clip) or other.heard.all.has(clip))
+  }
+
+  claim every anchor in other_anchors.all {
+    if (old anchors).has_room_for(anchor) { anchors.all.has(anchor) }
+  }
+
+  // Any other new anchor is from a waiting match, which no earlier anchor contradicts.
+  claim every anchor in anchors.all {
+    (old anchors).all.has(anchor)
+      or other_anchors.all.has(anchor)
+      or (any source in other.doubtful { offers(source.found, anchor, old anchors) })
+      or any source in old @doubtful { offers(source.found, anchor, old anchors) }
+  }
+
+  claim every kept in @doubtful { (old @doubtful).has(kept) or other.doubtful.has(kept) }
+  claim if (old self).agrees_with(old anchors) and other.agrees_with(other_anchors) {
+    @agrees_with(anchors)
+  }
+
+  claim @accounts_for(old @doubtful, anchors)
+  claim @covers(anchors, other, other_anchors)
+  claim if (old self).covers(old anchors, other, other_anchors) {
+    identical(self, old self) and identical(anchors, old anchors)
+  } else if (old self).is_blank(old anchors) {
+    identical(self, other) and identical(anchors, other_anchors)
+  }
+
   waiting = Set.of(@doubtful)
   arrivals = other.doubtful.filter(doubtful => not waiting.has(doubtful))
 
@@ -235,27 +267,60 @@ pub fn Search.take_in(edit self, edit anchors: Anchors, other: Search, other_anc
     or arrivals.any(arrival => could_add_to(anchors, arrival.found))
   if not has_news { return }
 
-  has_own_matches = not (anchors.all.is_empty() and @doubtful.is_empty())
+  // With nothing of its own to judge them by, a finder takes the matches as a restart would.
+  if @is_blank(anchors) {
+    self = other
+    anchors = other_anchors
+    return
+  }
+
   anchors.take_in(other_anchors)
   for clip in other.heard.all { @heard.add(clip) }
   @doubtful = arrivals + @doubtful
+  proof offers_hold_for_fewer(anchors, old anchors)
+  @settle(edit anchors, arrivals.size)
+}
 
-  // With nothing of its own to judge them by, a finder takes the matches as a restart would.
-  if has_own_matches { @settle(edit anchors, arrivals.size) }
+pub fn Search.is_blank(self, anchors: Anchors) -> Bool {
+  anchors.all.is_empty() and @heard.all.is_empty() and @doubtful.is_empty()
 }
 
 fn could_add_to(anchors: Anchors, found: Match) -> Bool {
+  claim result == not is_settled(found, anchors)
+
   trust.agrees(anchors, found) and found.anchors.any(anchor => anchors.has_room_for(anchor))
+}
+
+// An anchor contradicts the match, or else there's no room for any more of its words.
+spec fn is_settled(found: Match, anchors: Anchors) -> Bool {
+  trust.contradicts(found, anchors)
+    or every anchor in found.anchors { not anchors.has_room_for(anchor) }
+}
+
+// Each of these matches is still waiting, or has been settled.
+pub spec fn Search.accounts_for(self, matches: [Doubtful], anchors: Anchors) -> Bool {
+  every doubtful in matches {
+    @doubtful.has(doubtful) or is_settled(doubtful.found, anchors)
+  }
+}
+
+// Another finder has nothing to add to this one.
+pub spec fn Search.covers(self, anchors: Anchors, other: Search, other_anchors: Anchors) -> Bool {
+  (every anchor in other_anchors.all { not anchors.has_room_for(anchor) })
+    and (every clip in other.heard.all { @heard.all.has(clip) })
+    and @accounts_for(other.doubtful, anchors)
+}
+
+pub spec fn Search.agrees_with(self, anchors: Anchors) -> Bool {
+  every doubtful in @doubtful { not trust.contradicts(doubtful.found, anchors) }
 }
 
 // Trusts or drops each waiting match that it can. The first `new_count` of them have just come.
 fn Search.settle(edit self, edit anchors: Anchors, new_count: Size) {
   require new_count <= @doubtful.size
   claim anchors.keeps(old anchors) and identical(@heard, old @heard)
-  claim every kept in @doubtful {
-    (old @doubtful).has(kept) and not trust.contradicts(kept.found, anchors)
-  }
-
+  claim every kept in @doubtful { (old @doubtful).has(kept) }
+  claim @agrees_with(anchors) and @accounts_for(old @doubtful, anchors)
   claim every anchor in anchors.all {
     (old anchors).all.has(anchor)
       or any source in old @doubtful { offers(source.found, anchor, old anchors) }
@@ -270,6 +335,7 @@ fn Search.settle(edit self, edit anchors: Anchors, new_count: Size) {
   loop {
     decreases @doubtful.size
     invariant anchors.keeps(old anchors)
+    invariant @accounts_for(candidates, anchors)
     invariant every kept in @doubtful { candidates.has(kept) }
     invariant every anchor in anchors.all {
       (old anchors).all.has(anchor)
@@ -277,9 +343,12 @@ fn Search.settle(edit self, edit anchors: Anchors, new_count: Size) {
     }
 
     count = @doubtful.size
+    spec earlier = anchors
+    spec judged = @doubtful
     waiting = replace(edit @doubtful, [])
     for at, doubtful in take waiting {
-      invariant anchors.keeps(old anchors)
+      invariant anchors.keeps(old anchors) and anchors.keeps(earlier)
+      invariant @accounts_for(judged[..at], anchors)
       invariant @doubtful.size <= at
       invariant every kept in @doubtful { candidates.has(kept) }
       invariant if @doubtful.size == at {
@@ -323,6 +392,7 @@ pub proof fn offers_hold_for_fewer(later: Anchors, earlier: Anchors) {
 fn add_match(edit anchors: Anchors, found: Match) {
   claim anchors.keeps(old anchors)
   claim every anchor in anchors.all { (old anchors).all.has(anchor) or found.anchors.has(anchor) }
+  claim every anchor in found.anchors { not anchors.has_room_for(anchor) }
 
   for anchor in found.anchors { _ = anchors.add(anchor) }
 }
