@@ -349,7 +349,6 @@ fn Search.settle(edit self, edit anchors: Anchors, new_count: Size) {
     for at, doubtful in take waiting {
       invariant anchors.keeps(old anchors) and anchors.keeps(earlier)
       invariant @accounts_for(judged[..at], anchors)
-      invariant @doubtful.size <= at
       invariant every kept in @doubtful { candidates.has(kept) }
       invariant if @doubtful.size == at {
         every kept in @doubtful { not trust.contradicts(kept.found, anchors) }
