@@ -99,24 +99,55 @@ fn read_from(finder: &mut Finder, time_ms: i64) -> Result<usize, stet::Error<Pro
 With 15% of the words misheard, a new finder took one clip for a time in plain reading, away from the
 ends. It took about 3 in a break of 20 seconds, 7 in one of a minute, and 17 in one of ten minutes.
 
+### Two servers
+Each server stores what it saves under its own name, so that neither overwrites the other's work. It
+takes in the other's before a request, or on a timer:
+
+```rust
+/// `load` and `store` are yours, and keep one `Saved` for each server and recording.
+fn serve(finder: &mut Finder, word: usize, us: &str, them: &str) -> Result<Answer, stet::Error<Problem>> {
+    if let Some(theirs) = load(them) {
+        match finder.take_in(&theirs) {
+            // They may have another edition. The finder is as it was, and can still answer.
+            Err(stet::Error::Failed(problem)) => eprintln!("not taking in {them}'s data: {problem}"),
+            result => result?,
+        }
+    }
+    let answer = finder.locate(word, &Allowance::with_defaults(180_000), &mut Speech)?;
+    store(us, &finder.save()?);
+    Ok(answer)
+}
+```
+
+- `take_in` adds the other's anchors, heard clips and waiting matches, and requests no audio. A waiting
+  match is trusted if either finder has its witness. `save` then includes all of it.
+- It refuses what `restore` would, with the same `Problem`. Old data, or the finder's own, does no harm.
+- Where the two disagree, a finder keeps its own anchors, and leaves out those that are out of order
+  with them.
+- Two servers can still pay for the same clip, if each asks before it has taken in the other's.
+
+In simulation, two finders that took turns in this way paid just what one did for 1,000 requests.
+Taking in 300,000 anchors took 0.2 s. With 8,000 waiting matches on each side, it took 2 to 4 s at
+first, and 10 ms once there was nothing new.
+
 ## What's proved
-These hold for every book, every mix of requests and whatever a transcriber answers.
+These hold for every book, every mix of requests and taking in, and whatever a transcriber answers.
 - **Order.** Trusted anchors always increase in both word position and time, including restored ones.
 - **No coin tosses.** Each anchor that a search adds is from a clip that it heard, in that call or
   as a match left waiting, and that fits one place better than every other place in the book. "Fits"
   is the alignment score in fit.stet. Apart from any score, a clip whose words are in the book
   twice, exactly, never matches. That's about the clip as a whole: leaving out a phrase that fits
-  twice within it is only tested. Only `restore` adds anchors or waiting matches otherwise. It
-  checks just their order and bounds.
-- **No invented anchors.** The transcriber said each such anchor's word at that very time, inside the
-  clip. The word is within two clips' worth of words of where the matched place puts it.
+  twice within it is only tested. Only `restore` and `take_in` add anchors or waiting matches
+  otherwise. They check just the order and bounds of what was saved.
+- **No invented anchors.** The transcriber said each matched anchor's word at that very time, inside
+  the clip. The word is within two clips' worth of words of where the matched place puts it.
 - **Anchors come first.** A match gives no anchor if it's over a second at odds with one that the
   finder had before the call. Nor does a match that's at odds with an anchor count as the witness
   that tells a reading from a quotation.
 - **Allowance.** A search never requests more audio than its allowance, and reports just what it
   requested. No clip is too short, too long or past the recording, and no other call requests audio.
-- **Paid once.** A clip is remembered just when its transcript has come, and that very clip is never
-  requested again.
+- **Paid once.** A clip is remembered just when its transcript has come, or it's heard in data that's
+  restored or taken in. That very clip is never requested again.
 - **Endings.** A search stops at the first `Unavailable`, and says so. It only says that its
   allowance is spent when under 5 seconds are left, and that there's no clear match once the
   finder has heard a clip.
@@ -143,6 +174,12 @@ These hold for every book, every mix of requests and whatever a transcriber answ
 - **The same book.** `restore` refuses another length, and a text whose fingerprint isn't the saved
   one. It says which, and says the text if both differ. It accepts anything else just if its anchors,
   clips and waiting matches are in order and in bounds.
+- **Taking in.** `take_in` refuses just what `restore` would, for the same reason, and then changes
+  nothing. Otherwise the finder gains every saved clip, and every saved anchor that's in order with its
+  own. Any other new anchor is from a match that was waiting on one side. Each such match goes on
+  waiting, unless an anchor contradicts it or all of its words that fit have become anchors. Taking in
+  the same data again, or what the finder has just saved, changes nothing. A new finder becomes the one
+  that `restore` would make.
 - **No panics.** No index, sum or contract can fail. That leaves running out of memory, and an `Err`
   from the transcriber. An argument outside its type, such as a negative allowance, is refused at
   run time.
@@ -161,6 +198,8 @@ true to the recording. So these are only tested:
   then costs nothing.
 - That small allowances buy the clips that their total would, that a waiting match is kept and serves
   other words and times, and that requests stay quick after thousands of them.
+- That `take_in` trusts a waiting match just when the two finders have its witness, that a word which
+  the other had confirmed is confirmed here, and that two finders that take turns pay what one would.
 
 The tests use simulated recordings with introductions, teasers, interludes, refrains, repeated titles
 and unread text, and a transcriber that lies or drops whole phrases. Generated recordings check the
@@ -173,12 +212,18 @@ one contradicts are refused, and the remedy is a new finder. These can plant one
 - Text that's read out of its order: a teaser from the first pages just before the reading begins, a
   recap or a teaser in the middle of the book, or a quotation that lasts three minutes. Two
   quotations that are in step can also vouch for each other. A request for a time inside one of
-  these goes straight to it, where a request for a word would only meet it by chance.
+  these goes straight to it, where a request for a word would only meet it by chance. A match in the
+  middle of the book that's about where the pace puts it needs no witness, so a teaser between two
+  chapters can be taken for the reading.
 - A mistake in a transcript that happens to be the book's next word, or an announcement that shares
   three words with the text beside it. With 15% of words misheard, 1 of 15,000 simulated recordings
   got an anchor that was over a second off. The generated tests leave that kind of mistake out.
 - A repeated phrase that's partly dropped, among other mistakes. That put an anchor up to five
   seconds off in 8 of 20,000 simulated repeats. The generated repeats have no misheard words.
+
+`take_in` spreads a wrong anchor to any finder that has none against it, so replace both servers'
+finders and what they've stored. Where two finders disagree, each keeps its own anchors but gains the
+other's heard clips, so a place that only the other found there may stay an estimate.
 
 No word is confirmed in Thai, or in other scripts without spaces apart from Chinese and Japanese, and
 few are in an abridgment that has a cut every page. Cuts of whole chapters do no harm.
