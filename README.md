@@ -178,8 +178,8 @@ These hold for every book, every mix of requests and taking in, and whatever a t
   nothing. Otherwise the finder gains every saved clip, and every saved anchor that's in order with its
   own. Any other new anchor is from a match that was waiting on one side. Each such match goes on
   waiting, unless an anchor contradicts it or all of its words that fit have become anchors. Taking in
-  the same data again, or what the finder has just saved, changes nothing. A new finder becomes the one
-  that `restore` would make.
+  the same data twice in a row, or what the finder has just saved, adds nothing more. A new finder
+  becomes the one that `restore` would make.
 - **No panics.** No index, sum or contract can fail. That leaves running out of memory, and an `Err`
   from the transcriber. An argument outside its type, such as a negative allowance, is refused at
   run time.
@@ -200,6 +200,7 @@ true to the recording. So these are only tested:
   other words and times, and that requests stay quick after thousands of them.
 - That `take_in` trusts a waiting match just when the two finders have its witness, that a word which
   the other had confirmed is confirmed here, and that two finders that take turns pay what one would.
+  That data which was taken in still changes nothing after later requests.
 
 The tests use simulated recordings with introductions, teasers, interludes, refrains, repeated titles
 and unread text, and a transcriber that lies or drops whole phrases. Generated recordings check the

@@ -62,6 +62,21 @@ test "what either finder had confirmed or heard is free afterward" (
   expect not clips_after(paid.size).any(clip => paid.has(clip))
 }
 
+test "data that was taken in changes nothing after later requests" (
+  seed: Seed,
+  recording: Recording,
+  others: [Request; 3],
+  later: [Request; 3],
+) {
+  var studio = studio_for(recording, seed), finder = studio.finder()
+  other = finder_after(edit studio, others).save()
+  finder.take_in(other)
+  for request in later { _ = ask(edit finder, edit studio, brief(request)) }
+  saved = finder.save()
+  finder.take_in(other)
+  expect finder.save() == saved
+}
+
 // A slow model: all the anchors go in, and then every waiting match is tried against every other,
 // for as long as any is trusted.
 fn anchored_words(word_count: Size, own: Saved, other: Saved) -> List<Size> {
