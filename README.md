@@ -132,25 +132,25 @@ first, and 10 ms once there was nothing new.
 
 ## What's proved
 These hold for every book, every mix of requests and taking in, and whatever a transcriber answers.
+None of them says that an anchor is true to the recording. A wrong anchor gives wrong ranges, and can
+give a wrong answer that's labeled confirmed (see Limits).
 - **Order.** Trusted anchors always increase in both word position and time, including restored ones.
-- **No coin tosses.** Each anchor that a search adds is from a clip that it heard, in that call or
-  as a match left waiting, and that fits one place better than every other place in the book. "Fits"
-  is the alignment score in fit.stet. Apart from any score, a clip whose words are in the book
-  twice, exactly, never matches. That's about the clip as a whole: leaving out a phrase that fits
-  twice within it is only tested. Only `restore` and `take_in` add anchors or waiting matches
-  otherwise. They check just the order and bounds of what was saved.
+- **No coin tosses.** A search only takes anchors from a clip that fits one place in the book better
+  than every other, by the score in fit.stet. A clip whose words are in the book twice, exactly, never
+  matches. But if two passages sound the same and are printed a little differently, the better fit can
+  be the wrong one (bug 1 in REVIEWS.md). Leaving out a repeated phrase that's just part of a clip is
+  only tested. `restore` and `take_in` don't check saved anchors or matches against the audio.
 - **No invented anchors.** The transcriber said each matched anchor's word at that very time, inside
   the clip. The word is within two clips' worth of words of where the matched place puts it.
-- **Anchors come first.** A match gives no anchor if it's over a second at odds with one that the
-  finder had before the call. Nor does a match that's at odds with an anchor count as the witness
-  that tells a reading from a quotation.
+- **Anchors come first.** A match that's over a second at odds with an anchor from before the call
+  gives no anchors. Nor can it be a *witness*: a second match, which shows that another is the reading
+  and not a quotation.
 - **Allowance.** A search never requests more audio than its allowance, and reports just what it
   requested. No clip is too short, too long or past the recording, and no other call requests audio.
 - **Paid once.** A clip is remembered just when its transcript has come, or it's heard in data that's
   restored or taken in. That very clip is never requested again.
-- **Endings.** A search stops at the first `Unavailable`, and says so. It only says that its
-  allowance is spent when under 5 seconds are left, and that there's no clear match once the
-  finder has heard a clip.
+- **Endings.** A search stops at the first `Unavailable`, and says so. It only says `AllowanceSpent`
+  when under 5 seconds are left. It never says `NoClearMatch` before the finder has heard a clip.
 - **Honest labels.** A word's position is confirmed exactly when the word is a trusted anchor, or is
   between two that are at most 8 words and 5 seconds apart. A time's place is confirmed exactly when
   its range has at most 20 words, and an anchor sets at least one end. Any other is an estimate.
@@ -167,19 +167,21 @@ These hold for every book, every mix of requests and taking in, and whatever a t
 - **No going backward.** A time's word is in its range. It's never before an anchor that has been
   reached, and is before every other, unless it's the first word. An anchor's time gives that
   anchor's word, and with the same anchors, a later time never gives an earlier word.
-- **Offsets.** Just the book's words have offsets, and each leads back to its word.
+- **Offsets.** Every word has a byte offset, which leads back to it. A word outside the book is refused.
 - **Memory.** A call that returns has lost no anchor or heard clip, and a search for a confirmed
   word or time requests nothing. `trusted_anchors` returns the anchors. Restoring what `save` gave,
   with the same text and duration, always succeeds, and gives an identical finder.
-- **The same book.** `restore` refuses another length, and a text whose fingerprint isn't the saved
-  one. It says which, and says the text if both differ. It accepts anything else just if its anchors,
-  clips and waiting matches are in order and in bounds.
+- **The same book.** `restore` refuses a text whose fingerprint isn't the saved one, and otherwise a
+  recording of another length, and says which. Beyond that, it accepts saved data just when it's in
+  order and in bounds, and no saved anchor contradicts a waiting match.
 - **Taking in.** `take_in` refuses just what `restore` would, for the same reason, and then changes
-  nothing. Otherwise the finder gains every saved clip, and every saved anchor that's in order with its
-  own. Any other new anchor is from a match that was waiting on one side. Each such match goes on
-  waiting, unless an anchor contradicts it or all of its words that fit have become anchors. Taking in
-  the same data twice in a row, or what the finder has just saved, adds nothing more. A new finder
-  becomes the one that `restore` would make.
+  nothing. Otherwise:
+  - The finder gains every saved clip, and every saved anchor for a new word that's in order with its
+    own. Any other new anchor is from a match that was waiting on one side.
+  - A waiting match from either side only stops waiting if an anchor contradicts it, or if it has no
+    more anchors to give.
+  - Taking in the same data twice in a row, or what the finder has just saved, adds nothing more.
+  - A new finder becomes the one that `restore` would make.
 - **No panics.** No index, sum or contract can fail. That leaves running out of memory, and an `Err`
   from the transcriber. An argument outside its type, such as a negative allowance, is refused at
   run time.
@@ -194,13 +196,15 @@ true to the recording. So these are only tested:
 - That a search for a time finds the reading on either side of a break.
 - Telling a quotation from the reading: which matches are doubted, what counts as in step, and that
   a doubtful match waits for its witness.
-- That a search gives up by itself, well before a large allowance is spent, and that asking again
-  then costs nothing.
+- That a search gives up by itself, and that asking again then costs nothing. Only the allowance is
+  proved to limit its cost, and an unread word beside a long introduction or afterword can take over
+  100 clips (bug 2 in REVIEWS.md).
 - That small allowances buy the clips that their total would, that a waiting match is kept and serves
   other words and times, and that requests stay quick after thousands of them.
-- That `take_in` trusts a waiting match just when the two finders have its witness, that a word which
-  the other had confirmed is confirmed here, and that two finders that take turns pay what one would.
-  That data which was taken in still changes nothing after later requests.
+- That `take_in` trusts a waiting match just when the two finders have its witness, that two finders
+  that take turns pay what one would, and that old data still changes nothing after later requests.
+- That a word which the other finder had confirmed is confirmed after `take_in`. That can fail for a
+  word at the edge of a clip, if the two finders' transcripts differ by a few tenths of a second.
 
 The tests use simulated recordings with introductions, teasers, interludes, refrains, repeated titles
 and unread text, and a transcriber that lies or drops whole phrases. Generated recordings check the
