@@ -85,3 +85,80 @@ README.md or NOTES.md names each of these gaps, at least in general. Each was se
    ten after, word 89,950 stays an estimate that's two minutes early, with no limit on audio.
 8. **Are abridgments wanted?** With 300 of every 900 words read, a finder had no anchor after 1,200
    one-clip requests, so every range was the whole recording.
+
+## 2027-01-07, second review, at 614c897
+One new bug. The code hasn't changed, so bugs 1 and 2 are still open, and the numbers here carry on from
+the review above. "The book" and the defaults are as they are there.
+
+### What was tried
+Only what that review didn't, through a Rust caller that isn't committed:
+- A real book (Newton's *Opticks*), with pauses at its punctuation, a slow narrator, two narrators, chapter
+  breaks, misheard words and clips of 5 to 60 seconds. No anchor was wrong after 5,376 requests.
+- 1,800 generated cumulative tales, litanies, formulaic lists, plays whose speakers' names aren't read,
+  numbered verses and bilingual readings, mixing clip lengths and restarts. No range missed its word.
+- Japanese and Chinese, with a time for each character or for each spoken word.
+- Chapter headings, unread pull quotes, a text that's only part of its recording, coarse times, and a
+  transcriber that always fails at one spot.
+- The Rust side: 100,000 finders at once, 3,000 threads with small stacks, and a transcriber that uses
+  another finder or panics. Nothing leaked. A finder for the book takes about 11 MB. A panic closes
+  just its own finder, as an `Err` does.
+- The small caller, on odd arguments and on empty, doubled and CRLF files. `--serde` derives for all of
+  `Saved`, but there was no serde here to compile it with.
+
+Bug 2 isn't only at the ends. With ten minutes of music in place of words 40,000 to 40,499, a request
+for one of those took 37 to 94 clips.
+
+### Bug 3: in Japanese, an announcer's "thank you" is confirmed as a line of the book, 75 minutes away
+**Input.** The text is 240,000 random kanji, except that words 150,000 to 150,010 are ありがとうございました
+("thank you"). It's read in order at 150 ms a character, and transcribed exactly. There's a break of 35
+seconds before word 120,000, which is music but for an announcement that starts 15 seconds in:
+これで前半を終わります。お聞きいただき、ありがとうございました。("That ends the first half. Thank you for
+listening.") Make these requests in order, the last with no limit on audio:
+
+| Request | The truth | The answer |
+|-|-|-|
+| Word 120,000 | 18,035,000 ms | An estimate, between 17,998,850 and 18,018,700 ms, with no clear match |
+| Word 150,005 | 22,535,750 ms | **Confirmed at 18,018,450 ms**, for no audio |
+| Word 135,000 | 20,285,000 ms | An estimate, between 17,998,850 and 18,018,700 ms, with no clear match |
+| 20,285,000 ms | Word 135,000 | **Confirmed as word 150,015** |
+
+The answers are the same whether the announcement has a time for each character or for each spoken
+word. A first request for a time in the announcement does the same harm, and so did one for every
+tenth word from 119,930 to 120,050.
+
+It isn't just this phrase. With one program's Japanese messages as the text and another's as the
+recording, 8 of 100 clips matched, and one was trusted at once. The same two programs gave no match in
+German or Chinese. Such messages are more formulaic than a novel, so that rate may be high.
+
+**Right answer.** The true times, which it gives if the book doesn't have the phrase, or if the book and
+the announcement are in English and share "thank you very much for listening". SPEC.md says that the
+search allows for repeated phrases, and README.md offers Japanese. NOTES.md does count each character
+as a word, but this is one everyday expression that takes under two seconds to say. Nothing is quoted or
+read out of order, and the text that shares it isn't beside the announcement, so none of README.md's
+limits applies.
+
+**Harm.** The ranges of 30,000 characters, an eighth of the book, miss them by up to 75 minutes, and
+members get wrong confirmed answers in both directions. That lasts for good, and `take_in` passes it on.
+
+### For the owner to decide
+Each of these follows from a rule in README.md or NOTES.md, and each was seen to hurt.
+
+9. **Should a quotation in a long introduction be trusted?** Put 45 minutes of talk before the book, which
+   quotes words 6,000 to 6,049 from minute 35, and request 2,110,000 ms. Word 6,025 is then confirmed 50
+   minutes early, and the ranges of the first 6,000 words miss them, for good. At minute 25 it's rightly
+   doubted. README.md doesn't say that the protection ends after half an hour, or a tenth of the recording.
+10. **Should a search go around a clip that always fails?** Answer `Unavailable` for any clip that has
+    595,000 ms, and request word 1,000, which is read three minutes earlier. Twenty requests each paid
+    for the same witness clip, and the range was still the whole recording. Any other witness would do.
+11. **Should the start of a chapter be confirmed?** It's a likely request. Let words 30,000 and 30,001 be
+    "Chapter Eleven", with 20 seconds of music before them and a pause of 1.6 seconds after. Word 30,000
+    takes 7 clips, and stays an estimate that's 20 seconds early. If the book prints "11" and the
+    transcript spells it out, a heading after a break of just 3 seconds stayed an estimate, 29 times of 29.
+12. **Should a story be found in an anthology's recording?** The text is 9,000 words, read in the first
+    hour of ten. Word 7,657 ends with no clear match after 21 clips, 7.7 hours off, with the whole
+    recording as its range. So did 9 of 20 first requests. A request for word 100 first would cure it.
+13. **Should a server be told that its transcripts' times are no use?** If they're cut to whole seconds,
+    which is "right within a second", word 30,000 takes 22 clips and gives no anchor. Those clips count as
+    heard, so after the transcriber is mended, the request still gives up without listening.
+14. **Is 20 words the right range for a time in Japanese?** At 8 characters a second, and a time for every
+    three or so, 32 of 99 times in plain reading stayed estimates, with exact transcripts.
