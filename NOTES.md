@@ -1,11 +1,7 @@
 # Notes
 
 ## Open questions about the spec
-- **Whose anchors win when two finders disagree?** The ticket says that a finder gains the other's
-  anchors and loses none of its own, but anchors have to stay in order (rule 1). So one that's out of
-  order with the finder's own, or is for the same word, is left out, and the rest are gained. The call
-  still succeeds, and says nothing of it. A place that the other found there may stay an estimate
-  here, and two servers that disagree go on disagreeing.
+None.
 
 ## Rules that must always hold
 1. **Order.** Trusted anchors always increase in both word position and time.
@@ -95,6 +91,8 @@ a finder learns.
   words, is refused as an invalid argument.
 - Taking in adds the other's anchors first. Then each waiting match, from either side, is trusted if
   an anchor or a match from either side is its witness, and dropped if an anchor contradicts it.
+- Where two finders disagree, each keeps its own anchors. One that's out of order with them, or is
+  for the same word, is left out. Taking in still succeeds, and reports nothing.
 - Matches that are taken in count as the newest, and keep the word whose request paid for them. One
   that's already waiting here for the same word isn't added again.
 - What's taken in may give a search that had given up new places to try, so asking again may pay.
