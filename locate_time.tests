@@ -101,7 +101,7 @@ pub fn Tape.finder(self, book: [Text]) -> Finder { Finder.new(book.join(" "), 40
 
 fn music(seconds: Size) -> List<Text> { List.filled(seconds * 5 / 2, "") }
 
-fn has_word(answer: TimeAnswer, word: Size) -> Bool {
+pub fn has_word(answer: TimeAnswer, word: Size) -> Bool {
   passage_of(answer.place).first_word <= word <= passage_of(answer.place).last_word
 }
 
