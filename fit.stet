@@ -59,6 +59,44 @@ proof fn a_copy_scores_in_full(clip: [WordId], book: [WordId], start: Size, hear
   if heard > 0 { a_copy_scores_in_full(clip, book, start, heard - 1) }
 }
 
+// Where the book prints a clip that's read from `start` on. Before the clip's word number `cut`,
+// counted from 0, it has `unread` words that the narrator leaves out.
+pub data Printing { start: Size, cut: Size, unread: Size }
+
+// How many of the clip's first words the book prints as something else.
+pub spec fn Printing.changed(self, clip: [WordId], book: [WordId], count: Int) -> Int {
+  claim result >= 0
+
+  if not (1 <= count <= clip.size) { return 0 }
+
+  word = @start + count - 1 + if count > @cut { @unread } else { 0 }
+  @changed(clip, book, count - 1) + if book.get(word) == clip[count - 1] { 0 } else { 1 }
+}
+
+// A difference in print costs a clip no more than the same mistake in its transcript would.
+pub proof fn a_near_copy_scores_nearly_in_full(
+  clip: [WordId],
+  book: [WordId],
+  printing: Printing,
+  heard: Int,
+  skipped: Int,
+) {
+  require 0 <= heard <= clip.size, 0 <= skipped <= printing.unread
+  require printing.start + printing.unread < book.size
+  require heard >= printing.cut or skipped == 0, heard <= printing.cut or skipped == printing.unread
+  decreases heard + skipped
+  claim chain_score(clip, book, heard, printing.start + skipped + clip.size - 1)
+    >= heard_right * heard
+      + (misheard - heard_right) * printing.changed(clip, book, heard)
+      + added_or_dropped * skipped
+
+  if heard == printing.cut and skipped > 0 {
+    a_near_copy_scores_nearly_in_full(clip, book, printing, heard, skipped - 1)
+  } else if heard > 0 {
+    a_near_copy_scores_nearly_in_full(clip, book, printing, heard - 1, skipped)
+  }
+}
+
 // Returns how well a clip fits each place. The places run on past the end of the book, since a clip
 // may run on into the closing credits.
 pub fn fits(clip: [WordId], book: [WordId]) -> List<Int> {

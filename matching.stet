@@ -2,7 +2,7 @@
 
 import ./anchors { Anchor }
 import ./book { Book, WordId }
-import ./fit { Pair, fit_at, heard_right, is_right_pair }
+import ./fit { Pair, Printing, fit_at, heard_right, is_right_pair }
 import ./repeats
 import ./transcript { Clip, HeardWord, Transcript, was_said }
 
@@ -71,6 +71,29 @@ pub proof fn a_repeat_never_matches(heard: Transcript, book: [WordId], one: Size
 
   fit.a_copy_fits_best(heard.ids, book, one)
   fit.a_copy_fits_best(heard.ids, book, other)
+}
+
+// **Near copies.** Say that a clip is heard exactly, and is printed with two words changed, four
+// that aren't read, or one and two. Then it matches there or nowhere, whatever else the book has.
+pub proof fn a_near_copy_never_wins(heard: Transcript, book: [WordId], printing: Printing) {
+  spec size = heard.ids.size
+  spec last_word = printing.start + printing.unread + size - 1
+
+  require printing.cut < size, last_word < book.size
+  require 2 * printing.changed(heard.ids, book, size) + printing.unread <= 4
+
+  claim every place: Int {
+    if stands_out(heard.ids, book, place) { (place - last_word).abs() <= 5 }
+  }
+
+  claim if Match.find(heard, book) is some(found) {
+    every anchor in found.anchors {
+      printing.start - 2 * size - 5 <= anchor.word <= last_word + 2 * size + 5
+    }
+  }
+
+  fit.a_near_copy_scores_nearly_in_full(heard.ids, book, printing, size, printing.unread)
+  prove fit_at(heard.ids, book, last_word) >= heard_right * size - 36
 }
 
 // **No invented anchors.** The transcriber said each anchor's very word, at its very time.
