@@ -137,9 +137,12 @@ give a wrong answer that's labeled confirmed (see Limits).
 - **Order.** Trusted anchors always increase in both word position and time, including restored ones.
 - **No coin tosses.** A search only takes anchors from a clip that fits one place in the book better
   than every other, by the score in fit.stet. A clip whose words are in the book twice, exactly, never
-  matches. But if two passages sound the same and are printed a little differently, the better fit can
-  be the wrong one (bug 1 in REVIEWS.md). Leaving out a repeated phrase that's just part of a clip is
-  only tested. `restore` and `take_in` don't check saved anchors or matches against the audio.
+  matches. Leaving out a repeated phrase that's just part of a clip is only tested. `restore` and
+  `take_in` don't check saved anchors or matches against the audio.
+- **Near copies.** Say that a clip is all reading and is heard exactly, and that the book prints it with
+  up to two words changed, or a caption of up to four words, or one changed word and a caption of two.
+  Then it matches within five words of there or not at all, whatever copies the book has. Near copies
+  with misheard or missing words are only tested.
 - **No invented anchors.** The transcriber said each matched anchor's word at that very time, inside
   the clip. The word is within two clips' worth of words of where the matched place puts it.
 - **Anchors come first.** A match that's over a second at odds with an anchor from before the call
@@ -214,6 +217,11 @@ succeed and what they cost. None uses real speech recognition.
 ## Limits
 A range is only as right as the anchors, and an anchor is never taken back. True matches that a wrong
 one contradicts are refused, and the remedy is a new finder. These can plant one:
+- Two passages that sound the same, but are printed too differently to count as a repeat. A clip has
+  to fit one place better than any other by four words' worth. That covers two words that are changed
+  or missing within one clip, or a caption of four words that isn't read. Words inside such copies may
+  stay estimates. Each word that's said counts, so "23" for "twenty-three" is two, as does each
+  Chinese or Japanese character. For more than that, give the finder the text as it's read.
 - Text that's read out of its order: a teaser from the first pages just before the reading begins, a
   recap or a teaser in the middle of the book, or a quotation that lasts three minutes. Two
   quotations that are in step can also vouch for each other. A request for a time inside one of

@@ -12,8 +12,9 @@ const least_fit = 8 * heard_right
 // A few dropped or added words move a chain this far, so places this close are one passage.
 const same_passage_words = 5
 
-// Another passage has to fit worse by more than a lucky mishearing would explain.
-const least_lead = 3 * heard_right
+// Another passage has to fit worse by more than a lucky mishearing would explain, or a small
+// difference in print. Two numbers in digits cost a copy 34, and a caption of four words costs 36.
+const least_lead = 4 * heard_right
 
 // A word or two can be paired by chance, so only the words of a longer run become anchors.
 const least_run = 3
@@ -58,7 +59,7 @@ pub fn Match.find(heard: Transcript, book: [WordId]) -> Match? {
 spec fn stands_out(clip: [WordId], book: [WordId], place: Int) -> Bool {
   every other in 0..book.size + clip.size {
     lead = fit_at(clip, book, place) - fit_at(clip, book, other)
-    (other == place or lead > 0) and ((other - place).abs() <= 5 or lead >= 30)
+    (other == place or lead > 0) and ((other - place).abs() <= 5 or lead >= 40)
   }
 }
 

@@ -59,10 +59,10 @@ test "a refrain matches nothing, however it's misheard" {
   expect anchored(song, "row on my friend row on for the tide will not wait for us") is none
 }
 
-test "a refrain matches once three words beside it say which one it is" {
-  expect anchored(song, "the shores {refrain}") is none
-  expect anchored(song, "both the shores {refrain}")?.first() == 38
-  expect anchored(song, "and one lamp {refrain}")?.first() == 12
+test "a refrain matches once four words beside it say which one it is" {
+  expect anchored(song, "both the shores {refrain}") is none
+  expect anchored(song, "and both the shores {refrain}")?.first() == 37
+  expect anchored(song, "sheep and one lamp {refrain}")?.first() == 11
 }
 
 test "a chant that overlaps its own repeats matches nothing" {
