@@ -1,0 +1,84 @@
+// What an announcer says may be in the book too, and mustn't be taken for it in any language.
+
+import random
+import ./findmypage { Allowance, Finder, Transcriber }
+import ./locate_time { has_word, three_minutes }
+import ./memory { confirmed_ms, no_limit }
+import ./transcript { Clip, HeardWord }
+
+fn characters(text: Str) -> List<Text> { text.chars.map(char => "{char}") }
+
+// Returns characters at random from the `choices` that begin at code point `first`.
+fn any_characters(seed: Int, count: Size, first: Int, choices: Int) -> List<Text> {
+  var rng = random.new(seed)
+  List.filled_by(count, _ => "{Char.of(u32(first + rng.below(choices))) else never}")
+}
+
+fn kanji(seed: Int, count: Size) -> List<Text> { any_characters(seed, count, 0x4e00, 2000) }
+
+// A book that's read at 150 ms a character, and transcribed exactly. There's a break of 35 seconds
+// before `second_half`, with an announcement 15 seconds in.
+data Broadcast { book: List<Text>, second_half: Size, announcement: List<Text> }
+
+fn Broadcast.finder(self) -> Finder { Finder.new(@book.join(""), 150 * @book.size + 35_000) }
+
+Broadcast is Transcriber {
+  fn transcribe(self, clip: Clip) -> Transcriber.transcribe {
+    break_ms = 150 * @second_half
+    :heard(
+      heard_in(clip, @book[..@second_half], 0)
+        + heard_in(clip, @announcement, break_ms + 15_000)
+        + heard_in(clip, @book[@second_half..], break_ms + 35_000)
+    )
+  }
+}
+
+fn heard_in(clip: Clip, words: [Text], from_ms: Int) -> List<HeardWord> {
+  first = max((clip.start_ms - from_ms).ceil_div(150), 0)
+  end = min((clip.start_ms + clip.length_ms - from_ms).ceil_div(150), words.size)
+  var heard = List<HeardWord>()
+  for at in first..end {
+    heard.push(HeardWord { text: words[at], offset_ms: from_ms + 150 * at - clip.start_ms })
+  }
+
+  heard
+}
+
+fn with_thanks() -> Broadcast {
+  Broadcast {
+    book: kanji(0, 150_000) + characters("ありがとうございました") + kanji(1, 89_989),
+    second_half: 120_000,
+    announcement: characters("これで前半を終わります。お聞きいただき、ありがとうございました。")
+      .filter(char => char != "。" and char != "、"),
+  }
+}
+
+test "an announcer's thanks in Japanese don't mislead a search for a word" {
+  set_time_limit(120s)
+  broadcast = with_thanks()
+  var finder = broadcast.finder()
+  with Transcriber = broadcast {
+    expect confirmed_ms(finder.locate(120_000, three_minutes)) == 18_035_000
+    expect confirmed_ms(finder.locate(150_005, three_minutes)) == 22_535_750
+    expect confirmed_ms(finder.locate(135_000, three_minutes)) == 20_285_000
+    expect finder.locate_time(20_285_000, no_limit).place is :confirmed(found)
+      and found.word == 135_000
+  }
+}
+
+test "a time in those thanks has the word before the break" {
+  set_time_limit(120s)
+  broadcast = with_thanks()
+  var finder = broadcast.finder()
+  answer = with Transcriber = broadcast { finder.locate_time(18_018_450, three_minutes) }
+  expect has_word(answer, 119_999)
+  expect not finder.trusted_anchors().any(anchor => anchor.word == 150_005)
+}
+
+test "the shortest clips still confirm a word in Japanese" {
+  broadcast = with_thanks()
+  var finder = broadcast.finder()
+  short_clips = Allowance { total_ms: 180_000, clip_ms: 5000 }
+  answer = with Transcriber = broadcast { finder.locate(60_000, short_clips) }
+  expect confirmed_ms(answer) == 9_000_000
+}
