@@ -1,9 +1,10 @@
 // What an announcer says may be in the book too, and mustn't be taken for it in any language.
 
 import random
-import ./findmypage { Allowance, Finder, Transcriber }
+import ./findmypage { Allowance, ClipLength, Finder, Transcriber }
 import ./locate_time { has_word, three_minutes }
 import ./memory { confirmed_ms, no_limit }
+import ./recordings { Percent, Seed }
 import ./transcript { Clip, HeardWord }
 
 fn characters(text: Str) -> List<Text> { text.chars.map(char => "{char}") }
@@ -15,6 +16,8 @@ fn any_characters(seed: Int, count: Size, first: Int, choices: Int) -> List<Text
 }
 
 fn kanji(seed: Int, count: Size) -> List<Text> { any_characters(seed, count, 0x4e00, 2000) }
+fn hiragana(seed: Int, count: Size) -> List<Text> { any_characters(seed, count, 0x3041, 86) }
+fn katakana(seed: Int, count: Size) -> List<Text> { any_characters(seed, count, 0x30a1, 86) }
 
 // A book that's read at 150 ms a character, and transcribed exactly. There's a break of 35 seconds
 // before `second_half`, with an announcement 15 seconds in.
@@ -81,4 +84,37 @@ test "the shortest clips still confirm a word in Japanese" {
   short_clips = Allowance { total_ms: 180_000, clip_ms: 5000 }
   answer = with Transcriber = broadcast { finder.locate(60_000, short_clips) }
   expect confirmed_ms(answer) == 9_000_000
+}
+
+type FewKanji = Int where 0 <= it < 14
+
+test "no phrase of under 14 Chinese characters, 24 kana or a mix in proportion is an anchor" (
+  seed: Seed,
+  kanji_count: FewKanji,
+  is_katakana: Bool,
+  percent: Percent,
+  clip_ms: ClipLength,
+) {
+  // It has as many kana as it can.
+  kana_count = (24 * (14 - kanji_count) - 1) / 14
+  kana = if is_katakana { katakana(seed, kana_count) } else { hiragana(seed, kana_count) }
+  var phrase = kanji(seed + 1, kanji_count) + kana, rng = random.new(seed)
+  rng.shuffle(edit phrase)
+
+  // Anywhere in the book will do, but for beside the break.
+  var book = kanji(seed + 2, 3000)
+  at = 25 * percent + if percent < 50 { 0 } else { 500 }
+  book = book[..at] + phrase + book[at..]
+  broadcast = Broadcast { book, second_half: 1500, announcement: phrase }
+  var finder = broadcast.finder()
+  allowance = Allowance { total_ms: 180_000, clip_ms }
+  with Transcriber = broadcast {
+    _ = finder.locate_time(241_500, allowance)
+    _ = finder.locate(at + 4, allowance)
+  }
+
+  expect not finder.trusted_anchors().is_empty()
+  for anchor in finder.trusted_anchors() {
+    expect anchor.time_ms == 150 * anchor.word + if anchor.word < 1500 { 0 } else { 35_000 }
+  }
 }
