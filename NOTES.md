@@ -6,9 +6,9 @@ None.
 ## Rules that must always hold
 1. **Order.** Trusted anchors always increase in both word position and time.
 2. **No coin tosses.** A clip that fits two passages equally well never becomes an anchor. Nor does a
-   near copy, within README.md's limits, give an anchor at the wrong place. Every anchor that a search
-   adds is a word that was heard, at that time, in a clip that matched, in that request or an earlier
-   one, by this finder or one whose data it took in.
+   near copy or a short everyday phrase, within README.md's limits, give an anchor at the wrong place.
+   Every anchor that a search adds is a word that was heard, at that time, in a clip that matched, in
+   that request or an earlier one, by this finder or one whose data it took in.
 3. **Allowance.** The total audio requested stays within the allowance.
 4. **Honest labels.** A word's position is confirmed when the word is a trusted anchor, or lies
    between two that are at most 8 words and 5 seconds apart. A time's place is confirmed when its
@@ -50,8 +50,9 @@ a finder learns.
   be cut down to what's left of the allowance, but under 5 seconds of it goes unspent.
 - A clip counts against the allowance even if the transcriber is unavailable. The search then ends,
   and the clip hasn't been heard, so a later request may ask for it again.
-- A clip needs about eight words heard right to match, and four more than any other passage
-  would explain. Places up to five words apart are one passage, but a tie between them is refused.
+- A clip needs about eight words heard right to match, and four more than any other passage would
+  explain. It takes 14 Chinese characters or 24 kana to make the eight, but only four to make the
+  four. Places up to five words apart are one passage, but a tie between them is refused.
 - Only words heard right in a run of three or more timed words become anchors. A word has no time if
   that's outside its clip, out of order or under 50 ms from a neighbor's, and a transcript of over 20
   words a second is ignored. Spaces and punctuation are no neighbors.

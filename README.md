@@ -194,6 +194,7 @@ The proofs start from a text's words, and don't say that a search finds any anch
 true to the recording. So these are only tested:
 - Splitting text into words, where each one starts, and which word any other byte offset leads to.
 - That the fingerprint, a SHA-256 of the words, changes just when the words or their order do.
+- That a short everyday phrase matches nothing, in Chinese and Japanese too.
 - Which of a matched clip's words become anchors, and which of a transcript's times are believed.
 - The guesses, the choice of clips, and where a time or a word falls between two anchors.
 - That a search for a time finds the reading on either side of a break.
@@ -220,8 +221,11 @@ one contradicts are refused, and the remedy is a new finder. These can plant one
 - Two passages that sound the same, but are printed too differently to count as a repeat. A clip has
   to fit one place better than any other by four words' worth. That covers two words that are changed
   or missing within one clip, or a caption of four words that isn't read. Words inside such copies may
-  stay estimates. Each word that's said counts, so "23" for "twenty-three" is two, as does each
-  Chinese or Japanese character. For more than that, give the finder the text as it's read.
+  stay estimates. "23" for "twenty-three" counts as two words, and each Chinese or Japanese character
+  as one. For more than that, give the finder the text as it's read.
+- An announcement that has a long phrase from the book. A match takes at least 8 words heard right,
+  14 Chinese characters (kanji), 24 kana, or a mix in proportion, such as 7 kanji and 12 kana. So
+  お聞きいただき、ありがとうございました isn't enough. Clips of 5 seconds have little to spare.
 - Text that's read out of its order: a teaser from the first pages just before the reading begins, a
   recap or a teaser in the middle of the book, or a quotation that lasts three minutes. Two
   quotations that are in step can also vouch for each other. A request for a time inside one of
@@ -229,7 +233,7 @@ one contradicts are refused, and the remedy is a new finder. These can plant one
   middle of the book that's about where the pace puts it needs no witness, so a teaser between two
   chapters can be taken for the reading.
 - A mistake in a transcript that happens to be the book's next word, or an announcement that shares
-  three words with the text beside it. With 15% of words misheard, 1 of 15,000 simulated recordings
+  three words or characters with the text beside it. With 15% of words misheard, 1 of 15,000 simulated recordings
   got an anchor that was over a second off. The generated tests leave that kind of mistake out.
 - A repeated phrase that's partly dropped, among other mistakes. That put an anchor up to five
   seconds off in 8 of 20,000 simulated repeats. The generated repeats have no misheard words.

@@ -1,7 +1,7 @@
 // Holds a book's words as numbers, which are quick to compare.
 
 import sha256 { Sha256 }
-import ./words
+import ./words { Weight }
 
 // Two words have the same id if they have the same key.
 pub type WordId = Int
@@ -20,6 +20,7 @@ pub type Book {
   pub readonly fingerprint: Fingerprint,
   starts: List<Size>,
   vocabulary: Map<Text, WordId>,
+  weights_by_id: List<Weight>,
   text_size: Size,
 }
   claim @starts.size == @ids.size and every start in @starts { start <= @text_size }
@@ -38,13 +39,17 @@ pub fn Book.new(text: Str) -> Book {
     hash.add(end_of_key)
   }
 
-  Book { ids, fingerprint: hash.digest(), starts, vocabulary, text_size: text.size }
+  weights_by_id = vocabulary.map((key, _) => words.weight(key))
+  Book { ids, fingerprint: hash.digest(), starts, vocabulary, weights_by_id, text_size: text.size }
 }
 
 // Returns an id for each word of some other text, such as a transcript's.
 pub fn Book.ids_of(self, text: Str) -> List<WordId> {
   words.split(text).map(word => @vocabulary.get(word.key) else unknown_word)
 }
+
+// A word that isn't in the book weighs nothing.
+pub fn Book.weight_of(self, id: WordId) -> Weight { @weights_by_id.get(id) else 0 }
 
 // Returns the position of the first word that starts at or after a byte offset, or of the last word
 // if there's no such word. Returns none for an offset outside the text, or if it has no words.

@@ -5,6 +5,7 @@ import ./book { Book, WordId }
 import ./fit { Pair, Printing, fit_at, heard_right, is_right_pair }
 import ./repeats
 import ./transcript { Clip, HeardWord, Transcript, was_said }
+import ./words { passage_weight }
 
 // Stock phrases of up to six or seven words turn up in introductions too.
 const least_fit = 8 * heard_right
@@ -44,7 +45,12 @@ pub fn Match.find(heard: Transcript, book: [WordId]) -> Match? {
   }
 
   place = try clear_winner(fit.fits(heard.ids, book))
-  anchors = solid_anchors(heard, book, fit.pairs_at(heard.ids, book, place))
+  pairs = fit.pairs_at(heard.ids, book, place)
+
+  // In Chinese or Japanese, even a stock phrase has enough words for the least fit.
+  if pairs.sum(pair => i128(heard.weights[pair.heard])) < passage_weight { return none }
+
+  anchors = solid_anchors(heard, book, pairs)
   if anchors.size < least_run { return none }
 
   // A transcript whose clock jumps back can't say which of its times are right.

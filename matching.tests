@@ -1,5 +1,6 @@
 import ./anchors { Millis }
 import ./book { Book }
+import ./studio { transcript_of }
 import ./transcript { Clip, HeardWord }
 
 const refrain = "row on my friends row on for the tide will not wait for us"
@@ -25,6 +26,29 @@ test "eight words heard right are enough to match, and three in a row to be anch
   expect anchored(song, "at dusk the old ferry left the north")?.size == 8
   expect anchored(song, "at dusk the old ferry left the north bier with nine sheep")?.last() == 11
   expect anchored(song, "at dusk the old ferry left the north bier with nine")?.last() == 7
+}
+
+test "it takes 14 Chinese characters, 24 kana or a mix in proportion to match" {
+  enough = each(
+    "床 前 明 月 光 疑 是 地 上 霜 举 头 望 山",
+    "い ろ は に ほ へ と ち り ぬ る を ワ カ ヨ タ レ ソ ツ ネ ナ ラ ム ー",
+    "床 前 明 月 光 疑 是 い ろ は に ほ へ と ち り ぬ る を",
+    "at dusk the old 床 前 明 月 光 疑 是",
+  )
+  text = "{second_verse} {enough} {refrain}"
+  (one_less, _) = enough.cut_last(' ')
+  expect anchored(text, enough)?.first() == 12
+  expect anchored(text, one_less) is none
+}
+
+test "a polite formula matches nothing in Japanese or Chinese" {
+  formula = each(
+    "お聞きいただき、ありがとうございました。",
+    "どうぞよろしくお願いいたします。",
+    "感谢您的收听，我们下期再见。",
+  )
+  said = formula.chars.map(char => "{char}").join(" ")
+  expect anchored("{first_verse} {formula} {second_verse}", said) is none
 }
 
 test "a repeated word is anchored if both copies were heard" {
@@ -73,7 +97,7 @@ test "a chant that overlaps its own repeats matches nothing" {
 test "a transcript whose clock jumps back matches nothing" {
   ids = List.filled_by(12, at => at)
   times: List<Millis?> = ids.map(at => some(100 * (at % 6)))
-  expect Match.find(Transcript { ids, times }, ids) is none
+  expect Match.find(transcript_of(ids, times), ids) is none
 }
 
 test "two stray words aren't anchored just because the word after the pause has no time" {
@@ -81,7 +105,7 @@ test "two stray words aren't anchored just because the word after the pause has 
   ids = book[..3] + [-1] + book[3..]
   var times: List<Millis?> = [0, 300, none, none]
   for at in 0..9 { times.push(3000 + 300 * at) }
-  expect Match.find(Transcript { ids, times }, book)?.first().word == 3
+  expect Match.find(transcript_of(ids, times), book)?.first().word == 3
 }
 
 type Slip = keep | keep_too | mishear | drop | add
