@@ -99,7 +99,7 @@ pub Tape is Transcriber {
 
 pub fn Tape.finder(self, book: [Text]) -> Finder { Finder.new(book.join(" "), 400 * @beats.size) }
 
-fn music(seconds: Size) -> List<Text> { List.filled(seconds * 5 / 2, "") }
+pub fn music(seconds: Size) -> List<Text> { List.filled(seconds * 5 / 2, "") }
 
 pub fn has_word(answer: TimeAnswer, word: Size) -> Bool {
   passage_of(answer.place).first_word <= word <= passage_of(answer.place).last_word
