@@ -3,7 +3,8 @@
 import ./findmypage { Answer, Transcriber }
 import ./locate_time { Tape, music }
 import ./memory { no_limit }
-import ./studio { long_book }
+import ./recordings { Percent, Seed }
+import ./studio { Studio, long_book, story }
 
 test "an unread word's range is the music in its place, for 50 clips at most" {
   set_time_limit(120s)
@@ -24,4 +25,47 @@ test "an unread word's range is the music in its place, for 50 clips at most" {
     expect answer.requested_ms <= 50 * 15_000
     expect finder.locate(word, no_limit) == Answer { ..answer, requested_ms: 0 }
   }
+}
+
+type Where = start | middle | end
+type Unread = Int where 100 <= it <= 3000
+type Minutes = Int where 1 <= it <= 60
+
+test "each edge of the reading takes a few dozen clips at most, at any pace and with mistakes" (
+  seed: Seed,
+  place: Where,
+  unread: Unread,
+  minutes: Minutes,
+  is_talk: Bool,
+  percent: Percent,
+) {
+  set_time_limit(120s)
+  from = match place {
+    :start => 0
+    :middle => 3000
+    :end => 6000
+  }
+
+  var studio = Studio.new(story(seed, 6000 + unread), seed)
+  studio.has_lucky_mistakes = false
+  studio.read(0, from)
+  from_ms = studio.duration_ms
+  if is_talk { studio.talk(150 * minutes) } else { studio.play_music(60_000 * minutes) }
+  to_ms = studio.duration_ms
+  studio.read(from + unread, 6000 + unread)
+
+  // A few unread words at an edge may be taken for misheard ones.
+  word = from + 10 + (unread - 20) * percent / 100
+  var finder = studio.finder()
+  answer = with Transcriber = edit studio { finder.locate(word, no_limit) }
+  expect answer.requested_ms / 15_000 <= if place is :middle { 70 } else { 50 }
+
+  // Wherever the search met the reading, the range ends within a clip of the break. Its steps may
+  // all pass over the reading on one side.
+  :estimate(timing) = answer.position else panic("what isn't read can't be confirmed")
+  anchors = finder.trusted_anchors()
+  expect not anchors.is_empty()
+  expect timing.earliest_ms <= from_ms and to_ms <= timing.latest_ms
+  if anchors.any(anchor => anchor.word < word) { expect from_ms - timing.earliest_ms <= 15_000 }
+  if anchors.any(anchor => anchor.word > word) { expect timing.latest_ms - to_ms <= 15_000 }
 }
