@@ -77,6 +77,9 @@ a finder learns.
   it, request just the clips that one request with their total would.
 - A search for a time listens there first, unless a waiting match of its own or one that spans the
   time needs a witness. It then steps outward on both sides, and closes in on where the reading stops.
+- A search for a word tries its guesses, steps outward from the likeliest, and then closes in on where
+  the reading stops on each side. Once 16 heard clips lie between its nearest anchors, it closes in
+  straight after the likeliest guess.
 - Giving up on one time doesn't make the times near it free. Each may pay for clips of its own.
 - A clip isn't requested if a heard one is at least as long, and starts within a quarter of its own
   length. But one that misses the guessed time, or an end of the recording, doesn't stand in for one

@@ -201,8 +201,7 @@ true to the recording. So these are only tested:
 - Telling a quotation from the reading: which matches are doubted, what counts as in step, and that
   a doubtful match waits for its witness.
 - That a search gives up by itself, and that asking again then costs nothing. Only the allowance is
-  proved to limit its cost, and an unread word beside a long introduction or afterword can take over
-  100 clips (bug 2 in REVIEWS.md).
+  proved to limit its cost.
 - That small allowances buy the clips that their total would, that a waiting match is kept and serves
   other words and times, and that requests stay quick after thousands of them.
 - That `take_in` trusts a waiting match just when the two finders have its witness, that two finders
@@ -251,6 +250,10 @@ an estimate unless longer clips are asked for.
 A time in a break stays an estimate if about 20 words or more are left out there, such as front matter
 that isn't read, or if the reading beside it is too short to have a witness. Finding that out took
 about 8 clips in a short break, and 26 in a long introduction.
+
+A word that isn't read stays an estimate, whose range is the break in its place. With up to an hour of
+music or talk there, finding that out took about 30 clips at either end of the book, and 50 at most.
+In the middle, where the reading has two edges to find, it took about 45, and 80 at most.
 
 `restore` can't notice another recording of just the same length.
 

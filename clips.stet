@@ -26,6 +26,28 @@ pub fn Clips.add(edit self, clip: Clip) {
   if @all.get(at) != clip { @all.insert(at, clip) }
 }
 
+// Returns the middles that lie between two times, of the clips that are at least `length_ms` long.
+pub fn Clips.middles_between(
+  self,
+  from_ms: Millis,
+  to_ms: Millis,
+  length_ms: Millis,
+) -> List<Millis> {
+  claim every middle_ms in result { from_ms < middle_ms < to_ms }
+
+  first = @all.partition_point(clip => clip.start_ms < from_ms - longest_clip_ms)
+  var middles = List<Millis>()
+  for clip in @all[first..] {
+    if clip.start_ms >= to_ms { break }
+
+    half_ms = clip.length_ms / 2
+    is_between = from_ms - clip.start_ms < half_ms < to_ms - clip.start_ms
+    if is_between and clip.length_ms >= length_ms { middles.push(clip.start_ms + half_ms) }
+  }
+
+  middles
+}
+
 // Returns whether a clip would add little to one that has been heard, in a search for what's read
 // at about `guess_ms`.
 pub fn Clips.has_one_like(self, clip: Clip, guess_ms: Millis, duration_ms: Millis) -> Bool {

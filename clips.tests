@@ -24,3 +24,11 @@ test "a heard clip that just misses the guess isn't like one that has it" {
   expect is_like_heard(heard, 98_000, 15_000, guess_ms: each(97_999, 100_000))
   expect not is_like_heard(heard, 98_000, 15_000, guess_ms: each(98_000, 99_999))
 }
+
+test "the middles between two times are those of clips that are long enough" {
+  var clips = Clips.new()
+  for start_ms in [0, 20_000, 50_000, 80_000] { clips.add(Clip { start_ms, length_ms: 20_000 }) }
+  clips.add(Clip { start_ms: 0, length_ms: 60_000 })
+  clips.add(Clip { start_ms: 40_000, length_ms: 19_999 })
+  expect clips.middles_between(10_000, 90_000, 20_000) == [30_000, 30_000, 60_000]
+}

@@ -82,7 +82,7 @@ pub fn Search.next_clip(self, anchors: Anchors, goal: Goal, length_ms: Millis) -
   claim if @heard.all.is_empty() { result is not none }
 
   (guesses, last_resorts) = match goal {
-    :word(word) => (pace.guesses(anchors, word), times_to_try(anchors, word, length_ms))
+    :word(word) => @times_for(anchors, word, length_ms)
     :time(time_ms) =>
       (edges.guesses(anchors, time_ms, length_ms), edges.last_resorts(anchors, time_ms, length_ms))
   }
@@ -133,6 +133,32 @@ fn witness_times(anchors: Anchors, leads: [Doubtful], length_ms: Millis) -> List
   leads.flat_map(lead => trust.witness_times(anchors, lead.found, length_ms))
 }
 
+// That's enough for the guesses, and for steps that get clear of most breaks.
+const many_misses = 16
+
+// Returns the guesses for a word, and the times to try when they've failed. A *miss* is a heard
+// clip between the word's nearest anchors, so it gave none of its own there.
+fn Search.times_for(
+  self,
+  anchors: Anchors,
+  word: Size,
+  length_ms: Millis,
+) -> (List<Millis>, List<Millis>) {
+  require 0 < length_ms <= longest_clip_ms, word < anchors.word_count
+  claim not result.0.is_empty()
+
+  (lower, upper) = anchors.limits_of(word)
+  misses = @heard.middles_between(lower.time_ms, upper.time_ms, length_ms)
+  guesses = pace.guesses(anchors, word)
+  around = times_to_try(anchors, word, length_ms)
+  inward = times_toward_edges(anchors, word, misses, length_ms)
+  if misses.size < many_misses { return (guesses, around + inward) }
+
+  // The word may not be read at all. Each new anchor moves the guesses and the steps around them,
+  // so all but the likeliest wait until the anchors have reached the edges.
+  (copy guesses[..1], inward + around)
+}
+
 // With this few words between the anchors, there's nothing to match away from the guesses.
 const too_few_words = 8
 
@@ -172,11 +198,38 @@ fn times_to_try(anchors: Anchors, word: Size, length_ms: Millis) -> List<Millis>
     }
   }
 
-  // Last, a clip that overlaps an anchor may reach further in, which narrows an estimate's range.
-  inward_ms = min(length_ms / 4, upper.time_ms - lower.time_ms)
-  if bracket.lower is not none { times.push(lower.time_ms + inward_ms) }
-  if bracket.upper is not none { times.push(upper.time_ms - inward_ms) }
   times
+}
+
+// Returns the times that close in on the *edges*, where the reading stops beyond each of a word's
+// nearest anchors. That narrows an estimate's range.
+fn times_toward_edges(
+  anchors: Anchors,
+  word: Size,
+  misses: [Millis],
+  length_ms: Millis,
+) -> List<Millis> {
+  (lower, upper) = anchors.limits_of(word)
+  if upper.word - lower.word <= too_few_words { return [] }
+
+  bracket = anchors.around(word)
+  var times = List<Millis>()
+  if bracket.lower is not none { times += closing_in(lower, upper, misses, length_ms) }
+  if bracket.upper is not none { times += closing_in(upper, lower, misses, length_ms) }
+  times
+}
+
+fn closing_in(from: Anchor, to: Anchor, misses: [Millis], length_ms: Millis) -> List<Millis> {
+  // The last few words are too few to match, without some that are already anchored. And a miss may
+  // just have been misheard, so the last try is beyond it.
+  var distances: List<Millis> = [length_ms / 4, 0, length_ms]
+
+  // A clip that's halfway to the nearest miss gives an anchor or a nearer miss, so this is a binary
+  // search.
+  span_ms = to.time_ms - from.time_ms
+  open_ms = misses.map(miss_ms => (miss_ms - from.time_ms).abs()).min() else span_ms.abs()
+  if open_ms > length_ms { distances.insert(0, open_ms / 2) }
+  distances.map(distance_ms => from.time_ms + span_ms.clamp(-distance_ms, distance_ms))
 }
 
 // Remembers a clip, and adds whatever anchors its transcript and the earlier ones can be trusted

@@ -5,14 +5,23 @@ fn an_hour_with(places: [(Size, Millis)]) -> Anchors {
   anchors
 }
 
-test "the last clips to try overlap the anchors on each side, to narrow the range" {
+test "the last clips to try close in from the anchors on each side, to narrow the range" {
   anchors = an_hour_with([(1000, 400_000), (2000, 800_000)])
-  expect times_to_try(anchors, 1500, 16_000).last_items(2) == [404_000, 796_000]
+  (_, last_resorts) = Search.new().times_for(anchors, 1500, 16_000)
+  expect last_resorts.last_items(8)
+    == [600_000, 404_000, 400_000, 416_000, 600_000, 796_000, 800_000, 784_000]
+}
+
+test "an edge is looked for halfway to the nearest miss, until that's within a clip" {
+  anchors = an_hour_with([(1000, 400_000), (2000, 800_000)])
+  expect times_toward_edges(anchors, 1500, [700_000, 500_000, 784_000], 16_000)
+    == [450_000, 404_000, 400_000, 416_000, 796_000, 800_000, 784_000]
 }
 
 test "with only a few words between two distant anchors, just the guesses are tried" {
   anchors = an_hour_with([(1000, 400_000), (1008, 800_000)])
-  expect times_to_try(anchors, 1004, 16_000) == pace.guesses(anchors, 1004)
+  guesses = pace.guesses(anchors, 1004)
+  expect Search.new().times_for(anchors, 1004, 16_000) == (guesses, guesses)
 }
 
 test "a word that's missed beside a pause gets a second chance, from a clip that starts elsewhere" {

@@ -69,3 +69,13 @@ test "each edge of the reading takes a few dozen clips at most, at any pace and 
   if anchors.any(anchor => anchor.word < word) { expect from_ms - timing.earliest_ms <= 15_000 }
   if anchors.any(anchor => anchor.word > word) { expect timing.latest_ms - to_ms <= 15_000 }
 }
+
+test "a clip that's misheard near the edge doesn't hide the reading beyond it" {
+  var studio = Studio.new(story(5, 6255), 5)
+  studio.has_lucky_mistakes = false
+  studio.play_music(720_000)
+  studio.read(255, 6255)
+  var finder = studio.finder()
+  answer = with Transcriber = edit studio { finder.locate(10, no_limit) }
+  expect answer.position is :estimate(timing) and timing.latest_ms <= 725_000
+}
