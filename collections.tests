@@ -1,8 +1,9 @@
 // A text may be just one story in the recording of a collection.
 
-import ./findmypage { Answer, Transcriber }
+import ./findmypage { Allowance, Answer, ClipLength, Transcriber }
 import ./locate_time { Tape }
 import ./memory { confirmed_ms, no_limit }
+import ./recordings { Percent }
 import ./studio { long_book }
 
 fn talk(hours: Size) -> List<Text> { List.filled(9000 * hours, "talk") }
@@ -23,5 +24,28 @@ test "a story that isn't read at all costs 50 clips at most, and nothing the nex
     answer = finder.locate(7657, no_limit)
     expect answer.ending is :no_clear_match and answer.requested_ms <= 50 * 15_000
     expect finder.locate(7657, no_limit) == Answer { ..answer, requested_ms: 0 }
+  }
+}
+
+type Words = Int where 0 <= it <= 3000
+type Thousandths = Int where 0 <= it <= 1000
+
+test "a reading that fills any tenth of a recording is found, from a word or a time" (
+  more_words: Words,
+  start: Thousandths,
+  percent: Percent,
+  clip_ms: ClipLength,
+) {
+  // The reading lasts five clips or more.
+  size = 5 * clip_ms / 400 + more_words
+  text = List.filled_by(size, at => "w{at}")
+  before = 9 * size * start / 1000
+  tape = Tape { beats: List.filled(before, "talk") + text + List.filled(9 * size - before, "talk") }
+  var by_word = tape.finder(text), by_time = copy by_word
+  allowance = Allowance { ..no_limit, clip_ms }
+  word = 10 + (size - 20) * percent / 100
+  with Transcriber = tape {
+    expect confirmed_ms(by_word.locate(word, allowance)) == 400 * (before + word)
+    expect by_time.locate_time(40 * size * percent, allowance).ending is :found
   }
 }
