@@ -80,6 +80,8 @@ a finder learns.
 - A search for a word tries its guesses, steps outward from the likeliest, and then closes in on where
   the reading stops on each side. Once 16 heard clips lie between its nearest anchors, it closes in
   straight after the likeliest guess.
+- While a finder has no anchor, a search for a word or a time doesn't give up until a clip has been
+  heard in each twentieth of the recording. A recording of under 20 clips has a part for each clip.
 - Giving up on one time doesn't make the times near it free. Each may pay for clips of its own.
 - A clip isn't requested if a heard one is at least as long, and starts within a quarter of its own
   length. But one that misses the guessed time, or an end of the recording, doesn't stand in for one

@@ -19,11 +19,15 @@ test "a story is found in any hour of ten" {
 
 test "a story that isn't read at all costs 50 clips at most, and nothing the next time" {
   tape = Tape { beats: talk(10) }
-  var finder = tape.finder(long_book()[..9000])
+  var finder = tape.finder(long_book()[..9000]), by_time = copy finder
   with Transcriber = tape {
     answer = finder.locate(7657, no_limit)
     expect answer.ending is :no_clear_match and answer.requested_ms <= 50 * 15_000
     expect finder.locate(7657, no_limit) == Answer { ..answer, requested_ms: 0 }
+
+    time_ms = each(0, 7_000_000, 18_000_000)
+    expect by_time.locate_time(time_ms, no_limit).requested_ms <= 50 * 15_000
+    expect by_time.locate_time(time_ms, no_limit).requested_ms == 0
   }
 }
 

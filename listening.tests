@@ -118,7 +118,7 @@ test "a search for a time gives up by itself, in an abridgment or another book's
 
   var finder = studio.finder()
   answer = stop_at(edit studio, edit finder, each(0, 500_000, 1_000_000, studio.duration_ms))
-  expect answer.ending is :no_clear_match and answer.requested_ms <= 40 * 15_000
+  expect answer.ending is :no_clear_match and answer.requested_ms <= 45 * 15_000
 }
 
 test "one clip nearly always does in plain reading, and a few in a chapter break" {

@@ -207,7 +207,7 @@ test "a recording of some other book confirms nothing, and the search gives up b
   answer = locate(edit studio, edit finder, 3000, Allowance { total_ms: Int.max_value() })
   :estimate(timing) = answer.position else panic("nothing matched")
   expect timing.earliest_ms == 0 and timing.latest_ms == studio.duration_ms
-  expect answer.ending is :no_clear_match and answer.requested_ms <= 300_000
+  expect answer.ending is :no_clear_match and answer.requested_ms <= 30 * 15_000
 }
 
 test "a search of an abridged recording gives up by itself too" {

@@ -91,10 +91,11 @@ pub fn Search.next_clip(self, anchors: Anchors, goal: Goal, length_ms: Millis) -
   word = goal.sought_word(anchors)
   leads = @leads(anchors, goal)
   close_leads = leads.filter(lead => lead.sought_word == word or goal.distance_to(lead.found) == 0)
-  times = witness_times(anchors, close_leads, length_ms)
+  var times = witness_times(anchors, close_leads, length_ms)
     + guesses
     + witness_times(anchors, leads, length_ms)
     + last_resorts
+  if anchors.all.is_empty() { times += @sweep(anchors.duration_ms, length_ms) }
   for at, time_ms in times {
     invariant at == 0 or not @heard.all.is_empty()
 
@@ -131,6 +132,26 @@ fn witness_times(anchors: Anchors, leads: [Doubtful], length_ms: Millis) -> List
   require length_ms <= longest_clip_ms
 
   leads.flat_map(lead => trust.witness_times(anchors, lead.found, length_ms))
+}
+
+// Any tenth of a recording has the whole of one twentieth in it.
+const sweep_parts = 20
+
+// The text may be one story of a collection, which steps from a guess can pass over. Returns the
+// middle of each part of the recording that has no heard clip in it.
+fn Search.sweep(self, duration_ms: Millis, length_ms: Millis) -> List<Millis> {
+  require 0 < length_ms <= duration_ms
+
+  parts = min(sweep_parts, duration_ms / length_ms)
+  part_ms = duration_ms / parts
+  var times = List<Millis>()
+  for part in 0..parts {
+    (from_ms, to_ms) = (part * part_ms, (part + 1) * part_ms)
+    inside = @heard.middles_between(from_ms + length_ms / 2, to_ms - length_ms / 2, length_ms)
+    if inside.is_empty() { times.push(from_ms + part_ms / 2) }
+  }
+
+  times
 }
 
 // That's enough for the guesses, and for steps that get clear of most breaks.
