@@ -67,7 +67,8 @@ a finder learns.
   and leave as many wrong ranges.
 - A match may be a quotation if it could only be reached by skipping text, or if the text on just one
   side of it would take twice its time and three minutes more. It's trusted once an anchor nearby is
-  in step with it, or another clip three minutes away is (a quarter of a short recording).
+  in step with it, or another clip three minutes away is. If it's less, a quarter of the recording will
+  do, or of the time that the whole text would take at the match's pace.
 - In a recording of half an hour or more, that also goes for a match in the first or last tenth (half
   an hour at most), unless there's an anchor nearer to that end. So a first request there takes two
   clips or more.

@@ -197,7 +197,8 @@ true to the recording. So these are only tested:
 - That a short everyday phrase matches nothing, in Chinese and Japanese too.
 - Which of a matched clip's words become anchors, and which of a transcript's times are believed.
 - The guesses, the choice of clips, and where a time or a word falls between two anchors.
-- That a search for a time finds the reading on either side of a break.
+- That a search for a time finds the reading on either side of a break, and that any search finds a
+  reading that fills a tenth of the recording.
 - Telling a quotation from the reading: which matches are doubted, what counts as in step, and that
   a doubtful match waits for its witness.
 - That a search gives up by itself, and that asking again then costs nothing. Only the allowance is
@@ -226,7 +227,8 @@ one contradicts are refused, and the remedy is a new finder. These can plant one
   14 Chinese characters (kanji), 24 kana, or a mix in proportion, such as 7 kanji and 12 kana. So
   お聞きいただき、ありがとうございました isn't enough. Clips of 5 seconds have little to spare.
 - Text that's read out of its order: a teaser from the first pages just before the reading begins, a
-  recap or a teaser in the middle of the book, or a quotation that lasts three minutes. Two
+  recap or a teaser in the middle of the book, or a quotation that lasts three minutes or a quarter
+  of the text. Two
   quotations that are in step can also vouch for each other. A request for a time inside one of
   these goes straight to it, where a request for a word would only meet it by chance. A match in the
   middle of the book that's about where the pace puts it needs no witness, so a teaser between two
@@ -254,6 +256,11 @@ about 8 clips in a short break, and 26 in a long introduction.
 A word that isn't read stays an estimate, whose range is the break in its place. With up to an hour of
 music or talk there, finding that out took about 30 clips at either end of the book, and 50 at most.
 In the middle, where the reading has two edges to find, it took about 45, and 80 at most.
+
+A text that's just part of its recording is found if its reading fills an unbroken tenth of it, and
+lasts two clips and 15 seconds. In ten hours, that took up to 37 clips for a word, and finding that the
+text isn't read took 33, or up to 44 for a time. With 15% of words misheard, clips of 5 seconds missed
+about one such reading in ten.
 
 `restore` can't notice another recording of just the same length.
 

@@ -40,8 +40,8 @@ test "a reading that fills any tenth of a recording is found, from a word or a t
   percent: Percent,
   clip_ms: ClipLength,
 ) {
-  // The reading lasts five clips or more.
-  size = 5 * clip_ms / 400 + more_words
+  // A shorter reading may have no room for a witness.
+  size = (2 * clip_ms + 15_000) / 400 + more_words
   text = List.filled_by(size, at => "w{at}")
   before = 9 * size * start / 1000
   tape = Tape { beats: List.filled(before, "talk") + text + List.filled(9 * size - before, "talk") }
@@ -52,4 +52,12 @@ test "a reading that fills any tenth of a recording is found, from a word or a t
     expect confirmed_ms(by_word.locate(word, allowance)) == 400 * (before + word)
     expect by_time.locate_time(40 * size * percent, allowance).ending is :found
   }
+}
+
+test "a reading of half a minute is found, though the first clip to match is in the middle of it" {
+  text = long_book()[..72]
+  tape = Tape { beats: List.filled(7, "talk") + text + List.filled(641, "talk") }
+  var finder = tape.finder(text)
+  answer = with Transcriber = tape { finder.locate(15, Allowance { ..no_limit, clip_ms: 5000 }) }
+  expect confirmed_ms(answer) == 8800
 }

@@ -56,7 +56,7 @@ pub fn judge(anchors: Anchors, found: Match, others: [Match]) -> Verdict {
   if neighbors.any(side => side is some(anchor) and is_in_step(found, anchor)) { return :trusted }
 
   has_witness = others.any(other => {
-    (other.first().time_ms - found.first().time_ms).abs() >= witness_distance_ms(anchors)
+    (other.first().time_ms - found.first().time_ms).abs() >= witness_distance_ms(anchors, found)
       and is_in_step(found, other.first())
       and agrees(anchors, other)
   })
@@ -86,7 +86,8 @@ spec fn is_borne_out(found: Match, anchors: Anchors, others: [Match]) -> Bool {
 }
 
 spec fn is_witness(other: Match, found: Match, anchors: Anchors) -> Bool {
-  (other.first().time_ms - found.first().time_ms).abs() >= min(180_000, anchors.duration_ms / 4)
+  apart_ms = (other.first().time_ms - found.first().time_ms).abs()
+  apart_ms >= min(180_000, min(anchors.duration_ms, reading_ms(anchors, found)) / 4)
     and is_in_step(found, other.first())
     and not contradicts(other, anchors)
 }
@@ -97,7 +98,7 @@ pub fn witness_times(anchors: Anchors, found: Match, length_ms: Millis) -> List<
 
   (lower, _) = anchors.limits_of(found.first().word)
   (_, upper) = anchors.limits_of(found.last().word)
-  step_ms = witness_distance_ms(anchors) + length_ms
+  step_ms = witness_distance_ms(anchors, found) + length_ms
   from_ms = found.first().time_ms
 
   var times = List<Millis>()
@@ -107,9 +108,15 @@ pub fn witness_times(anchors: Anchors, found: Match, length_ms: Millis) -> List<
   if before is :rushed or after is :steady { times } else { times.reversed() }
 }
 
-// A short recording has no room for a witness that's minutes away.
-fn witness_distance_ms(anchors: Anchors) -> Millis {
-  min(longest_quotation_ms, anchors.duration_ms / 4)
+// A short recording has no room for a witness that's minutes away, and nor has a short story in a
+// long one.
+fn witness_distance_ms(anchors: Anchors, found: Match) -> Millis {
+  min(longest_quotation_ms, min(anchors.duration_ms, reading_ms(anchors, found)) / 4)
+}
+
+// Returns how long the whole text would take, at a match's pace.
+fn reading_ms(anchors: Anchors, found: Match) -> Millis {
+  (F64(anchors.word_count) * own_pace(found)).to_int_clamped(0)
 }
 
 pub fn agrees(anchors: Anchors, found: Match) -> Bool {

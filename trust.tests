@@ -83,6 +83,13 @@ test "a witness is three to five minutes away" {
   expect bears_out(750, 300_000) and not bears_out(750, 300_001)
 }
 
+test "in a text that takes under twelve minutes, a witness is a quarter of that away" {
+  anchors = Anchors.new(600, 3_600_000)
+  found = match_at(100, 40_000)
+  expect judge(anchors, found, [match_at(250, 100_000)]) is :trusted
+  expect judge(anchors, found, [match_at(250, 99_999)]) is :doubtful
+}
+
 test "a witness is reached at a third of the pace to half as fast again, give or take a pause" {
   expect bears_out(165, 200_000) and not bears_out(164, 200_000)
   expect bears_out(761, 200_000) and not bears_out(762, 200_000)
