@@ -125,6 +125,26 @@ test "a clip whose transcript was unavailable is requested again" {
   expect clips_after(0) is [first, second] and first == second
 }
 
+// The server can't transcribe one spot, and answers its clips with no words.
+type Scratched { at_ms: Size }
+
+Scratched is Transcriber {
+  fn transcribe(self, clip: Clip) -> Transcriber.transcribe {
+    if clip.has(@at_ms) { return :heard([]) }
+    with Transcriber = Metronome {} { Transcriber.transcribe(clip) }
+  }
+}
+
+test "a search goes around a clip that's answered with an empty transcript" {
+  var finder = Metronome {}.finder()
+  answer = with Transcriber = Scratched { at_ms: 595_000 } {
+    finder.locate(1000, Allowance { total_ms: 180_000 })
+  }
+
+  expect confirmed_ms(answer) == 400_000
+  expect clips_after(0).any(clip => clip.has(595_000))
+}
+
 test "a short clip that gave nothing doesn't stand in the way of a longer one" {
   var finder = Metronome {}.finder()
   Transcriber.transcribe.answer_next(:heard([]))
