@@ -1,7 +1,9 @@
 # Notes
 
 ## Open questions about the spec
-None.
+- **Is four words' worth enough for near copies?** It covers the ticket's differences and little more,
+  so a year in digits, which is said as three words, can still win for the wrong copy. Covering more
+  would refuse more clips in ordinary books, above all short ones, and beside true refrains.
 
 ## Rules that must always hold
 1. **Order.** Trusted anchors always increase in both word position and time.
@@ -51,8 +53,7 @@ a finder learns.
 - A clip counts against the allowance even if the transcriber is unavailable. The search then ends,
   and the clip hasn't been heard, so a later request may ask for it again.
 - A clip needs about eight words heard right to match, and four more than any other passage would
-  explain. It takes 14 Chinese characters or 24 kana to make the eight, but only four to make the
-  four. Places up to five words apart are one passage, but a tie between them is refused.
+  explain. Places up to five words apart are one passage, but a tie between them is refused.
 - Only words heard right in a run of three or more timed words become anchors. A word has no time if
   that's outside its clip, out of order or under 50 ms from a neighbor's, and a transcript of over 20
   words a second is ignored. Spaces and punctuation are no neighbors.

@@ -210,14 +210,15 @@ true to the recording. So these are only tested:
 - That a word which the other finder had confirmed is confirmed after `take_in`. That can fail for a
   word at the edge of a clip, if the two finders' transcripts differ by a few tenths of a second.
 
-The tests use simulated recordings with introductions, teasers, interludes, refrains, repeated titles
-and unread text, and a transcriber that lies or drops whole phrases. Generated recordings check the
-range of every word that's read, and of times all through them. Four tests check how often searches
-succeed and what they cost. None uses real speech recognition.
+The tests use simulated recordings with introductions, teasers, interludes, refrains, near copies,
+repeated titles, unread text and other stories, and a transcriber that lies or drops whole phrases.
+Generated recordings check the range of every word that's read, and of times all through them. Other
+tests check how often searches succeed and what they cost. None uses real speech recognition.
 
 ## Limits
 A range is only as right as the anchors, and an anchor is never taken back. True matches that a wrong
-one contradicts are refused, and the remedy is a new finder. These can plant one:
+one contradicts are refused, and the remedy is a new finder. Restoring keeps a wrong anchor that an
+earlier version saved. These can plant one:
 - Two passages that sound the same, but are printed too differently to count as a repeat. A clip has
   to fit one place better than any other by four words' worth. That covers two words that are changed
   or missing within one clip, or a caption of four words that isn't read. Words inside such copies may
@@ -227,15 +228,18 @@ one contradicts are refused, and the remedy is a new finder. These can plant one
   14 Chinese characters (kanji), 24 kana, or a mix in proportion, such as 7 kanji and 12 kana. So
   お聞きいただき、ありがとうございました isn't enough. Clips of 5 seconds have little to spare.
 - Text that's read out of its order: a teaser from the first pages just before the reading begins, a
-  recap or a teaser in the middle of the book, or a quotation that lasts three minutes or a quarter
-  of the text. Two
-  quotations that are in step can also vouch for each other. A request for a time inside one of
-  these goes straight to it, where a request for a word would only meet it by chance. A match in the
-  middle of the book that's about where the pace puts it needs no witness, so a teaser between two
-  chapters can be taken for the reading.
+  recap or a teaser in the middle of the book, or a quotation that lasts three minutes or a quarter of
+  the text. Two quotations that are in step can also vouch for each other. A request for a time inside
+  one of these goes straight to it, where a request for a word would only meet it by chance. A match
+  in the middle of the book that's about where the pace puts it needs no witness, so a teaser between
+  two chapters can be taken for the reading.
+- A footnote that's read at its marker, or a quotation over half an hour into an introduction (or a
+  tenth of the recording). A server can move such footnotes to their markers in the text, or leave
+  them out, and can answer clips in a known introduction with an empty transcript.
 - A mistake in a transcript that happens to be the book's next word, or an announcement that shares
-  three words or characters with the text beside it. With 15% of words misheard, 1 of 15,000 simulated recordings
-  got an anchor that was over a second off. The generated tests leave that kind of mistake out.
+  three words or characters with the text beside it. With 15% of words misheard, 1 of 15,000 simulated
+  recordings got an anchor that was over a second off. The generated tests leave that kind of mistake
+  out.
 - A repeated phrase that's partly dropped, among other mistakes. That put an anchor up to five
   seconds off in 8 of 20,000 simulated repeats. The generated repeats have no misheard words.
 
@@ -253,14 +257,27 @@ A time in a break stays an estimate if about 20 words or more are left out there
 that isn't read, or if the reading beside it is too short to have a witness. Finding that out took
 about 8 clips in a short break, and 26 in a long introduction.
 
-A word that isn't read stays an estimate, whose range is the break in its place. With up to an hour of
-music or talk there, finding that out took about 30 clips at either end of the book, and 50 at most.
-In the middle, where the reading has two edges to find, it took about 45, and 80 at most.
+A word that isn't read stays an estimate, whose range ends where the search found the reading to stop.
+With up to an hour of music or talk in its place, that took about 30 clips at either end of the book,
+and 50 at most. In the middle, where there are two edges to find, it took about 45, and 80 at most.
 
 A text that's just part of its recording is found if its reading fills an unbroken tenth of it, and
 lasts two clips and 15 seconds. In ten hours, that took up to 37 clips for a word, and finding that the
 text isn't read took 33, or up to 44 for a time. With 15% of words misheard, clips of 5 seconds missed
 about one such reading in ten.
+
+A clip that can never be transcribed blocks a search, since each retry asks for it again. After a few
+tries, answer it with an empty transcript in place of `Unavailable`, and the search goes around it.
+
+A chapter's heading often stays an estimate at the start of the break, though the first word after it
+is confirmed, so ask for that word and start a few seconds early. A very short last chapter between
+two breaks may stay an estimate too. Play from the start of its range, which is before it.
+
+Transcript times in whole seconds give no anchors, and those clips still count as heard. Spread each
+phrase's words evenly over its span, and replace any finder that has had such times.
+
+A time in fast Japanese can stay an estimate that's just over 20 characters wide. Go by the width of
+its range, and not just its label.
 
 `restore` can't notice another recording of just the same length.
 

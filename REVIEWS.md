@@ -1,4 +1,5 @@
 # Reviews
+Bugs 1 to 3 and gap 12 have since been fixed. The owner left the other gaps as they are.
 
 ## 2027-01-07, at fc0c635
 Two bugs, neither of them in `take_in`. "The book" below has 90,000 different words, numbered from 0.
