@@ -1,8 +1,9 @@
 // A text may be just one story in the recording of a collection.
 
-import ./findmypage { Allowance, Answer, ClipLength, Transcriber }
+import ./findmypage { Allowance, Answer, ClipLength, Finder, Transcriber }
 import ./locate_time { Tape }
-import ./memory { confirmed_ms, no_limit }
+import ./memory { clips_after, confirmed_ms, no_limit }
+import ./places { passage }
 import ./recordings { Percent }
 import ./studio { long_book }
 
@@ -17,6 +18,37 @@ test "a story is found in any hour of ten" {
   expect confirmed_ms(answer) == 3_600_000 * hour + 3_062_800
 }
 
+test "small allowances and restarts find a story by the clips of one request" {
+  text = long_book()[..9000]
+  tape = Tape { beats: talk(3) + text + talk(6) }
+  var at_once = tape.finder(text), finder = copy at_once
+  with Transcriber = tape {
+    expect confirmed_ms(at_once.locate(7657, no_limit)) == 13_862_800
+    clips = clips_after(0)
+    expect clips.size == 30
+
+    answers = List.filled_by(9, _ => {
+      finder = Finder.restore(text.join(" "), 36_000_000, finder.save())
+      finder.locate(7657, Allowance { total_ms: 60_000 })
+    })
+
+    expect clips_after(30) == clips
+    expect answers[..7].all(answer => answer.position is :estimate(_))
+    expect answers[7..].all(answer => confirmed_ms(answer) == 13_862_800)
+    expect answers[7..].map(answer => answer.requested_ms) == [30_000, 0]
+  }
+}
+
+test "a time that's hours before a story has its first word, and one that's hours after, its last" {
+  (time_ms, word, clip_count) = each((1_000_000, 0, 33), (30_000_000, 8999, 40))
+  text = long_book()[..9000]
+  tape = Tape { beats: talk(3) + text + talk(6) }
+  var finder = tape.finder(text)
+  answer = with Transcriber = tape { finder.locate_time(time_ms, no_limit) }
+  expect answer.place == :confirmed(passage(word, word, word))
+  expect clips_after(0).size == clip_count
+}
+
 test "a story that isn't read at all costs 50 clips at most, and nothing the next time" {
   tape = Tape { beats: talk(10) }
   var finder = tape.finder(long_book()[..9000]), by_time = copy finder
@@ -28,6 +60,17 @@ test "a story that isn't read at all costs 50 clips at most, and nothing the nex
     time_ms = each(0, 7_000_000, 18_000_000)
     expect by_time.locate_time(time_ms, no_limit).requested_ms <= 50 * 15_000
     expect by_time.locate_time(time_ms, no_limit).requested_ms == 0
+  }
+}
+
+test "a story that isn't read at all costs nothing for a finder that takes in another's search" {
+  tape = Tape { beats: talk(10) }
+  var finder = tape.finder(long_book()[..9000]), other = copy finder
+  with Transcriber = tape {
+    answer = finder.locate(7657, no_limit)
+    expect answer.ending is :no_clear_match and clips_after(0).size == 33
+    other.take_in(finder.save())
+    expect other.locate(7657, no_limit) == Answer { ..answer, requested_ms: 0 }
   }
 }
 

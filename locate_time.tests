@@ -114,6 +114,18 @@ test "a time in an interlude is confirmed, with the word before it in its range"
   expect answer.place is :confirmed(_) and has_word(answer, 44_999)
 }
 
+test "a request for a time buys the same clips from one release to the next" {
+  book = long_book()
+  tape = Tape { beats: book[..45_000] + music(60) + book[45_000..] }
+  var finder = tape.finder(book)
+  answer = with Transcriber = tape { finder.locate_time(18_030_000, three_minutes) }
+  expect answer.place == :confirmed(passage(44_999, 44_999, 44_999))
+  expect clips_after(0).map(clip => clip.start_ms) == [
+    18_022_500, 18_037_500, 18_007_500, 18_082_500, 17_962_500, 18_060_000, 18_048_750, 18_029_700,
+    17_992_500,
+  ]
+}
+
 test "a teaser doesn't open the book at a later chapter" {
   book = long_book()
   tape = Tape { beats: book[50_000..50_150] + book }

@@ -3,7 +3,7 @@
 import ./findmypage { Allowance, Answer, ClipLength, Ending, Finder, Place, Position, Transcriber }
 import ./recordings { Break, Percent, Seed, record }
 import ./studio { Metronome, Studio, long_book, story }
-import ./transcript { Clip }
+import ./transcript { Clip, HeardWord }
 
 pub const no_limit = Allowance { total_ms: Int.max_value() }
 pub const one_clip = Allowance { total_ms: 15_000 }
@@ -50,6 +50,18 @@ test "a match that waits for a witness gets one from the next request" {
   if each(false, true) { finder = restarted(finder) }
   expect confirmed_ms(finder.locate(100, one_clip)) == 40_000
   expect clips_after(0) is [first, second] and first != second
+}
+
+test "a witness's clip is cut down to what's left of the allowance, unless that's under 5 seconds" {
+  first = Clip { start_ms: 32_500, length_ms: 15_000 }
+  var finder = Metronome {}.finder(), other = copy finder
+  expect confirmed_ms(finder.locate(100, Allowance { total_ms: 20_000 })) == 40_000
+  expect clips_after(0) == [first, Clip { start_ms: 215_300, length_ms: 5000 }]
+
+  answer = other.locate(100, Allowance { total_ms: 19_999 })
+  expect clips_after(2) == [first] and answer.ending is :allowance_spent
+  expect answer.position is :estimate(timing)
+    and (timing.earliest_ms, timing.latest_ms) == (0, 36_000_000)
 }
 
 test "a waiting match gets its witness from a request for any of its words" {
@@ -143,6 +155,25 @@ test "a search goes around a clip that's answered with an empty transcript" {
 
   expect confirmed_ms(answer) == 400_000
   expect clips_after(0).any(clip => clip.has(595_000))
+}
+
+// Gives each word's time in whole seconds from the start of its clip.
+type WholeSeconds {}
+
+WholeSeconds is Transcriber {
+  fn transcribe(self, clip: Clip) -> Transcriber.transcribe {
+    exact = with Transcriber = Metronome {} { Transcriber.transcribe(clip) }
+    :heard(words) = exact else return :unavailable
+    :heard(words.map(word => HeardWord { ..word, offset_ms: word.offset_ms / 1000 * 1000 }))
+  }
+}
+
+test "clips with times in whole seconds give no anchors, and still count as heard" {
+  var finder = Metronome {}.finder()
+  first = with Transcriber = WholeSeconds {} { finder.locate(30_000, no_limit) }
+  expect first.ending is :no_clear_match and first.requested_ms == 34 * 15_000
+  expect first.position is :estimate(_) and finder.trusted_anchors().is_empty()
+  expect finder.locate(30_000, no_limit) == Answer { ..first, requested_ms: 0 }
 }
 
 test "a short clip that gave nothing doesn't stand in the way of a longer one" {

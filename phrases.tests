@@ -4,6 +4,7 @@ import random
 import ./findmypage { Allowance, ClipLength, Finder, Transcriber }
 import ./locate_time { has_word, three_minutes }
 import ./memory { confirmed_ms, no_limit }
+import ./places { passage }
 import ./recordings { Percent, Seed }
 import ./transcript { Clip, HeardWord }
 
@@ -84,6 +85,15 @@ test "the shortest clips still confirm a word in Japanese" {
   short_clips = Allowance { total_ms: 180_000, clip_ms: 5000 }
   answer = with Transcriber = broadcast { finder.locate(60_000, short_clips) }
   expect confirmed_ms(answer) == 9_000_000
+}
+
+test "a time in a text with no spaces is confirmed by one clip, and its word has a byte offset" {
+  broadcast = Broadcast { book: kanji(0, 240_000), second_half: 240_000, announcement: [] }
+  var finder = Finder.new(broadcast.book.join(""), 36_000_000)
+  answer = with Transcriber = broadcast { finder.locate_time(9_000_000, three_minutes) }
+  expect answer.place == :confirmed(passage(59_993, 60_000, 60_006))
+  expect answer.requested_ms == 15_000
+  expect finder.offset_of(60_000) == 180_000 and finder.word_from(180_001) == 60_001
 }
 
 type FewKanji = Int where 0 <= it < 14
