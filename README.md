@@ -287,7 +287,8 @@ An `Err` from the transcriber closes the finder, and loses whatever wasn't saved
 | File | What it does |
 |-|-|
 | findmypage.stet | The calls that Rust sees, and the loop that spends the allowance |
-| search.stet, pace.stet, edges.stet, clips.stet | Choose the next clip, and remember what has been heard |
+| next_clip.stet, tries*.stet, goal.stet, pace.stet | Choose the next clip |
+| search.stet, clips.stet | Remember what has been heard |
 | words.stet, book.stet, transcript.stet | Turn the book and the transcripts into comparable words |
 | fit.stet, matching.stet, repeats.stet | Find the one passage that a clip fits, and its anchors |
 | trust.stet, anchors.stet | Decide which matches to keep, and keep them in order |

@@ -6,9 +6,11 @@ must not panic
 import ./anchors { Anchor, Anchors, Millis }
 import ./book { Book, Fingerprint }
 import ./clips { Clips }
-import ./pace
+import ./goal { Goal }
 import ./matching { Match }
-import ./search { Doubtful, Goal, Search, offers, offers_hold_for_fewer }
+import ./next_clip { next_clip }
+import ./pace
+import ./search { Doubtful, Search, offers, offers_hold_for_fewer }
 import ./transcript { Clip, HeardWord, Transcript, longest_clip_ms }
 import ./trust
 
@@ -491,14 +493,14 @@ fn Finder.listen_for(edit self, goal: Goal, allowance: Allowance) -> Effort {
     }
 
     // If no full clip is promising, a scrap of allowance isn't spent on a shorter one.
-    var next = @search.next_clip(@anchors, goal, full_ms)
+    var next = next_clip(@search, @anchors, goal, full_ms)
     if next is not none and left_ms < full_ms {
       if left_ms < shortest_clip_ms {
         ending = :allowance_spent
         break
       }
 
-      next = @search.next_clip(@anchors, goal, left_ms)
+      next = next_clip(@search, @anchors, goal, left_ms)
     }
 
     clip = next else {

@@ -1,64 +1,15 @@
-// Narrows down where a word is read, or what's read at a time, a clip at a time. It decides, and
-// its caller does the asking.
+// Remembers the clips that a finder has heard, and turns their matches into anchors once they can
+// be trusted. next_clip.stet says where to listen.
 //
 // One Search serves all of a finder's requests, and a request keeps no state of its own. So the
 // next clip is the same whether or not the allowance ran out just before it.
 
-import ./anchors { Anchor, Anchors, Millis }
+import ./anchors { Anchor, Anchors }
 import ./book { Book }
 import ./clips { Clips }
-import ./edges
 import ./matching { Match }
-import ./pace
 import ./transcript { Clip, HeardWord, Transcript, longest_clip_ms }
 import ./trust
-
-// What a request is for: when a word is read, or what's read at a time.
-pub type Goal = word(Size) | time(Millis)
-
-pub fn Goal.is_inside(self, anchors: Anchors) -> Bool {
-  match self {
-    :word(word) => word < anchors.word_count
-    :time(time_ms) => time_ms <= anchors.duration_ms
-  }
-}
-
-pub fn Goal.is_confirmed(self, anchors: Anchors) -> Bool {
-  match self {
-    :word(word) => anchors.confirms(word)
-    :time(time_ms) => anchors.confirms_time(time_ms)
-  }
-}
-
-// Returns the word that marks a request's waiting matches as its own. A time's may change when
-// anchors are added, but until then it's the same for each request, even after a restart.
-pub fn Goal.sought_word(self, anchors: Anchors) -> Size {
-  require @is_inside(anchors)
-  claim result < anchors.word_count
-
-  match self {
-    :word(word) => word
-    :time(time_ms) => pace.word_at(anchors, time_ms)
-  }
-}
-
-// Returns the anchors that set a goal's range.
-fn Goal.limits(self, anchors: Anchors) -> (Anchor, Anchor) {
-  match self {
-    :word(word) => anchors.limits_of(word)
-    :time(time_ms) => anchors.limits_at(time_ms)
-  }
-}
-
-// Returns how far away a match is, in words or in milliseconds. It's 0 if the match spans the goal.
-fn Goal.distance_to(self, found: Match) -> Int {
-  (before, after) = match self {
-    :word(word) => (found.first().word - word, word - found.last().word)
-    :time(time_ms) => (found.first().time_ms - time_ms, time_ms - found.last().time_ms)
-  }
-
-  max(max(before, after), 0)
-}
 
 // A match that isn't trusted unless a witness turns up, and the word whose request paid for it.
 // For a request with a time, that's the word that was then thought to be read there.
@@ -69,188 +20,6 @@ pub type Search { pub readonly heard: Clips, pub readonly doubtful: List<Doubtfu
 
 pub fn Search.new(take heard: Clips = Clips.new(), take doubtful: List<Doubtful> = []) -> Search {
   Search { heard, doubtful }
-}
-
-// Returns the most promising clip that hasn't been heard, or none if no more audio would help.
-pub fn Search.next_clip(self, anchors: Anchors, goal: Goal, length_ms: Millis) -> Clip? {
-  require 0 < length_ms <= min(anchors.duration_ms, longest_clip_ms), goal.is_inside(anchors)
-  claim if result is some(clip) {
-    clip.length_ms == length_ms and clip.start_ms + length_ms <= anchors.duration_ms
-  }
-
-  claim if result is some(clip) { not @heard.all.has(clip) }
-  claim if @heard.all.is_empty() { result is not none }
-
-  (guesses, last_resorts) = match goal {
-    :word(word) => @times_for(anchors, word, length_ms)
-    :time(time_ms) =>
-      (edges.guesses(anchors, time_ms, length_ms), edges.last_resorts(anchors, time_ms, length_ms))
-  }
-
-  // Another request's match that's some way off only gets a witness if the guesses fail.
-  word = goal.sought_word(anchors)
-  leads = @leads(anchors, goal)
-  close_leads = leads.filter(lead => lead.sought_word == word or goal.distance_to(lead.found) == 0)
-  var times = witness_times(anchors, close_leads, length_ms)
-    + guesses
-    + witness_times(anchors, leads, length_ms)
-    + last_resorts
-  if anchors.all.is_empty() { times += @sweep(anchors.duration_ms, length_ms) }
-  for at, time_ms in times {
-    invariant at == 0 or not @heard.all.is_empty()
-
-    start_ms = (time_ms - length_ms / 2).clamp(0, anchors.duration_ms - length_ms)
-    clip = Clip { start_ms, length_ms }
-    if not @heard.has_one_like(clip, guesses[0], anchors.duration_ms) { return clip }
-  }
-
-  none
-}
-
-// A clip that's heard for a witness may be doubtful itself. In an abridged recording they all are,
-// and following up more than the first few would lead through the whole of it.
-const most_followed_up = 8
-
-// Returns the matches to find witnesses for. Only one between the goal's nearest anchors could
-// narrow the search. Those of other words come last, since they may have been given up on long ago.
-fn Search.leads(self, anchors: Anchors, goal: Goal) -> List<Doubtful> {
-  require goal.is_inside(anchors)
-
-  word = goal.sought_word(anchors)
-  (lower, upper) = goal.limits(anchors)
-  useful = @doubtful.filter(lead => {
-    lower.word < lead.found.last().word and lead.found.first().word < upper.word
-  })
-
-  own = useful.filter(lead => lead.sought_word == word)
-  others =
-    useful.filter(lead => lead.sought_word != word).sorted_by(lead => goal.distance_to(lead.found))
-  copy (own.last_items(most_followed_up) + others).first_items(most_followed_up)
-}
-
-fn witness_times(anchors: Anchors, leads: [Doubtful], length_ms: Millis) -> List<Millis> {
-  require length_ms <= longest_clip_ms
-
-  leads.flat_map(lead => trust.witness_times(anchors, lead.found, length_ms))
-}
-
-// Any tenth of a recording has the whole of one twentieth in it.
-const sweep_parts = 20
-
-// The text may be one story of a collection, which steps from a guess can pass over. Returns the
-// middle of each part of the recording that has no heard clip in it.
-fn Search.sweep(self, duration_ms: Millis, length_ms: Millis) -> List<Millis> {
-  require 0 < length_ms <= duration_ms
-
-  parts = min(sweep_parts, duration_ms / length_ms)
-  part_ms = duration_ms / parts
-  var times = List<Millis>()
-  for part in 0..parts {
-    (from_ms, to_ms) = (part * part_ms, (part + 1) * part_ms)
-    inside = @heard.middles_between(from_ms + length_ms / 2, to_ms - length_ms / 2, length_ms)
-    if inside.is_empty() { times.push(from_ms + part_ms / 2) }
-  }
-
-  times
-}
-
-// That's enough for the guesses, and for steps that get clear of most breaks.
-const many_misses = 16
-
-// Returns the guesses for a word, and the times to try when they've failed. A *miss* is a heard
-// clip between the word's nearest anchors, so it gave none of its own there.
-fn Search.times_for(
-  self,
-  anchors: Anchors,
-  word: Size,
-  length_ms: Millis,
-) -> (List<Millis>, List<Millis>) {
-  require 0 < length_ms <= longest_clip_ms, word < anchors.word_count
-  claim not result.0.is_empty()
-
-  (lower, upper) = anchors.limits_of(word)
-  misses = @heard.middles_between(lower.time_ms, upper.time_ms, length_ms)
-  guesses = pace.guesses(anchors, word)
-  around = times_to_try(anchors, word, length_ms)
-  inward = times_toward_edges(anchors, word, misses, length_ms)
-  if misses.size < many_misses { return (guesses, around + inward) }
-
-  // The word may not be read at all. Each new anchor moves the guesses and the steps around them,
-  // so all but the likeliest wait until the anchors have reached the edges.
-  (copy guesses[..1], inward + around)
-}
-
-// With this few words between the anchors, there's nothing to match away from the guesses.
-const too_few_words = 8
-
-// The guesses may all land in an introduction, an interlude or a refrain. After them come steps to
-// either side, which grow fourfold to get clear of it quickly, and then the steps in between.
-fn times_to_try(anchors: Anchors, word: Size, length_ms: Millis) -> List<Millis> {
-  require 0 < length_ms <= longest_clip_ms, word < anchors.word_count
-  claim not result.is_empty()
-
-  var times = pace.guesses(anchors, word)
-
-  // With an anchor this close, the word was probably misheard, and may come out right in a clip
-  // that starts elsewhere.
-  bracket = anchors.around(word)
-  guess_ms = times[0]
-  is_near_anchor = [bracket.lower, bracket.upper].any(side => {
-    side is some(anchor) and (anchor.time_ms - guess_ms).abs() < length_ms / 2
-  })
-
-  if is_near_anchor {
-    shift_ms = length_ms * 2 / 5
-    times.push(max(guess_ms - shift_ms, 0))
-    times.push(guess_ms + min(shift_ms, anchors.duration_ms - guess_ms))
-  }
-
-  (lower, upper) = anchors.limits_of(word)
-  if upper.word - lower.word <= too_few_words { return times }
-
-  for first_step_ms in [length_ms, 2 * length_ms] {
-    var step_ms = first_step_ms
-    while step_ms < upper.time_ms - lower.time_ms {
-      decreases upper.time_ms - step_ms
-
-      if step_ms < upper.time_ms - guess_ms { times.push(guess_ms + step_ms) }
-      if step_ms < guess_ms - lower.time_ms { times.push(guess_ms - step_ms) }
-      step_ms = step_ms.checked_mul(4) else break
-    }
-  }
-
-  times
-}
-
-// Returns the times that close in on the *edges*, where the reading stops beyond each of a word's
-// nearest anchors. That narrows an estimate's range.
-fn times_toward_edges(
-  anchors: Anchors,
-  word: Size,
-  misses: [Millis],
-  length_ms: Millis,
-) -> List<Millis> {
-  (lower, upper) = anchors.limits_of(word)
-  if upper.word - lower.word <= too_few_words { return [] }
-
-  bracket = anchors.around(word)
-  var times = List<Millis>()
-  if bracket.lower is not none { times += closing_in(lower, upper, misses, length_ms) }
-  if bracket.upper is not none { times += closing_in(upper, lower, misses, length_ms) }
-  times
-}
-
-fn closing_in(from: Anchor, to: Anchor, misses: [Millis], length_ms: Millis) -> List<Millis> {
-  // The last few words are too few to match, without some that are already anchored. And a miss may
-  // just have been misheard, so the last try is beyond it.
-  var distances: List<Millis> = [length_ms / 4, 0, length_ms]
-
-  // A clip that's halfway to the nearest miss gives an anchor or a nearer miss, so this is a binary
-  // search.
-  span_ms = to.time_ms - from.time_ms
-  open_ms = misses.map(miss_ms => (miss_ms - from.time_ms).abs()).min() else span_ms.abs()
-  if open_ms > length_ms { distances.insert(0, open_ms / 2) }
-  distances.map(distance_ms => from.time_ms + span_ms.clamp(-distance_ms, distance_ms))
 }
 
 // Remembers a clip, and adds whatever anchors its transcript and the earlier ones can be trusted

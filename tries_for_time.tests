@@ -13,12 +13,12 @@ fn with_clips(starts: [(Size, Millis)]) -> Anchors {
 }
 
 test "the guesses start at the time, and step outward on both sides" {
-  expect guesses(with_clips([]), 100_000, 15_000)
+  expect tries_for_time(with_clips([]), 100_000, 15_000).guesses
     == [100_000, 115_000, 85_000, 160_000, 40_000, 340_000, 1_060_000, 3_940_000]
 }
 
 test "in an introduction, the next guess counts back from the anchors to the first word" {
-  expect guesses(with_clips([(1000, 2_800_000)]), 600_000, 15_000)[1] == 2_400_000
+  expect tries_for_time(with_clips([(1000, 2_800_000)]), 600_000, 15_000).guesses[1] == 2_400_000
 }
 
 test "the halves tried so far stay the same as the anchor comes nearer" {
