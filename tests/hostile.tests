@@ -1,8 +1,8 @@
 // Whatever a transcriber says, and however odd the numbers, a search has to end in good order.
 
-import ./anchors { Millis }
-import ./findmypage { Allowance, Finder, Transcriber }
-import ./transcript { Clip, HeardWord }
+import ../anchors { Millis }
+import ../findmypage { Allowance, Finder, Transcriber }
+import ../transcript { Clip, HeardWord }
 
 type Word = Int where 0 <= it < 200
 type Gap = Int where -100 <= it <= 600

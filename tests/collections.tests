@@ -1,11 +1,11 @@
 // A text may be just one story in the recording of a collection.
 
-import ./findmypage { Allowance, Answer, ClipLength, Finder, Transcriber }
+import ../findmypage { Allowance, Answer, ClipLength, Finder, Transcriber }
 import ./locate_time { Tape }
 import ./memory { clips_after, confirmed_ms, no_limit }
-import ./places { passage }
-import ./recordings { Percent }
-import ./studio { long_book }
+import ./recall_time { passage }
+import ./locate_generated { Percent }
+import ./helpers/studio { long_book }
 
 fn talk(hours: Size) -> List<Text> { List.filled(9000 * hours, "talk") }
 

@@ -1,8 +1,8 @@
 // What the anchors alone say of a time.
 
-import ./anchors { Anchor, Millis }
-import ./findmypage { Allowance, Finder, Passage, Place, Saved, Transcriber }
-import ./studio { Metronome }
+import ../anchors { Anchor, Millis }
+import ../findmypage { Allowance, Finder, Passage, Place, Saved, Transcriber }
+import ./helpers/studio { Metronome }
 
 pub fn passage_of(place: Place) -> Passage {
   match place {

@@ -1,7 +1,8 @@
-// Whatever a recording has in it besides the book, what a finder learns has to be true of it.
+// Requests for a word in many generated recordings, and in those that once failed. Whatever a
+// recording has in it besides the book, what a finder learns has to be true of it.
 
-import ./findmypage { Allowance, ClipLength, Finder, Transcriber }
-import ./studio { Studio, story }
+import ../findmypage { Allowance, ClipLength, Finder, Transcriber }
+import ./helpers/studio { Studio, story }
 
 pub type Seed = Int where 0 <= it < 1_000_000
 type Words = Int where 10 <= it <= 300

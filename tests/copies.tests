@@ -1,10 +1,10 @@
 // A passage that's read twice mustn't be placed by how each copy happens to be printed.
 
-import ./findmypage { Allowance, Answer, ClipLength, Transcriber }
+import ../findmypage { Allowance, Answer, ClipLength, Transcriber }
 import ./locate_time { Tape, has_word, three_minutes }
 import ./memory { confirmed_ms }
-import ./recordings { Percent, Seed }
-import ./studio { Studio, long_book, story }
+import ./locate_generated { Percent, Seed }
+import ./helpers/studio { Studio, long_book, story }
 
 // Words 36,000 to 36,099 are a copy of words 30,000 to 30,099.
 fn read_twice() -> Tape {

@@ -1,9 +1,10 @@
-// Wherever a member stops listening, the book has to open there.
+// Requests for a time in many generated recordings, and in those that once failed. Wherever a
+// member stops listening, the book has to open there.
 
-import ./findmypage { Allowance, ClipLength, Finder, TimeAnswer, Transcriber }
-import ./places { passage_of }
-import ./recordings { Break, Percent, Seed, record }
-import ./studio { Studio, story }
+import ../findmypage { Allowance, ClipLength, Finder, TimeAnswer, Transcriber }
+import ./recall_time { passage_of }
+import ./locate_generated { Break, Percent, Seed, record }
+import ./helpers/studio { Studio, story }
 
 fn expect_in_range(studio: Studio, finder: Finder, time_ms: Size) {
   passage = passage_of(finder.recall_time(time_ms))

@@ -1,10 +1,10 @@
-// Whole searches for a time, in a book that's read at a steady pace and transcribed exactly.
+// Requests for a time, each in a steady reading that's made for one example.
 
-import ./findmypage { Allowance, Finder, TimeAnswer, Transcriber }
+import ../findmypage { Allowance, Finder, TimeAnswer, Transcriber }
 import ./memory { clips_after, confirmed_ms, long_introduction, no_limit, one_clip, restarted }
-import ./places { passage, passage_of }
-import ./studio { Metronome, long_book }
-import ./transcript { Clip, HeardWord }
+import ./recall_time { passage, passage_of }
+import ./helpers/studio { Metronome, long_book }
+import ../transcript { Clip, HeardWord }
 
 pub const three_minutes = Allowance { total_ms: 180_000 }
 

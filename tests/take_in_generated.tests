@@ -1,11 +1,11 @@
 // Two servers ask for anything in a generated recording, and take in what each other saves.
 
-import ./anchors { Anchors }
-import ./findmypage { Finder, Saved, Transcriber }
+import ../anchors { Anchors }
+import ../findmypage { Finder, Saved, Transcriber }
 import ./memory { Depth, Recording, Request, ask, clips_after, studio_for }
-import ./recordings { Percent, Seed }
-import ./studio { Metronome, Studio, story }
-import ./trust
+import ./locate_generated { Percent, Seed }
+import ./helpers/studio { Metronome, Studio, story }
+import ../trust
 
 with Transcriber = Metronome {}
 

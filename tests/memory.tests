@@ -1,9 +1,9 @@
 // What a finder has paid for serves its later requests.
 
-import ./findmypage { Allowance, Answer, ClipLength, Ending, Finder, Place, Position, Transcriber }
-import ./recordings { Break, Percent, Seed, record }
-import ./studio { Metronome, Studio, long_book, story }
-import ./transcript { Clip, HeardWord }
+import ../findmypage { Allowance, Answer, ClipLength, Ending, Finder, Place, Position, Transcriber }
+import ./locate_generated { Break, Percent, Seed, record }
+import ./helpers/studio { Metronome, Studio, long_book, story }
+import ../transcript { Clip, HeardWord }
 
 pub const no_limit = Allowance { total_ms: Int.max_value() }
 pub const one_clip = Allowance { total_ms: 15_000 }

@@ -1,7 +1,7 @@
 // What a finder saves is restored for its own words and recording, and for no others.
 
-import ./findmypage { Allowance, Finder, Transcriber }
-import ./studio { Metronome, long_book }
+import ../findmypage { Allowance, Finder, Transcriber }
+import ./helpers/studio { Metronome, long_book }
 
 const plenty = Allowance { total_ms: 300_000 }
 

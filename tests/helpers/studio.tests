@@ -1,11 +1,11 @@
 // Makes up books and records them, so that a test knows when each word is really read.
 
 import random
-import ./anchors { Millis }
-import ./book { WordId }
-import ./findmypage { Finder, Transcriber }
-import ./transcript { Clip, HeardWord, Transcript }
-import ./words { weight }
+import ../../anchors { Millis }
+import ../../book { WordId }
+import ../../findmypage { Finder, Transcriber }
+import ../../transcript { Clip, HeardWord, Transcript }
+import ../../words { weight }
 
 // As in real prose, a few words are very common and most are rare.
 fn any_word(edit rng: random.Rng) -> Text { "w{(8.5 * rng.float()).exp().floor()}" }

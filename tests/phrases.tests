@@ -1,12 +1,12 @@
 // What an announcer says may be in the book too, and mustn't be taken for it in any language.
 
 import random
-import ./findmypage { Allowance, ClipLength, Finder, Transcriber }
+import ../findmypage { Allowance, ClipLength, Finder, Transcriber }
 import ./locate_time { has_word, three_minutes }
 import ./memory { confirmed_ms, no_limit }
-import ./places { passage }
-import ./recordings { Percent, Seed }
-import ./transcript { Clip, HeardWord }
+import ./recall_time { passage }
+import ./locate_generated { Percent, Seed }
+import ../transcript { Clip, HeardWord }
 
 fn characters(text: Str) -> List<Text> { text.chars.map(char => "{char}") }
 

@@ -1,10 +1,10 @@
 // What one finder has paid for serves another, which takes in what it saves.
 
-import ./findmypage { Finder, Saved, TimeAnswer, Transcriber }
+import ../findmypage { Finder, Saved, TimeAnswer, Transcriber }
 import ./locate_time { Tape, three_minutes }
 import ./memory { clips_after, confirmed_ms, no_limit, one_clip, restarted }
-import ./places { passage }
-import ./studio { Metronome, long_book }
+import ./recall_time { passage }
+import ./helpers/studio { Metronome, long_book }
 
 with Transcriber = Metronome {}
 

@@ -1,7 +1,7 @@
-// Whole searches, on recordings whose true times are known.
+// Requests for a word, each in a studio recording that's made for one example.
 
-import ./findmypage { Allowance, Answer, Finder, Position, Timing, Transcriber }
-import ./studio { Studio, story }
+import ../findmypage { Allowance, Answer, Finder, Position, Timing, Transcriber }
+import ./helpers/studio { Studio, story }
 
 const plenty = Allowance { total_ms: 300_000 }
 
