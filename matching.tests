@@ -1,6 +1,6 @@
 import ./anchors { Millis }
 import ./book { Book }
-import ./tests/helpers/studio { transcript_of }
+import ./tests/helpers/samples { transcript_of }
 import ./transcript { Clip, HeardWord }
 
 const refrain = "row on my friends row on for the tide will not wait for us"

@@ -1,11 +1,5 @@
 import ./anchors { Millis }
-
-// A book of 9,000 words and an hour.
-pub fn an_hour_with(places: [(Size, Millis)]) -> Anchors {
-  var anchors = Anchors.new(9000, 3_600_000)
-  for (word, time_ms) in places { expect anchors.add(Anchor { word, time_ms }) }
-  anchors
-}
+import ./tests/helpers/samples { an_hour_with }
 
 test "a match that an anchor contradicts is dropped, and no witness is paid for" {
   book = Book.new(List.filled_by(9000, at => "w{at}").join(" "))

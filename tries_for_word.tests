@@ -1,4 +1,4 @@
-import ./search { an_hour_with }
+import ./tests/helpers/samples { an_hour_with }
 
 test "the last clips to try close in from the anchors on each side, to narrow the range" {
   anchors = an_hour_with([(1000, 400_000), (2000, 800_000)])

@@ -1,4 +1,4 @@
-import ./tests/helpers/studio { transcript_of }
+import ./tests/helpers/samples { transcript_of }
 
 // A clip of 30 words at 400 ms each, from a book of 9,000 different words.
 fn match_at(word: Size, time_ms: Millis) -> Match {

@@ -1,11 +1,10 @@
 // A text may be just one story in the recording of a collection.
 
 import ../findmypage { Allowance, Answer, ClipLength, Finder, Transcriber }
-import ./locate_time { Tape }
-import ./memory { clips_after, confirmed_ms, no_limit }
-import ./recall_time { passage }
-import ./locate_generated { Percent }
-import ./helpers/studio { long_book }
+import ./helpers/answers { confirmed_ms, passage }
+import ./helpers/inputs { Percent }
+import ./helpers/requests { clips_after, no_limit }
+import ./helpers/tape { Tape, long_book }
 
 fn talk(hours: Size) -> List<Text> { List.filled(9000 * hours, "talk") }
 

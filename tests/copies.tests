@@ -1,21 +1,16 @@
 // A passage that's read twice mustn't be placed by how each copy happens to be printed.
 
-import ../findmypage { Allowance, Answer, ClipLength, Transcriber }
-import ./locate_time { Tape, has_word, three_minutes }
-import ./memory { confirmed_ms }
-import ./locate_generated { Percent, Seed }
-import ./helpers/studio { Studio, long_book, story }
+import ../findmypage { Allowance, ClipLength, Transcriber }
+import ./helpers/answers { confirmed_ms, has_time, has_word }
+import ./helpers/inputs { Percent, Seed }
+import ./helpers/requests { three_minutes }
+import ./helpers/studio { Studio, story }
+import ./helpers/tape { Tape, long_book }
 
 // Words 36,000 to 36,099 are a copy of words 30,000 to 30,099.
 fn read_twice() -> Tape {
   words = long_book()
   Tape { beats: words[..36_000] + words[30_000..30_100] + words[36_100..] }
-}
-
-fn has_time(answer: Answer, time_ms: Size) -> Bool {
-  match answer.position {
-    :confirmed(timing) | :estimate(timing) => timing.earliest_ms <= time_ms <= timing.latest_ms
-  }
 }
 
 test "a copy that prints two numbers in digits isn't taken for the one that spells them out" {

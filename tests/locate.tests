@@ -1,20 +1,14 @@
 // Requests for a word, each in a studio recording that's made for one example.
 
-import ../findmypage { Allowance, Answer, Finder, Position, Timing, Transcriber }
+import ../findmypage { Allowance, Answer, Finder, Transcriber }
+import ./helpers/answers { timing_of }
+import ./helpers/requests { no_limit, plenty }
 import ./helpers/studio { Studio, story }
-
-const plenty = Allowance { total_ms: 300_000 }
 
 fn plain_reading(seed: Int = 0) -> Studio {
   var studio = Studio.new(story(seed, 6000), seed)
   studio.read(0, 6000)
   studio
-}
-
-fn timing_of(position: Position) -> Timing {
-  match position {
-    :confirmed(timing) | :estimate(timing) => timing
-  }
 }
 
 // Searches, and checks what has to be true of every answer.
@@ -73,8 +67,7 @@ test "a search that runs out of allowance gives an estimate, and the next carrie
   studio.word_ms = 400
   studio.read(3000, 6000)
   var finder = studio.finder()
-  one_clip = Allowance { total_ms: 19_999 }
-  first = locate(edit studio, edit finder, 3000, one_clip)
+  first = locate(edit studio, edit finder, 3000, Allowance { total_ms: 19_999 })
   expect first.position is :estimate(_) and first.ending is :allowance_spent
   expect first.requested_ms == 15_000
   expect timing_of(first.position).latest_ms < studio.duration_ms
@@ -204,7 +197,7 @@ test "a recording of some other book confirms nothing, and the search gives up b
   var studio = Studio.new(story(0, 6000))
   studio.talk(6000)
   var finder = studio.finder()
-  answer = locate(edit studio, edit finder, 3000, Allowance { total_ms: Int.max_value() })
+  answer = locate(edit studio, edit finder, 3000, no_limit)
   :estimate(timing) = answer.position else panic("nothing matched")
   expect timing.earliest_ms == 0 and timing.latest_ms == studio.duration_ms
   expect answer.ending is :no_clear_match and answer.requested_ms <= 30 * 15_000
@@ -214,7 +207,7 @@ test "a search of an abridged recording gives up by itself too" {
   var studio = Studio.new(story(0, 9000))
   for from in 0..9000 by 300 { studio.read(from, from + 100) }
   var finder = studio.finder()
-  answer = locate(edit studio, edit finder, 4550, Allowance { total_ms: Int.max_value() })
+  answer = locate(edit studio, edit finder, 4550, no_limit)
   expect answer.ending is :no_clear_match and answer.requested_ms <= studio.duration_ms / 2
 }
 

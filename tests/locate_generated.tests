@@ -1,48 +1,11 @@
 // Requests for a word in many generated recordings, and in those that once failed. Whatever a
 // recording has in it besides the book, what a finder learns has to be true of it.
 
-import ../findmypage { Allowance, ClipLength, Finder, Transcriber }
+import ../findmypage { Allowance, ClipLength, Transcriber }
+import ./helpers/inputs { Percent, Seed }
+import ./helpers/recordings { Break, Words, record }
+import ./helpers/requests { no_limit, three_minutes }
 import ./helpers/studio { Studio, story }
-
-pub type Seed = Int where 0 <= it < 1_000_000
-type Words = Int where 10 <= it <= 300
-type Seconds = Int where 1 <= it <= 400
-type Pace = Int where 220 <= it <= 500
-pub type Percent = Int where 0 <= it < 100
-
-// Each of these comes between two chapters.
-pub type Break = music(Seconds) | talk(Words) | unread(Words) | new_pace(Pace) | refrain
-
-const chapter_words = 250
-
-pub fn record(seed: Int, breaks: [Break]) -> Studio {
-  var book = story(seed, chapter_words)
-  for at, between in breaks {
-    if between is :unread(count) { book.extend(story(seed + 100 + at, count)) }
-    if between is :refrain { book.extend(story(-1, 60)) }
-    book.extend(story(seed + 1 + at, chapter_words))
-  }
-
-  var studio = Studio.new(book, seed), next = chapter_words
-  studio.read(0, next)
-  for between in breaks {
-    match between {
-      :music(seconds) => studio.play_music(1000 * seconds)
-      :talk(count) => studio.talk(count)
-      :unread(count) => next += count
-      :new_pace(word_ms) => studio.word_ms = word_ms
-      :refrain => {
-        studio.read(next, next + 60)
-        next += 60
-      }
-    }
-
-    studio.read(next, next + chapter_words)
-    next += chapter_words
-  }
-
-  studio
-}
 
 // Makes the requests, and then checks every word that's read, and not just those that were asked
 // for.
@@ -193,8 +156,8 @@ test "a search of a steady reading doesn't give up on a word that it hasn't list
   studio.read(unread, 1500 - unread)
   word = each(unread + from_end, 1499 - unread - from_end)
   var finder = studio.finder()
-  no_limit = Allowance { total_ms: Int.max_value(), clip_ms }
-  _ = with Transcriber = edit studio { finder.locate(word, no_limit) }
+  allowance = Allowance { ..no_limit, clip_ms }
+  _ = with Transcriber = edit studio { finder.locate(word, allowance) }
 
   true_ms = studio.true_ms.get(word) else panic("it's read")
   clips = Transcriber.transcribe.calls.map(call => call.args.clip)
@@ -213,8 +176,8 @@ test "a search ends after some dozens of clips, however the recording is abridge
   var studio = Studio.new(story(seed, 6000), seed)
   for from in 0..6000 - kept by kept + cuts * kept { studio.read(from, from + kept) }
   var finder = studio.finder()
-  no_limit = Allowance { total_ms: Int.max_value(), clip_ms: 7000 }
-  _ = with Transcriber = edit studio { finder.locate(60 * percent, no_limit) }
+  allowance = Allowance { ..no_limit, clip_ms: 7000 }
+  _ = with Transcriber = edit studio { finder.locate(60 * percent, allowance) }
 
   // New anchors give a search new places to try.
   most_clips = if finder.trusted_anchors().is_empty() { 50 } else { 150 }
@@ -228,9 +191,7 @@ test "nearly every request is confirmed, for a few clips" {
     var studio = record(10 * seed, [:talk(100), :new_pace(420), :music(40), :new_pace(280)])
     var finder = studio.finder()
     for word in [620 + seed, 30 + seed, 1200 + seed, 330 + seed, 900 + seed] {
-      answer = with Transcriber = edit studio {
-        finder.locate(word, Allowance { total_ms: 180_000 })
-      }
+      answer = with Transcriber = edit studio { finder.locate(word, three_minutes) }
 
       if answer.ending is :found { found += 1 }
       requested_ms += answer.requested_ms
@@ -247,9 +208,7 @@ test "few searches give up, even if three words in ten are misheard" {
     var studio = record(10 * seed, [:talk(20)])
     studio.error_rate = 0.3
     var finder = studio.finder()
-    answer = with Transcriber = edit studio {
-      finder.locate(50 + seed % 150, Allowance { total_ms: 180_000 })
-    }
+    answer = with Transcriber = edit studio { finder.locate(50 + seed % 150, three_minutes) }
 
     if answer.ending is not :found { given_up += 1 }
   }
@@ -263,9 +222,7 @@ test "few searches give up on a recording that has been heard all over, and they
     var studio = record(10 * seed, [:talk(20), :music(5), :talk(20)])
     var finder = studio.finder()
     for request in 0..500 {
-      answer = with Transcriber = edit studio {
-        finder.locate(request * 617 % 1000, Allowance { total_ms: 180_000 })
-      }
+      answer = with Transcriber = edit studio { finder.locate(request * 617 % 1000, three_minutes) }
 
       if answer.ending is not :found { given_up += 1 }
       requested_ms += answer.requested_ms

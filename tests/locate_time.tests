@@ -1,12 +1,9 @@
 // Requests for a time, each in a steady reading that's made for one example.
 
-import ../findmypage { Allowance, Finder, TimeAnswer, Transcriber }
-import ./memory { clips_after, confirmed_ms, long_introduction, no_limit, one_clip, restarted }
-import ./recall_time { passage, passage_of }
-import ./helpers/studio { Metronome, long_book }
-import ../transcript { Clip, HeardWord }
-
-pub const three_minutes = Allowance { total_ms: 180_000 }
+import ../findmypage { Allowance, TimeAnswer, Transcriber }
+import ./helpers/answers { confirmed_ms, has_word, passage }
+import ./helpers/requests { clips_after, no_limit, one_clip, restarted, three_minutes }
+import ./helpers/tape { Metronome, Tape, long_book, long_introduction, music }
 
 with Transcriber = Metronome {}
 
@@ -78,31 +75,6 @@ test "a waiting match takes no clip from a request for a time that's far from it
   var finder = Metronome {}.finder()
   _ = finder.locate(100, one_clip)
   expect finder.locate_time(18_000_000, one_clip).ending is :found
-}
-
-// A recording with a beat every 400 ms, which is a word, or else is empty for music.
-pub data Tape { beats: List<Text> }
-
-pub Tape is Transcriber {
-  fn transcribe(self, clip: Clip) -> Transcriber.transcribe {
-    var heard = List<HeardWord>()
-    for time_ms in clip.start_ms.round_up(400)..clip.start_ms + clip.length_ms by 400 {
-      text = @beats[time_ms / 400]
-      if text != "" {
-        heard.push(HeardWord { text, offset_ms: time_ms - clip.start_ms })
-      }
-    }
-
-    :heard(heard)
-  }
-}
-
-pub fn Tape.finder(self, book: [Text]) -> Finder { Finder.new(book.join(" "), 400 * @beats.size) }
-
-pub fn music(seconds: Size) -> List<Text> { List.filled(seconds * 5 / 2, "") }
-
-pub fn has_word(answer: TimeAnswer, word: Size) -> Bool {
-  passage_of(answer.place).first_word <= word <= passage_of(answer.place).last_word
 }
 
 test "a time in an interlude is confirmed, with the word before it in its range" {

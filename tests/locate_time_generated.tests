@@ -2,8 +2,10 @@
 // member stops listening, the book has to open there.
 
 import ../findmypage { Allowance, ClipLength, Finder, TimeAnswer, Transcriber }
-import ./recall_time { passage_of }
-import ./locate_generated { Break, Percent, Seed, record }
+import ./helpers/answers { passage_of }
+import ./helpers/inputs { Percent, Seed }
+import ./helpers/recordings { Break, record }
+import ./helpers/requests { no_limit }
 import ./helpers/studio { Studio, story }
 
 fn expect_in_range(studio: Studio, finder: Finder, time_ms: Size) {
@@ -18,7 +20,7 @@ fn stop_at(
   time_ms: Size,
   clip_ms: ClipLength = 15_000,
 ) -> TimeAnswer {
-  allowance = Allowance { total_ms: Int.max_value(), clip_ms }
+  allowance = Allowance { ..no_limit, clip_ms }
   answer = with Transcriber = edit studio { finder.locate_time(time_ms, allowance) }
   expect_in_range(studio, finder, time_ms)
   answer

@@ -1,30 +1,17 @@
 // What a finder has paid for serves its later requests.
 
-import ../findmypage { Allowance, Answer, ClipLength, Ending, Finder, Place, Position, Transcriber }
-import ./locate_generated { Break, Percent, Seed, record }
-import ./helpers/studio { Metronome, Studio, long_book, story }
+import ../findmypage { Allowance, Answer, ClipLength, Finder, Transcriber }
 import ../transcript { Clip, HeardWord }
-
-pub const no_limit = Allowance { total_ms: Int.max_value() }
-pub const one_clip = Allowance { total_ms: 15_000 }
-pub const long_introduction = Metronome { talk_ms: 2_400_000 }
+import ./helpers/answers { confirmed_ms }
+import ./helpers/inputs { Depth, Percent, Seed }
+import ./helpers/recordings { Recording, studio_for }
+import ./helpers/requests {
+  Reply, Request, ask, brief, clips_after, no_limit, one_clip, restarted, three_minutes,
+}
+import ./helpers/studio { Studio, story }
+import ./helpers/tape { Metronome, long_introduction }
 
 with Transcriber = Metronome {}
-
-// The clips that this test has requested, after the first `count`.
-pub fn clips_after(count: Size) -> List<Clip> {
-  Transcriber.transcribe.calls[count..].map(call => call.args.clip)
-}
-
-pub fn confirmed_ms(answer: Answer) -> Int? {
-  :confirmed(timing) = answer.position else return none
-  timing.time_ms
-}
-
-pub fn restarted(finder: Finder) -> Finder {
-  saved = finder.save()
-  Finder.restore(long_book().join(" "), saved.duration_ms, saved)
-}
 
 test "small allowances get past a long introduction, by the clips of one large one" {
   with Transcriber = long_introduction {
@@ -105,7 +92,7 @@ test "a dedication that isn't read costs the next member nothing" {
   recording = Metronome { first_word: 300 }
   with Transcriber = recording {
     var finder = recording.finder()
-    first = finder.locate(20, Allowance { total_ms: 180_000 })
+    first = finder.locate(20, three_minutes)
     expect first.position is :estimate(_) and first.ending is :no_clear_match
     again = finder.locate(each(20, 0, 250), Allowance { total_ms: each(180_000, 5000, 0) })
     expect again == Answer { ..first, requested_ms: 0 }
@@ -149,9 +136,7 @@ Scratched is Transcriber {
 
 test "a search goes around a clip that's answered with an empty transcript" {
   var finder = Metronome {}.finder()
-  answer = with Transcriber = Scratched { at_ms: 595_000 } {
-    finder.locate(1000, Allowance { total_ms: 180_000 })
-  }
+  answer = with Transcriber = Scratched { at_ms: 595_000 } { finder.locate(1000, three_minutes) }
 
   expect confirmed_ms(answer) == 400_000
   expect clips_after(0).any(clip => clip.has(595_000))
@@ -181,61 +166,6 @@ test "a short clip that gave nothing doesn't stand in the way of a longer one" {
   Transcriber.transcribe.answer_next(:heard([]))
   expect finder.locate(45_000, Allowance { total_ms: 5000 }).position is :estimate(_)
   expect confirmed_ms(finder.locate(45_000, one_clip)) == 18_000_000
-}
-
-type Unread = Int where 0 <= it <= 600
-type Talk = Int where 0 <= it <= 2000
-
-// Each of these gives clips that anchor nothing, or matches that have to wait.
-pub type Recording = chapters([Break; 3]) | late_start(Talk, Unread) | abridged | a_few_seconds
-
-pub fn studio_for(recording: Recording, seed: Seed) -> Studio {
-  var studio = Studio.new(story(seed, 1500), seed)
-  match recording {
-    :chapters(breaks) => return record(seed, breaks)
-    :late_start(talk, unread) => {
-      studio.talk(talk)
-      studio.read(unread, 1500)
-    }
-    :abridged => for from in 0..1500 by 300 { studio.read(from, from + 100) }
-    :a_few_seconds => studio.read(0, 30)
-  }
-
-  studio
-}
-
-type Spend = Int where 0 <= it <= 1_000_000
-
-// It's for the word that's `percent` of the way through the book, or that time in the recording.
-pub data Request {
-  is_time: Bool,
-  percent: Percent,
-  total_ms: Spend,
-  clip_ms: ClipLength,
-  has_outage: Bool,
-}
-
-pub type Found = word(Position) | time(Place)
-pub data Reply { found: Found, ending: Ending, requested_ms: Int }
-
-pub fn ask(edit finder: Finder, edit studio: Studio, request: Request) -> Reply {
-  word = finder.word_count() * request.percent / 100
-  time_ms = studio.duration_ms * request.percent / 100
-  allowance = Allowance { total_ms: request.total_ms, clip_ms: request.clip_ms }
-  if request.has_outage { Transcriber.transcribe.answer_next(:unavailable) }
-  with Transcriber = edit studio {
-    if request.is_time {
-      answer = finder.locate_time(time_ms, allowance)
-      Reply { found: :time(answer.place), ending: answer.ending, requested_ms: answer.requested_ms }
-    } else {
-      answer = finder.locate(word, allowance)
-      Reply {
-        found: :word(answer.position),
-        ending: answer.ending,
-        requested_ms: answer.requested_ms,
-      }
-    }
-  }
 }
 
 test "no clip is paid for again once its transcript has come, whatever is asked" (
@@ -306,7 +236,7 @@ test "a restart before each request changes no answer and no clip" (
   var other_studio = copy studio, other_finder = copy finder
   for request in requests[..] + requests {
     paid_before = Transcriber.transcribe.calls.size
-    asked = Request { ..request, total_ms: request.total_ms % 50_000, has_outage: false }
+    asked = brief(request)
     answer = ask(edit finder, edit studio, asked)
     clips = clips_after(paid_before)
 
@@ -315,8 +245,6 @@ test "a restart before each request changes no answer and no clip" (
     expect clips_after(paid_before + clips.size) == clips
   }
 }
-
-pub type Depth = Int where 0 <= it <= 2000
 
 test "a quotation that waits for a witness isn't trusted later, whatever else is asked for" (
   seed: Seed,

@@ -2,11 +2,10 @@
 
 import random
 import ../findmypage { Allowance, ClipLength, Finder, Transcriber }
-import ./locate_time { has_word, three_minutes }
-import ./memory { confirmed_ms, no_limit }
-import ./recall_time { passage }
-import ./locate_generated { Percent, Seed }
 import ../transcript { Clip, HeardWord }
+import ./helpers/answers { confirmed_ms, has_word, passage }
+import ./helpers/inputs { Percent, Seed }
+import ./helpers/requests { no_limit, three_minutes }
 
 fn characters(text: Str) -> List<Text> { text.chars.map(char => "{char}") }
 

@@ -1,18 +1,9 @@
 // What the anchors alone say of a time.
 
 import ../anchors { Anchor, Millis }
-import ../findmypage { Allowance, Finder, Passage, Place, Saved, Transcriber }
-import ./helpers/studio { Metronome }
-
-pub fn passage_of(place: Place) -> Passage {
-  match place {
-    :confirmed(passage) | :estimate(passage) => passage
-  }
-}
-
-pub fn passage(first_word: Size, word: Size, last_word: Size) -> Passage {
-  Passage { word, first_word, last_word }
-}
+import ../findmypage { Allowance, Finder, Saved, Transcriber }
+import ./helpers/answers { passage, passage_of }
+import ./helpers/tape { Metronome }
 
 fn finder_with(word_count: Size, duration_ms: Millis, anchors: [Anchor]) -> Finder {
   text = List.filled(word_count, "word").join(" ")

@@ -1,9 +1,8 @@
 // What a finder saves is restored for its own words and recording, and for no others.
 
-import ../findmypage { Allowance, Finder, Transcriber }
-import ./helpers/studio { Metronome, long_book }
-
-const plenty = Allowance { total_ms: 300_000 }
+import ../findmypage { Finder, Transcriber }
+import ./helpers/requests { plenty }
+import ./helpers/tape { Metronome, long_book }
 
 with Transcriber = Metronome {}
 

@@ -1,10 +1,9 @@
 // What one finder has paid for serves another, which takes in what it saves.
 
 import ../findmypage { Finder, Saved, TimeAnswer, Transcriber }
-import ./locate_time { Tape, three_minutes }
-import ./memory { clips_after, confirmed_ms, no_limit, one_clip, restarted }
-import ./recall_time { passage }
-import ./helpers/studio { Metronome, long_book }
+import ./helpers/answers { confirmed_ms, passage }
+import ./helpers/requests { clips_after, no_limit, one_clip, restarted, three_minutes }
+import ./helpers/tape { Metronome, Tape, long_book }
 
 with Transcriber = Metronome {}
 

@@ -2,17 +2,14 @@
 
 import ../anchors { Anchors }
 import ../findmypage { Finder, Saved, Transcriber }
-import ./memory { Depth, Recording, Request, ask, clips_after, studio_for }
-import ./locate_generated { Percent, Seed }
-import ./helpers/studio { Metronome, Studio, story }
 import ../trust
+import ./helpers/inputs { Depth, Percent, Seed }
+import ./helpers/recordings { Recording, studio_for }
+import ./helpers/requests { Request, ask, brief, clips_after }
+import ./helpers/studio { Studio, story }
+import ./helpers/tape { Metronome }
 
 with Transcriber = Metronome {}
-
-// Small allowances leave the most matches waiting.
-fn brief(request: Request) -> Request {
-  Request { ..request, total_ms: request.total_ms % 50_000, has_outage: false }
-}
 
 fn finder_after(edit studio: Studio, requests: [Request]) -> Finder {
   var finder = studio.finder()

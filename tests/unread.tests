@@ -1,10 +1,10 @@
 // Finding out that a word isn't read mustn't buy the reading or the music beside it piece by piece.
 
 import ../findmypage { Answer, Transcriber }
-import ./locate_time { Tape, music }
-import ./memory { no_limit }
-import ./locate_generated { Percent, Seed }
-import ./helpers/studio { Studio, long_book, story }
+import ./helpers/inputs { Percent, Seed }
+import ./helpers/requests { no_limit }
+import ./helpers/studio { Studio, story }
+import ./helpers/tape { Tape, long_book, music }
 
 test "an unread word's range is the music in its place, for 50 clips at most" {
   set_time_limit(120s)

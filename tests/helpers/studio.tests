@@ -1,11 +1,8 @@
 // Makes up books and records them, so that a test knows when each word is really read.
 
 import random
-import ../../anchors { Millis }
-import ../../book { WordId }
 import ../../findmypage { Finder, Transcriber }
-import ../../transcript { Clip, HeardWord, Transcript }
-import ../../words { weight }
+import ../../transcript { Clip, HeardWord }
 
 // As in real prose, a few words are very common and most are rare.
 fn any_word(edit rng: random.Rng) -> Text { "w{(8.5 * rng.float()).exp().floor()}" }
@@ -106,32 +103,4 @@ pub Studio is Transcriber {
 
     :heard(heard)
   }
-}
-
-// A book of 90,000 different words.
-pub fn long_book() -> List<Text> { List.filled_by(90_000, at => "w{at}") }
-
-// Reads the long book at one word every 400 ms, and is transcribed exactly. The talk before it
-// isn't in the book, and the words before `first_word` aren't read.
-pub data Metronome { talk_ms: Size = 0, first_word: Size = 0 }
-
-pub fn Metronome.duration_ms(self) -> Int { @talk_ms + 400 * (90_000 - @first_word) }
-
-pub fn Metronome.finder(self) -> Finder { Finder.new(long_book().join(" "), @duration_ms()) }
-
-pub Metronome is Transcriber {
-  fn transcribe(self, clip: Clip) -> Transcriber.transcribe {
-    var heard = List<HeardWord>()
-    for time_ms in clip.start_ms.round_up(400)..clip.start_ms + clip.length_ms by 400 {
-      text = if time_ms < @talk_ms { "talk" } else { "w{@first_word + (time_ms - @talk_ms) / 400}" }
-      heard.push(HeardWord { text, offset_ms: time_ms - clip.start_ms })
-    }
-
-    :heard(heard)
-  }
-}
-
-// A transcript of words from a script that has spaces.
-pub fn transcript_of(take ids: List<WordId>, take times: List<Millis?>) -> Transcript {
-  Transcript { weights: List.filled(ids.size, weight("word")), ids, times }
 }
