@@ -5,20 +5,16 @@ import ./helpers/answers { confirmed_ms, has_time, has_word }
 import ./helpers/inputs { Percent, Seed }
 import ./helpers/requests { three_minutes }
 import ./helpers/studio { Studio, story }
-import ./helpers/tape { Tape, long_book }
+import ./helpers/tape { Tape, with_refrain }
 
 // Words 36,000 to 36,099 are a copy of words 30,000 to 30,099.
-fn read_twice() -> Tape {
-  words = long_book()
-  Tape { beats: words[..36_000] + words[30_000..30_100] + words[36_100..] }
-}
+fn read_twice() -> Tape { with_refrain(at: 36_000, size: 100) }
 
 test "a copy that prints two numbers in digits isn't taken for the one that spells them out" {
-  tape = read_twice()
-  var book = copy tape.beats
-  book[30_045] = "7"
-  book[30_050] = "12"
-  var finder = tape.finder(book), fresh = copy finder
+  var tape = read_twice()
+  tape.book[30_045] = "7"
+  tape.book[30_050] = "12"
+  var finder = tape.finder(), fresh = copy finder
   with Transcriber = tape {
     expect has_time(finder.locate(30_048, three_minutes), 12_019_200)
     expect has_time(finder.locate(36_048, three_minutes), 14_419_200)
@@ -28,9 +24,10 @@ test "a copy that prints two numbers in digits isn't taken for the one that spel
 }
 
 test "a copy with a caption that isn't read isn't taken for the one without" {
-  tape = read_twice()
+  var tape = read_twice()
   caption: List<Text> = ["the", "ferry", "at", "dusk"]
-  var finder = tape.finder(tape.beats[..30_050] + caption + tape.beats[30_050..])
+  tape.book = tape.book[..30_050] + caption + tape.book[30_050..]
+  var finder = tape.finder()
   with Transcriber = tape {
     expect has_time(finder.locate(30_045, three_minutes), 12_018_000)
     expect has_time(finder.locate(36_049, three_minutes), 14_418_000)

@@ -3,12 +3,12 @@
 import ../findmypage { Allowance, TimeAnswer, Transcriber }
 import ./helpers/answers { confirmed_ms, has_word, passage }
 import ./helpers/requests { clips_after, no_limit, one_clip, restarted, three_minutes }
-import ./helpers/tape { Metronome, Tape, long_book, long_introduction, music }
+import ./helpers/tape { Tape, long_book, long_reading, music, with_refrain }
 
-with Transcriber = Metronome {}
+with Transcriber = long_reading()
 
 test "a time is confirmed by one clip, which also serves its word" {
-  var finder = Metronome {}.finder()
+  var finder = long_reading().finder()
   answer = finder.locate_time(18_000_100, three_minutes)
   expect answer == TimeAnswer {
     place: :confirmed(passage(44_997, 45_000, 45_002)),
@@ -22,7 +22,7 @@ test "a time is confirmed by one clip, which also serves its word" {
 }
 
 test "a time that a search for a word has confirmed costs nothing" {
-  var finder = Metronome {}.finder()
+  var finder = long_reading().finder()
   _ = finder.locate(45_000, three_minutes)
   time_ms = each(17_999_999, 18_000_000, 18_000_200)
   expect finder.locate_time(time_ms, three_minutes)
@@ -30,20 +30,20 @@ test "a time that a search for a word has confirmed costs nothing" {
 }
 
 test "the start of the recording has the first word, and its end has the last" {
-  var finder = Metronome {}.finder()
+  var finder = long_reading().finder()
   expect finder.locate_time(36_000_000, three_minutes).place
     == :confirmed(passage(89_997, 89_999, 89_999))
   expect finder.locate_time(0, three_minutes).place == :confirmed(passage(0, 0, 2))
 }
 
 test "a time outside the recording is refused before any audio is requested" {
-  var finder = Metronome {}.finder()
+  var finder = long_reading().finder()
   expect finder.locate_time(36_000_001, three_minutes) fails :outside_recording
   expect Transcriber.transcribe never called
 }
 
 test "a search for a time ends when its allowance is spent, or the transcriber is unavailable" {
-  var finder = Metronome {}.finder()
+  var finder = long_reading().finder()
   place = finder.recall_time(18_000_000)
   expect finder.locate_time(18_000_000, Allowance { total_ms: 4999 })
     == TimeAnswer { place, ending: :allowance_spent, requested_ms: 0 }
@@ -56,7 +56,7 @@ test "a search for a time ends when its allowance is spent, or the transcriber i
 }
 
 test "a match that either kind of request left waiting gets its witness from either kind" {
-  var finder = Metronome {}.finder()
+  var finder = long_reading().finder()
   if each(false, true) {
     expect finder.locate(100, one_clip).ending is :allowance_spent
   } else {
@@ -72,15 +72,15 @@ test "a match that either kind of request left waiting gets its witness from eit
 }
 
 test "a waiting match takes no clip from a request for a time that's far from it" {
-  var finder = Metronome {}.finder()
+  var finder = long_reading().finder()
   _ = finder.locate(100, one_clip)
   expect finder.locate_time(18_000_000, one_clip).ending is :found
 }
 
 test "a time in an interlude is confirmed, with the word before it in its range" {
   book = long_book()
-  tape = Tape { beats: book[..45_000] + music(60) + book[45_000..] }
-  var finder = tape.finder(book)
+  tape = Tape { book, beats: book[..45_000] + music(60) + book[45_000..] }
+  var finder = tape.finder()
   time_ms = each(18_030_000, 18_000_000, 18_059_999)
   answer = with Transcriber = tape { finder.locate_time(time_ms, three_minutes) }
   expect answer.place is :confirmed(_) and has_word(answer, 44_999)
@@ -88,8 +88,8 @@ test "a time in an interlude is confirmed, with the word before it in its range"
 
 test "a request for a time buys the same clips from one release to the next" {
   book = long_book()
-  tape = Tape { beats: book[..45_000] + music(60) + book[45_000..] }
-  var finder = tape.finder(book)
+  tape = Tape { book, beats: book[..45_000] + music(60) + book[45_000..] }
+  var finder = tape.finder()
   answer = with Transcriber = tape { finder.locate_time(18_030_000, three_minutes) }
   expect answer.place == :confirmed(passage(44_999, 44_999, 44_999))
   expect clips_after(0).map(clip => clip.start_ms) == [
@@ -100,8 +100,8 @@ test "a request for a time buys the same clips from one release to the next" {
 
 test "a teaser doesn't open the book at a later chapter" {
   book = long_book()
-  tape = Tape { beats: book[50_000..50_150] + book }
-  var finder = tape.finder(book)
+  tape = Tape { book, beats: book[50_000..50_150] + book }
+  var finder = tape.finder()
   with Transcriber = tape {
     expect finder.locate_time(30_000, one_clip).place == :estimate(passage(0, 74, 89_999))
     expect finder.locate_time(30_000, no_limit).place is :confirmed(found) and found.first_word == 0
@@ -114,16 +114,17 @@ test "more teasers than a search follows up don't keep it from the reading" {
   teasers = List
     .filled_by(each(12, 40), at => copy book[80_000 - 1500 * at..][..40])
     .flat_map(teaser => copy teaser)
-  tape = Tape { beats: teasers + music(600) + book }
-  var finder = tape.finder(book)
+  tape = Tape { book, beats: teasers + music(600) + book }
+  var finder = tape.finder()
   answer = with Transcriber = tape { finder.locate_time(each(8000, 104_000), no_limit) }
   expect answer.place == :confirmed(passage(0, 0, 0))
   expect answer.requested_ms <= 600_000
 }
 
 test "small allowances and restarts get out of a long introduction, by the clips of one request" {
-  with Transcriber = long_introduction {
-    var at_once = long_introduction.finder(), finder = copy at_once
+  tape = long_reading(talk_minutes: 40)
+  with Transcriber = tape {
+    var at_once = tape.finder(), finder = copy at_once
     whole = at_once.locate_time(600_000, no_limit)
     expect whole.place is :confirmed(found) and found.first_word == 0
     clips = clips_after(0)
@@ -140,9 +141,8 @@ test "small allowances and restarts get out of a long introduction, by the clips
 }
 
 test "a time in a refrain is a close estimate, and asking again costs nothing" {
-  words = long_book()
-  tape = Tape { beats: words[..60_000] + words[30_000..30_300] + words[60_300..] }
-  var finder = tape.finder(tape.beats)
+  tape = with_refrain(at: 60_000, size: 300)
+  var finder = tape.finder()
   with Transcriber = tape {
     first = finder.locate_time(24_060_000, no_limit)
     expect first.ending is :no_clear_match and has_word(first, 60_150)
@@ -155,8 +155,8 @@ test "a time in a refrain is a close estimate, and asking again costs nothing" {
 
 test "a break at which text is left out is an estimate whose range is that text" {
   book = long_book()[..9000]
-  tape = Tape { beats: book[..4000] + music(20) + book[4400..] }
-  var finder = tape.finder(book)
+  tape = Tape { book, beats: book[..4000] + music(20) + book[4400..] }
+  var finder = tape.finder()
   answer = with Transcriber = tape { finder.locate_time(1_604_000, three_minutes) }
   expect answer.ending is :no_clear_match
   expect answer.place is :estimate(found) and (found.first_word, found.last_word) == (3999, 4399)
@@ -164,24 +164,28 @@ test "a break at which text is left out is an estimate whose range is that text"
 
 test "a short chapter is found between two interludes" {
   book = long_book()[..9000]
-  tape = Tape { beats: book[..4000] + music(150) + book[4000..4150] + music(100) + book[4150..] }
-  var finder = tape.finder(book)
+  tape = Tape {
+    book,
+    beats: book[..4000] + music(150) + book[4000..4150] + music(100) + book[4150..],
+  }
+
+  var finder = tape.finder()
   answer = with Transcriber = tape { finder.locate_time(1_900_000, no_limit) }
   expect answer.place is :confirmed(_) and has_word(answer, 4149)
 }
 
 test "a short reading is found beyond the last step out of its introduction" {
   book = long_book()[..800]
-  tape = Tape { beats: music(600) + book }
-  var finder = tape.finder(book)
+  tape = Tape { book, beats: music(600) + book }
+  var finder = tape.finder()
   answer = with Transcriber = tape { finder.locate_time(100_000, no_limit) }
   expect answer.place == :confirmed(passage(0, 0, 0))
 }
 
 test "a time in an afterword has the last word" {
   book = long_book()[..9000]
-  tape = Tape { beats: book + music(600) }
-  var finder = tape.finder(book)
+  tape = Tape { book, beats: book + music(600) }
+  var finder = tape.finder()
   answer = with Transcriber = tape {
     finder.locate_time(each(3_900_000, 4_200_000), three_minutes)
   }

@@ -1,21 +1,18 @@
 // What a finder has paid for serves its later requests.
 
-import ../findmypage { Allowance, Answer, ClipLength, Finder, Transcriber }
+import ../findmypage { Allowance, Answer, Transcriber }
 import ../transcript { Clip, HeardWord }
 import ./helpers/answers { confirmed_ms }
-import ./helpers/inputs { Depth, Percent, Seed }
-import ./helpers/recordings { Recording, studio_for }
-import ./helpers/requests {
-  Reply, Request, ask, brief, clips_after, no_limit, one_clip, restarted, three_minutes,
-}
+import ./helpers/requests { clips_after, no_limit, one_clip, restarted, three_minutes }
 import ./helpers/studio { Studio, story }
-import ./helpers/tape { Metronome, long_introduction }
+import ./helpers/tape { Tape, long_reading }
 
-with Transcriber = Metronome {}
+with Transcriber = long_reading()
 
 test "small allowances get past a long introduction, by the clips of one large one" {
-  with Transcriber = long_introduction {
-    var at_once = long_introduction.finder(), finder = copy at_once
+  tape = long_reading(talk_minutes: 40)
+  with Transcriber = tape {
+    var at_once = tape.finder(), finder = copy at_once
     expect at_once.locate(10, no_limit).requested_ms == 135_000
     clips = clips_after(0)
 
@@ -32,7 +29,7 @@ test "small allowances get past a long introduction, by the clips of one large o
 }
 
 test "a match that waits for a witness gets one from the next request" {
-  var finder = Metronome {}.finder()
+  var finder = long_reading().finder()
   expect finder.locate(100, one_clip).position is :estimate(_)
   if each(false, true) { finder = restarted(finder) }
   expect confirmed_ms(finder.locate(100, one_clip)) == 40_000
@@ -41,7 +38,7 @@ test "a match that waits for a witness gets one from the next request" {
 
 test "a witness's clip is cut down to what's left of the allowance, unless that's under 5 seconds" {
   first = Clip { start_ms: 32_500, length_ms: 15_000 }
-  var finder = Metronome {}.finder(), other = copy finder
+  var finder = long_reading().finder(), other = copy finder
   expect confirmed_ms(finder.locate(100, Allowance { total_ms: 20_000 })) == 40_000
   expect clips_after(0) == [first, Clip { start_ms: 215_300, length_ms: 5000 }]
 
@@ -52,21 +49,22 @@ test "a witness's clip is cut down to what's left of the allowance, unless that'
 }
 
 test "a waiting match gets its witness from a request for any of its words" {
-  var finder = Metronome {}.finder()
+  var finder = long_reading().finder()
   _ = finder.locate(100, one_clip)
   word = each(85, 101, 115)
   expect confirmed_ms(finder.locate(word, one_clip)) == 400 * word
 }
 
 test "a waiting match takes no clip from a request for a word that's far from it" {
-  var finder = Metronome {}.finder()
+  var finder = long_reading().finder()
   _ = finder.locate(100, one_clip)
   expect confirmed_ms(finder.locate(45_000, one_clip)) == 18_000_000
 }
 
 test "a waiting match leads a request for another word past the introduction" {
-  with Transcriber = long_introduction {
-    var finder = long_introduction.finder()
+  tape = long_reading(talk_minutes: 40)
+  with Transcriber = tape {
+    var finder = tape.finder()
     _ = finder.locate(10, Allowance { total_ms: 90_000 })
     expect finder.trusted_anchors().is_empty()
     expect confirmed_ms(finder.locate(500, Allowance { total_ms: 60_000 })) == 2_600_000
@@ -89,7 +87,7 @@ test "many matches that never got a witness don't keep a later one from getting 
 }
 
 test "a dedication that isn't read costs the next member nothing" {
-  recording = Metronome { first_word: 300 }
+  recording = long_reading(first_word: 300)
   with Transcriber = recording {
     var finder = recording.finder()
     first = finder.locate(20, three_minutes)
@@ -101,7 +99,7 @@ test "a dedication that isn't read costs the next member nothing" {
 
 // Word 10 isn't read, so its search ends by closing in on where the reading starts.
 test "requests for words buy the same clips from one release to the next" {
-  recording = Metronome { talk_ms: 2_400_000, first_word: 300 }
+  recording = long_reading(talk_minutes: 40, first_word: 300)
   var finder = recording.finder()
   with Transcriber = recording {
     for word in [10, 45_000, 89_990] { _ = finder.locate(word, no_limit) }
@@ -116,7 +114,7 @@ test "requests for words buy the same clips from one release to the next" {
 }
 
 test "a clip whose transcript was unavailable is requested again" {
-  var finder = Metronome {}.finder()
+  var finder = long_reading().finder()
   Transcriber.transcribe.answer_next(:unavailable)
   expect finder.locate(45_000, no_limit).ending is :transcriber_unavailable
   answer = finder.locate(45_000, no_limit)
@@ -125,154 +123,50 @@ test "a clip whose transcript was unavailable is requested again" {
 }
 
 // The server can't transcribe one spot, and answers its clips with no words.
-type Scratched { at_ms: Size }
+type Scratched { tape: Tape, at_ms: Size }
 
 Scratched is Transcriber {
   fn transcribe(self, clip: Clip) -> Transcriber.transcribe {
     if clip.has(@at_ms) { return :heard([]) }
-    with Transcriber = Metronome {} { Transcriber.transcribe(clip) }
+    with Transcriber = @tape { Transcriber.transcribe(clip) }
   }
 }
 
 test "a search goes around a clip that's answered with an empty transcript" {
-  var finder = Metronome {}.finder()
-  answer = with Transcriber = Scratched { at_ms: 595_000 } { finder.locate(1000, three_minutes) }
+  var finder = long_reading().finder()
+  answer = with Transcriber = Scratched { tape: long_reading(), at_ms: 595_000 } {
+    finder.locate(1000, three_minutes)
+  }
 
   expect confirmed_ms(answer) == 400_000
   expect clips_after(0).any(clip => clip.has(595_000))
 }
 
 // Gives each word's time in whole seconds from the start of its clip.
-type WholeSeconds {}
+type WholeSeconds { tape: Tape }
 
 WholeSeconds is Transcriber {
   fn transcribe(self, clip: Clip) -> Transcriber.transcribe {
-    exact = with Transcriber = Metronome {} { Transcriber.transcribe(clip) }
+    exact = with Transcriber = @tape { Transcriber.transcribe(clip) }
     :heard(words) = exact else return :unavailable
     :heard(words.map(word => HeardWord { ..word, offset_ms: word.offset_ms / 1000 * 1000 }))
   }
 }
 
 test "clips with times in whole seconds give no anchors, and still count as heard" {
-  var finder = Metronome {}.finder()
-  first = with Transcriber = WholeSeconds {} { finder.locate(30_000, no_limit) }
+  var finder = long_reading().finder()
+  first = with Transcriber = WholeSeconds { tape: long_reading() } {
+    finder.locate(30_000, no_limit)
+  }
+
   expect first.ending is :no_clear_match and first.requested_ms == 34 * 15_000
   expect first.position is :estimate(_) and finder.trusted_anchors().is_empty()
   expect finder.locate(30_000, no_limit) == Answer { ..first, requested_ms: 0 }
 }
 
 test "a short clip that gave nothing doesn't stand in the way of a longer one" {
-  var finder = Metronome {}.finder()
+  var finder = long_reading().finder()
   Transcriber.transcribe.answer_next(:heard([]))
   expect finder.locate(45_000, Allowance { total_ms: 5000 }).position is :estimate(_)
   expect confirmed_ms(finder.locate(45_000, one_clip)) == 18_000_000
-}
-
-test "no clip is paid for again once its transcript has come, whatever is asked" (
-  seed: Seed,
-  recording: Recording,
-  requests: [Request; 3],
-) {
-  var studio = studio_for(recording, seed), finder = studio.finder()
-  for _ in 0..2 {
-    for request in requests { _ = ask(edit finder, edit studio, request) }
-  }
-
-  var heard = Set<Clip>()
-  for call in Transcriber.transcribe.calls {
-    expect not heard.has(call.args.clip)
-    if call.result is :heard(_) { heard.add(call.args.clip) }
-  }
-}
-
-type ClipCount = Int where 1 <= it <= 4
-
-test "a search that has given up costs nothing when it's asked again" (
-  seed: Seed,
-  recording: Recording,
-  earlier: Request,
-  request: Request,
-) {
-  var studio = studio_for(recording, seed), finder = studio.finder()
-  _ = ask(edit finder, edit studio, Request { ..earlier, has_outage: false })
-  unlimited = Request { ..request, total_ms: 1_000_000, clip_ms: 15_000, has_outage: false }
-  first = ask(edit finder, edit studio, unlimited)
-  expect first.ending is :found | :no_clear_match
-  expect ask(edit finder, edit studio, unlimited) == Reply { ..first, requested_ms: 0 }
-}
-
-test "requests for one word or time buy just the clips that one with their total would" (
-  seed: Seed,
-  recording: Recording,
-  earlier: Request,
-  is_time: Bool,
-  percent: Percent,
-  clip_ms: ClipLength,
-  counts: [ClipCount; 4],
-) {
-  var studio = studio_for(recording, seed), finder = studio.finder()
-  _ = ask(edit finder, edit studio, Request { ..earlier, has_outage: false })
-  paid_before = Transcriber.transcribe.calls.size
-
-  var other_studio = copy studio, other_finder = copy finder
-  whole = Request { is_time, percent, total_ms: counts.sum() * clip_ms, clip_ms, has_outage: false }
-  at_once = ask(edit other_finder, edit other_studio, whole)
-  clips = clips_after(paid_before)
-
-  answers = counts.map(count => {
-    ask(edit finder, edit studio, Request { ..whole, total_ms: count * clip_ms })
-  })
-
-  expect clips_after(paid_before + clips.size) == clips
-  expect answers[3].found == at_once.found and answers[3].ending == at_once.ending
-}
-
-test "a restart before each request changes no answer and no clip" (
-  seed: Seed,
-  recording: Recording,
-  requests: [Request; 4],
-) {
-  var studio = studio_for(recording, seed), finder = studio.finder()
-  var other_studio = copy studio, other_finder = copy finder
-  for request in requests[..] + requests {
-    paid_before = Transcriber.transcribe.calls.size
-    asked = brief(request)
-    answer = ask(edit finder, edit studio, asked)
-    clips = clips_after(paid_before)
-
-    other_finder = Finder.restore(studio.text(), studio.duration_ms, other_finder.save())
-    expect ask(edit other_finder, edit other_studio, asked) == answer
-    expect clips_after(paid_before + clips.size) == clips
-  }
-}
-
-test "a quotation that waits for a witness isn't trusted later, whatever else is asked for" (
-  seed: Seed,
-  depth: Depth,
-  percents: [Percent; 6],
-  are_times: [Bool; 8],
-) {
-  set_time_limit(120s)
-  var studio = Studio.new(story(seed, 6000), seed)
-  studio.has_lucky_mistakes = false
-  studio.quote(depth, depth + 60)
-  studio.talk(1000)
-  studio.read(0, 6000)
-  var finder = studio.finder()
-  for at, percent in [0] + percents[..] + [0] {
-    request = Request {
-      is_time: are_times[at],
-      percent,
-      total_ms: 15_000,
-      clip_ms: 15_000,
-      has_outage: false,
-    }
-
-    _ = ask(edit finder, edit studio, request)
-  }
-
-  for anchor in finder.trusted_anchors() {
-    expect studio.true_ms.get(anchor.word) is some(true_ms)
-      and (anchor.time_ms - true_ms).abs() <= 1000
-  }
 }

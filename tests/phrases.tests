@@ -1,11 +1,11 @@
 // What an announcer says may be in the book too, and mustn't be taken for it in any language.
 
 import random
-import ../findmypage { Allowance, ClipLength, Finder, Transcriber }
-import ../transcript { Clip, HeardWord }
+import ../findmypage { Allowance, ClipLength, Transcriber }
 import ./helpers/answers { confirmed_ms, has_word, passage }
 import ./helpers/inputs { Percent, Seed }
 import ./helpers/requests { no_limit, three_minutes }
+import ./helpers/tape { Tape }
 
 fn characters(text: Str) -> List<Text> { text.chars.map(char => "{char}") }
 
@@ -19,48 +19,33 @@ fn kanji(seed: Int, count: Size) -> List<Text> { any_characters(seed, count, 0x4
 fn hiragana(seed: Int, count: Size) -> List<Text> { any_characters(seed, count, 0x3041, 86) }
 fn katakana(seed: Int, count: Size) -> List<Text> { any_characters(seed, count, 0x30a1, 86) }
 
-// A book that's read at 150 ms a character, and transcribed exactly. There's a break of 35 seconds
-// before `second_half`, with an announcement 15 seconds in.
-data Broadcast { book: List<Text>, second_half: Size, announcement: List<Text> }
+// A character takes 150 ms, which is three of these.
+const beat_ms = 50
 
-fn Broadcast.finder(self) -> Finder { Finder.new(@book.join(""), 150 * @book.size + 35_000) }
+fn as_beats(said: [Text]) -> List<Text> { said.flat_map(char => [char, "", ""]) }
 
-Broadcast is Transcriber {
-  fn transcribe(self, clip: Clip) -> Transcriber.transcribe {
-    break_ms = 150 * @second_half
-    :heard(
-      heard_in(clip, @book[..@second_half], 0)
-        + heard_in(clip, @announcement, break_ms + 15_000)
-        + heard_in(clip, @book[@second_half..], break_ms + 35_000)
-    )
-  }
+fn without_spaces(take book: List<Text>, take beats: List<Text>) -> Tape {
+  Tape { book, beats, beat_ms, has_spaces: false }
 }
 
-fn heard_in(clip: Clip, words: [Text], from_ms: Int) -> List<HeardWord> {
-  first = max((clip.start_ms - from_ms).ceil_div(150), 0)
-  end = min((clip.start_ms + clip.length_ms - from_ms).ceil_div(150), words.size)
-  var heard = List<HeardWord>()
-  for at in first..end {
-    heard.push(HeardWord { text: words[at], offset_ms: from_ms + 150 * at - clip.start_ms })
-  }
-
-  heard
+// There's a break of 35 seconds before `second_half`, with an announcement 15 seconds in.
+fn broadcast(book: [Text], second_half: Size, announcement: [Text]) -> Tape {
+  var interval = List<Text>.filled(15_000 / beat_ms, "") + as_beats(announcement)
+  interval.grow_to(35_000 / beat_ms, "")
+  without_spaces(book, as_beats(book[..second_half]) + interval + as_beats(book[second_half..]))
 }
 
-fn with_thanks() -> Broadcast {
-  Broadcast {
-    book: kanji(0, 150_000) + characters("ありがとうございました") + kanji(1, 89_989),
-    second_half: 120_000,
-    announcement: characters("これで前半を終わります。お聞きいただき、ありがとうございました。")
-      .filter(char => char != "。" and char != "、"),
-  }
+fn with_thanks() -> Tape {
+  book = kanji(0, 150_000) + characters("ありがとうございました") + kanji(1, 89_989)
+  thanks = characters("これで前半を終わります。お聞きいただき、ありがとうございました。")
+  broadcast(book, 120_000, thanks.filter(char => char != "。" and char != "、"))
 }
 
 test "an announcer's thanks in Japanese don't mislead a search for a word" {
   set_time_limit(120s)
-  broadcast = with_thanks()
-  var finder = broadcast.finder()
-  with Transcriber = broadcast {
+  tape = with_thanks()
+  var finder = tape.finder()
+  with Transcriber = tape {
     expect confirmed_ms(finder.locate(120_000, three_minutes)) == 18_035_000
     expect confirmed_ms(finder.locate(150_005, three_minutes)) == 22_535_750
     expect confirmed_ms(finder.locate(135_000, three_minutes)) == 20_285_000
@@ -71,25 +56,26 @@ test "an announcer's thanks in Japanese don't mislead a search for a word" {
 
 test "a time in those thanks has the word before the break" {
   set_time_limit(120s)
-  broadcast = with_thanks()
-  var finder = broadcast.finder()
-  answer = with Transcriber = broadcast { finder.locate_time(18_018_450, three_minutes) }
+  tape = with_thanks()
+  var finder = tape.finder()
+  answer = with Transcriber = tape { finder.locate_time(18_018_450, three_minutes) }
   expect has_word(answer, 119_999)
   expect not finder.trusted_anchors().any(anchor => anchor.word == 150_005)
 }
 
 test "the shortest clips still confirm a word in Japanese" {
-  broadcast = with_thanks()
-  var finder = broadcast.finder()
+  tape = with_thanks()
+  var finder = tape.finder()
   short_clips = Allowance { total_ms: 180_000, clip_ms: 5000 }
-  answer = with Transcriber = broadcast { finder.locate(60_000, short_clips) }
+  answer = with Transcriber = tape { finder.locate(60_000, short_clips) }
   expect confirmed_ms(answer) == 9_000_000
 }
 
 test "a time in a text with no spaces is confirmed by one clip, and its word has a byte offset" {
-  broadcast = Broadcast { book: kanji(0, 240_000), second_half: 240_000, announcement: [] }
-  var finder = Finder.new(broadcast.book.join(""), 36_000_000)
-  answer = with Transcriber = broadcast { finder.locate_time(9_000_000, three_minutes) }
+  book = kanji(0, 240_000)
+  tape = without_spaces(book, as_beats(book))
+  var finder = tape.finder()
+  answer = with Transcriber = tape { finder.locate_time(9_000_000, three_minutes) }
   expect answer.place == :confirmed(passage(59_993, 60_000, 60_006))
   expect answer.requested_ms == 15_000
   expect finder.offset_of(60_000) == 180_000 and finder.word_from(180_001) == 60_001
@@ -114,10 +100,10 @@ test "no phrase of under 14 Chinese characters, 24 kana or a mix in proportion i
   var book = kanji(seed + 2, 3000)
   at = 25 * percent + if percent < 50 { 0 } else { 500 }
   book = book[..at] + phrase + book[at..]
-  broadcast = Broadcast { book, second_half: 1500, announcement: phrase }
-  var finder = broadcast.finder()
+  tape = broadcast(book, second_half: 1500, announcement: phrase)
+  var finder = tape.finder()
   allowance = Allowance { total_ms: 180_000, clip_ms }
-  with Transcriber = broadcast {
+  with Transcriber = tape {
     _ = finder.locate_time(241_500, allowance)
     _ = finder.locate(at + 4, allowance)
   }

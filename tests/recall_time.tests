@@ -3,7 +3,7 @@
 import ../anchors { Anchor, Millis }
 import ../findmypage { Allowance, Finder, Saved, Transcriber }
 import ./helpers/answers { passage, passage_of }
-import ./helpers/tape { Metronome }
+import ./helpers/tape { long_reading }
 
 fn finder_with(word_count: Size, duration_ms: Millis, anchors: [Anchor]) -> Finder {
   text = List.filled(word_count, "word").join(" ")
@@ -11,7 +11,7 @@ fn finder_with(word_count: Size, duration_ms: Millis, anchors: [Anchor]) -> Find
 }
 
 test "before any audio, a time is an estimate that could be anywhere, even in a short book" {
-  expect Metronome {}.finder().recall_time(18_000_100) == :estimate(passage(0, 45_000, 89_999))
+  expect long_reading().finder().recall_time(18_000_100) == :estimate(passage(0, 45_000, 89_999))
   expect finder_with(4, 2000, []).recall_time(500) == :estimate(passage(0, 1, 3))
 }
 
@@ -22,8 +22,8 @@ test "a time is accepted up to the recording's length, and no further" {
 }
 
 test "the anchors from a search for a word confirm the times around it" {
-  var finder = Metronome {}.finder()
-  _ = with Transcriber = Metronome {} { finder.locate(45_000, Allowance { total_ms: 180_000 }) }
+  var finder = long_reading().finder()
+  _ = with Transcriber = long_reading() { finder.locate(45_000, Allowance { total_ms: 180_000 }) }
   expect finder.recall_time(17_999_999) == :confirmed(passage(44_997, 44_999, 45_002))
   expect finder.recall_time(18_000_000) == :confirmed(passage(44_997, 45_000, 45_002))
   expect finder.recall_time(18_000_200) == :confirmed(passage(44_998, 45_000, 45_003))

@@ -2,12 +2,12 @@
 
 import ../findmypage { Finder, Transcriber }
 import ./helpers/requests { plenty }
-import ./helpers/tape { Metronome, long_book }
+import ./helpers/tape { long_book, long_reading }
 
-with Transcriber = Metronome {}
+with Transcriber = long_reading()
 
 fn after_word_45_000() -> Finder {
-  var finder = Metronome {}.finder()
+  var finder = long_reading().finder()
   expect finder.locate(45_000, plenty).ending is :found
   finder
 }

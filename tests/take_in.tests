@@ -3,19 +3,19 @@
 import ../findmypage { Finder, Saved, TimeAnswer, Transcriber }
 import ./helpers/answers { confirmed_ms, passage }
 import ./helpers/requests { clips_after, no_limit, one_clip, restarted, three_minutes }
-import ./helpers/tape { Metronome, Tape, long_book }
+import ./helpers/tape { Tape, long_book, long_reading, with_refrain }
 
-with Transcriber = Metronome {}
+with Transcriber = long_reading()
 
 fn after_finding(word: Size) -> Finder {
-  var finder = Metronome {}.finder()
+  var finder = long_reading().finder()
   expect finder.locate(word, three_minutes).ending is :found
   finder
 }
 
 // Near the start of the recording, one clip gives a match that has to wait for a witness.
 fn waiting_at(word: Size) -> Finder {
-  var finder = Metronome {}.finder()
+  var finder = long_reading().finder()
   expect finder.locate(word, one_clip).position is :estimate(_)
   expect finder.trusted_anchors().is_empty() and finder.save().doubtful.size == 1
   finder
@@ -104,9 +104,8 @@ test "two finders' waiting matches are each other's witnesses" {
 }
 
 test "a search that the other finder gave up on costs nothing" {
-  words = long_book()
-  tape = Tape { beats: words[..60_000] + words[30_000..30_300] + words[60_300..] }
-  var a = tape.finder(tape.beats), b = copy a
+  tape = with_refrain(at: 60_000, size: 300)
+  var a = tape.finder(), b = copy a
   with Transcriber = tape {
     first = b.locate_time(24_060_000, no_limit)
     expect first.place is :estimate(_) and first.ending is :no_clear_match
@@ -133,8 +132,8 @@ test "matches that are too close to be witnesses go on waiting, and one that bot
 
 test "a teaser that waits on either side is dropped if the other's anchors contradict it" {
   book = long_book()
-  tape = Tape { beats: book[50_000..50_150] + book }
-  var a = tape.finder(book), b = copy a
+  tape = Tape { book, beats: book[50_000..50_150] + book }
+  var a = tape.finder(), b = copy a
   with Transcriber = tape {
     _ = a.locate_time(30_000, one_clip)
     _ = b.locate(30_000, three_minutes)
@@ -149,8 +148,8 @@ test "a teaser that waits on either side is dropped if the other's anchors contr
 
 test "a finder keeps its own anchors where the other took a teaser for the reading" {
   book = long_book()
-  tape = Tape { beats: book[..45_000] + book[50_000..50_150] + book[45_000..] }
-  var a = tape.finder(book), b = copy a
+  tape = Tape { book, beats: book[..45_000] + book[50_000..50_150] + book[45_000..] }
+  var a = tape.finder(), b = copy a
   with Transcriber = tape {
     _ = a.locate(47_000, three_minutes)
     _ = b.locate_time(18_030_000, three_minutes)

@@ -7,9 +7,6 @@ import ./helpers/inputs { Depth, Percent, Seed }
 import ./helpers/recordings { Recording, studio_for }
 import ./helpers/requests { Request, ask, brief, clips_after }
 import ./helpers/studio { Studio, story }
-import ./helpers/tape { Metronome }
-
-with Transcriber = Metronome {}
 
 fn finder_after(edit studio: Studio, requests: [Request]) -> Finder {
   var finder = studio.finder()

@@ -16,8 +16,8 @@ test "an unread word's range is the music in its place, for 50 clips at most" {
     (40_000, 40_500, 10, 40_250, (15_998_600, 16_601_000)),
   )
   book = long_book()
-  tape = Tape { beats: book[..from] + music(60 * minutes) + book[to..] }
-  var finder = tape.finder(book)
+  tape = Tape { book, beats: book[..from] + music(60 * minutes) + book[to..] }
+  var finder = tape.finder()
   with Transcriber = tape {
     answer = finder.locate(word, no_limit)
     expect answer.ending is :no_clear_match

@@ -3,48 +3,44 @@
 import ../../findmypage { Finder, Transcriber }
 import ../../transcript { Clip, HeardWord }
 
-// A book of 90,000 different words.
-pub fn long_book() -> List<Text> { List.filled_by(90_000, at => "w{at}") }
+// A recording of a book. Each of its `beats` is a word that's said, or else is empty for music.
+pub data Tape { book: List<Text>, beats: List<Text>, beat_ms: Int = 400, has_spaces: Bool = true }
 
-// Reads the long book at one word every 400 ms, and is transcribed exactly. The talk before it
-// isn't in the book, and the words before `first_word` aren't read.
-pub data Metronome { talk_ms: Size = 0, first_word: Size = 0 }
-
-pub fn Metronome.duration_ms(self) -> Int { @talk_ms + 400 * (90_000 - @first_word) }
-
-pub fn Metronome.finder(self) -> Finder { Finder.new(long_book().join(" "), @duration_ms()) }
-
-pub Metronome is Transcriber {
-  fn transcribe(self, clip: Clip) -> Transcriber.transcribe {
-    var heard = List<HeardWord>()
-    for time_ms in clip.start_ms.round_up(400)..clip.start_ms + clip.length_ms by 400 {
-      text = if time_ms < @talk_ms { "talk" } else { "w{@first_word + (time_ms - @talk_ms) / 400}" }
-      heard.push(HeardWord { text, offset_ms: time_ms - clip.start_ms })
-    }
-
-    :heard(heard)
-  }
+pub fn Tape.text(self) -> Text {
+  @book.join(if @has_spaces { " " } else { "" })
 }
 
-pub const long_introduction = Metronome { talk_ms: 2_400_000 }
-
-// A recording with a beat every 400 ms, which is a word, or else is empty for music.
-pub data Tape { beats: List<Text> }
+pub fn Tape.finder(self) -> Finder { Finder.new(@text(), @beat_ms * @beats.size) }
 
 pub Tape is Transcriber {
   fn transcribe(self, clip: Clip) -> Transcriber.transcribe {
+    end_ms = clip.start_ms + clip.length_ms
     var heard = List<HeardWord>()
-    for time_ms in clip.start_ms.round_up(400)..clip.start_ms + clip.length_ms by 400 {
-      text = @beats[time_ms / 400]
-      if text != "" {
-        heard.push(HeardWord { text, offset_ms: time_ms - clip.start_ms })
-      }
+    for beat in clip.start_ms.ceil_div(@beat_ms)..end_ms.ceil_div(@beat_ms) {
+      (text, offset_ms) = (@beats[beat], beat * @beat_ms - clip.start_ms)
+      if text != "" { heard.push(HeardWord { text, offset_ms }) }
     }
 
     :heard(heard)
   }
 }
 
-pub fn Tape.finder(self, book: [Text]) -> Finder { Finder.new(book.join(" "), 400 * @beats.size) }
-
+// These give beats of 400 ms. The talk isn't in any book.
 pub fn music(seconds: Size) -> List<Text> { List.filled(seconds * 5 / 2, "") }
+pub fn talk(minutes: Size) -> List<Text> { List.filled(minutes * 150, "talk") }
+
+// A book of 90,000 different words.
+pub fn long_book() -> List<Text> { List.filled_by(90_000, at => "w{at}") }
+
+// The long book, after an introduction. The words before `first_word` aren't read.
+pub fn long_reading(talk_minutes: Size = 0, first_word: Size = 0) -> Tape {
+  book = long_book()
+  Tape { beats: talk(talk_minutes) + book[first_word..], book }
+}
+
+// The long book, in which `size` words from `at` on are a copy of those from word 30,000 on.
+pub fn with_refrain(at: Size, size: Size) -> Tape {
+  words = long_book()
+  book = words[..at] + words[30_000..30_000 + size] + words[at + size..]
+  Tape { beats: book, book }
+}
