@@ -1,8 +1,6 @@
-fn anchors_at(places: [(Size, Millis)]) -> Anchors {
-  var anchors = Anchors.new(100, 60_000)
-  for (word, time_ms) in places { expect anchors.add(Anchor { word, time_ms }) }
-  anchors
-}
+import ./tests/helpers/samples { anchor_runs }
+
+fn anchors_at(places: [(Size, Millis)]) -> Anchors { anchor_runs(100, 60_000, places) }
 
 test "an anchor is refused unless both its word and its time are in order" {
   var anchors = anchors_at([(20, 9000), (10, 5000)])

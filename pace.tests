@@ -1,13 +1,8 @@
+import ./tests/helpers/samples { anchor_runs }
+
 // A book of 10,000 words and 4,000 s. Each clip anchors 30 words, at 400 ms a word.
 fn with_clips(starts: [(Size, Millis)]) -> Anchors {
-  var anchors = Anchors.new(10_000, 4_000_000)
-  for (word, time_ms) in starts {
-    for at in 0..30 {
-      expect anchors.add(Anchor { word: word + at, time_ms: time_ms + 400 * at })
-    }
-  }
-
-  anchors
+  anchor_runs(10_000, 4_000_000, starts, size: 30)
 }
 
 test "with no anchors, the guess is in proportion" {

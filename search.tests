@@ -1,4 +1,3 @@
-import ./anchors { Millis }
 import ./tests/helpers/samples { an_hour_with }
 
 test "a match that an anchor contradicts is dropped, and no witness is paid for" {

@@ -1,15 +1,8 @@
-import ./anchors { Anchor }
+import ./tests/helpers/samples { anchor_runs }
 
 // A book of 9,000 words, read at 400 ms a word, in a recording of two hours.
 fn with_clips(starts: [(Size, Millis)]) -> Anchors {
-  var anchors = Anchors.new(9000, 7_200_000)
-  for (word, time_ms) in starts {
-    for at in 0..30 {
-      expect anchors.add(Anchor { word: word + at, time_ms: time_ms + 400 * at })
-    }
-  }
-
-  anchors
+  anchor_runs(9000, 7_200_000, starts, size: 30)
 }
 
 test "the guesses start at the time, and step outward on both sides" {

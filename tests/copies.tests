@@ -16,10 +16,10 @@ test "a copy that prints two numbers in digits isn't taken for the one that spel
   tape.book[30_050] = "12"
   var finder = tape.finder(), fresh = copy finder
   with Transcriber = tape {
-    expect has_time(finder.locate(30_048, three_minutes), 12_019_200)
-    expect has_time(finder.locate(36_048, three_minutes), 14_419_200)
+    expect has_time(finder.locate(30_048, three_minutes).position, 12_019_200)
+    expect has_time(finder.locate(36_048, three_minutes).position, 14_419_200)
     expect confirmed_ms(finder.locate(33_000, three_minutes)) == 13_200_000
-    expect has_word(fresh.locate_time(12_019_200, three_minutes), 30_048)
+    expect has_word(fresh.locate_time(12_019_200, three_minutes).place, 30_048)
   }
 }
 
@@ -29,8 +29,8 @@ test "a copy with a caption that isn't read isn't taken for the one without" {
   tape.book = tape.book[..30_050] + caption + tape.book[30_050..]
   var finder = tape.finder()
   with Transcriber = tape {
-    expect has_time(finder.locate(30_045, three_minutes), 12_018_000)
-    expect has_time(finder.locate(36_049, three_minutes), 14_418_000)
+    expect has_time(finder.locate(30_045, three_minutes).position, 12_018_000)
+    expect has_time(finder.locate(36_049, three_minutes).position, 14_418_000)
   }
 }
 

@@ -1,7 +1,7 @@
 // Requests for a word, each in a studio recording that's made for one example.
 
 import ../findmypage { Allowance, Answer, Finder, Transcriber }
-import ./helpers/answers { timing_of }
+import ./helpers/answers { has_time, timing_of }
 import ./helpers/requests { no_limit, plenty }
 import ./helpers/studio { Studio, story }
 
@@ -25,7 +25,7 @@ fn locate(
 
   timing = timing_of(answer.position)
   if studio.true_ms.get(word) is some(true_ms) {
-    expect timing.earliest_ms <= true_ms <= timing.latest_ms
+    expect has_time(answer.position, true_ms)
     if answer.position is :confirmed(_) { expect (timing.time_ms - true_ms).abs() <= 1500 }
   }
 

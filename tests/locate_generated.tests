@@ -2,6 +2,7 @@
 // recording has in it besides the book, what a finder learns has to be true of it.
 
 import ../findmypage { Allowance, ClipLength, Transcriber }
+import ./helpers/answers { expect_right_anchors, has_time }
 import ./helpers/inputs { Percent, Seed }
 import ./helpers/recordings { Break, Words, record }
 import ./helpers/requests { no_limit, three_minutes }
@@ -17,13 +18,7 @@ fn expect_no_range_misses(take studio: Studio, requests: [(Percent, ClipLength)]
     _ = with Transcriber = edit studio { finder.locate(word, allowance) }
   }
 
-  for word, true_ms in studio.true_ms {
-    timing = match finder.recall(word) {
-      :confirmed(known) | :estimate(known) => known
-    }
-
-    expect timing.earliest_ms <= true_ms <= timing.latest_ms
-  }
+  for word, true_ms in studio.true_ms { expect has_time(finder.recall(word), true_ms) }
 }
 
 test "no range misses its word, whatever comes between the chapters" (
@@ -89,16 +84,13 @@ test "the last words of an interlude aren't taken for the book's" {
 type QuotedWords = Int where 8 <= it <= 100
 
 // Asks a new finder for a word, and checks the anchors that this leaves it with.
-fn expect_right_anchors(take studio: Studio, word: Size, clip_ms: ClipLength) {
+fn expect_right_anchors_after(take studio: Studio, word: Size, clip_ms: ClipLength) {
   var finder = studio.finder()
   _ = with Transcriber = edit studio {
     finder.locate(word, Allowance { total_ms: 300_000, clip_ms })
   }
 
-  for anchor in finder.trusted_anchors() {
-    expect studio.true_ms.get(anchor.word) is some(true_ms)
-      and (anchor.time_ms - true_ms).abs() <= 1000
-  }
+  expect_right_anchors(studio, finder)
 }
 
 test "words from either end of the book are no anchors where they're read again between chapters" (
@@ -117,7 +109,7 @@ test "words from either end of the book are no anchors where they're read again 
   studio.quote(from, from + quoted)
   studio.play_music(3000)
   studio.read(next_chapter, 9000)
-  expect_right_anchors(studio, next_chapter, clip_ms)
+  expect_right_anchors_after(studio, next_chapter, clip_ms)
 }
 
 test "a quotation in an introduction or an afterword is no anchor, if the reading is minutes away" (
@@ -140,7 +132,7 @@ test "a quotation in an introduction or an afterword is no anchor, if the readin
   studio.talk(talk)
 
   // The first guess for these is near a quotation.
-  expect_right_anchors(studio, each(talk, 8999 - talk), clip_ms)
+  expect_right_anchors_after(studio, each(talk, 8999 - talk), clip_ms)
 }
 
 type Unread = Int where 0 <= it <= 150

@@ -83,7 +83,7 @@ test "a time in an interlude is confirmed, with the word before it in its range"
   var finder = tape.finder()
   time_ms = each(18_030_000, 18_000_000, 18_059_999)
   answer = with Transcriber = tape { finder.locate_time(time_ms, three_minutes) }
-  expect answer.place is :confirmed(_) and has_word(answer, 44_999)
+  expect answer.place is :confirmed(_) and has_word(answer.place, 44_999)
 }
 
 test "a request for a time buys the same clips from one release to the next" {
@@ -145,7 +145,7 @@ test "a time in a refrain is a close estimate, and asking again costs nothing" {
   var finder = tape.finder()
   with Transcriber = tape {
     first = finder.locate_time(24_060_000, no_limit)
-    expect first.ending is :no_clear_match and has_word(first, 60_150)
+    expect first.ending is :no_clear_match and has_word(first.place, 60_150)
     expect first.place is :estimate(found)
       and found.first_word >= 59_900
       and found.last_word <= 60_400
@@ -171,7 +171,7 @@ test "a short chapter is found between two interludes" {
 
   var finder = tape.finder()
   answer = with Transcriber = tape { finder.locate_time(1_900_000, no_limit) }
-  expect answer.place is :confirmed(_) and has_word(answer, 4149)
+  expect answer.place is :confirmed(_) and has_word(answer.place, 4149)
 }
 
 test "a short reading is found beyond the last step out of its introduction" {

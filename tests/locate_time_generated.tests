@@ -2,15 +2,14 @@
 // member stops listening, the book has to open there.
 
 import ../findmypage { Allowance, ClipLength, Finder, TimeAnswer, Transcriber }
-import ./helpers/answers { passage_of }
+import ./helpers/answers { has_word, passage_of }
 import ./helpers/inputs { Percent, Seed }
 import ./helpers/recordings { Break, record }
 import ./helpers/requests { no_limit }
 import ./helpers/studio { Studio, story }
 
 fn expect_in_range(studio: Studio, finder: Finder, time_ms: Size) {
-  passage = passage_of(finder.recall_time(time_ms))
-  expect passage.first_word <= studio.word_at(time_ms) <= passage.last_word
+  expect has_word(finder.recall_time(time_ms), studio.word_at(time_ms))
 }
 
 // Searches with no limit, and checks the range.

@@ -2,10 +2,10 @@
 
 import ../findmypage { ClipLength, Finder, Transcriber }
 import ../transcript { Clip }
-import ./helpers/inputs { Depth, Percent, Seed }
-import ./helpers/recordings { Recording, studio_for }
-import ./helpers/requests { Reply, Request, ask, brief, clips_after }
-import ./helpers/studio { Studio, story }
+import ./helpers/answers { expect_right_anchors }
+import ./helpers/inputs { Percent, Seed }
+import ./helpers/recordings { Depth, Recording, opening_with_quotation, studio_for }
+import ./helpers/requests { Reply, Request, ask, brief, clips_after, for_one_clip }
 
 test "no clip is paid for again once its transcript has come, whatever is asked" (
   seed: Seed,
@@ -92,26 +92,11 @@ test "a quotation that waits for a witness isn't trusted later, whatever else is
   are_times: [Bool; 8],
 ) {
   set_time_limit(120s)
-  var studio = Studio.new(story(seed, 6000), seed)
-  studio.has_lucky_mistakes = false
-  studio.quote(depth, depth + 60)
-  studio.talk(1000)
-  studio.read(0, 6000)
+  var studio = opening_with_quotation(seed, depth)
   var finder = studio.finder()
   for at, percent in [0] + percents[..] + [0] {
-    request = Request {
-      is_time: are_times[at],
-      percent,
-      total_ms: 15_000,
-      clip_ms: 15_000,
-      has_outage: false,
-    }
-
-    _ = ask(edit finder, edit studio, request)
+    _ = ask(edit finder, edit studio, for_one_clip(is_time: are_times[at], percent: percent))
   }
 
-  for anchor in finder.trusted_anchors() {
-    expect studio.true_ms.get(anchor.word) is some(true_ms)
-      and (anchor.time_ms - true_ms).abs() <= 1000
-  }
+  expect_right_anchors(studio, finder)
 }

@@ -59,7 +59,7 @@ test "a time in those thanks has the word before the break" {
   tape = with_thanks()
   var finder = tape.finder()
   answer = with Transcriber = tape { finder.locate_time(18_018_450, three_minutes) }
-  expect has_word(answer, 119_999)
+  expect has_word(answer.place, 119_999)
   expect not finder.trusted_anchors().any(anchor => anchor.word == 150_005)
 }
 

@@ -3,10 +3,11 @@
 import ../anchors { Anchors }
 import ../findmypage { Finder, Saved, Transcriber }
 import ../trust
-import ./helpers/inputs { Depth, Percent, Seed }
-import ./helpers/recordings { Recording, studio_for }
-import ./helpers/requests { Request, ask, brief, clips_after }
-import ./helpers/studio { Studio, story }
+import ./helpers/answers { expect_right_anchors }
+import ./helpers/inputs { Percent, Seed }
+import ./helpers/recordings { Depth, Recording, opening_with_quotation, studio_for }
+import ./helpers/requests { Request, ask, brief, clips_after, for_one_clip }
+import ./helpers/studio { Studio }
 
 fn finder_after(edit studio: Studio, requests: [Request]) -> Finder {
   var finder = studio.finder()
@@ -117,28 +118,13 @@ test "a quotation that two finders have both heard isn't trusted" (
   percents: [Percent; 4],
 ) {
   set_time_limit(120s)
-  var studio = Studio.new(story(seed, 6000), seed)
-  studio.has_lucky_mistakes = false
-  studio.quote(depth, depth + 60)
-  studio.talk(1000)
-  studio.read(0, 6000)
+  var studio = opening_with_quotation(seed, depth)
   var a = studio.finder(), b = copy a
   for percent in [0, 0] + percents[..] {
     swap(edit a, edit b)
-    request = Request {
-      is_time: true,
-      percent,
-      total_ms: 15_000,
-      clip_ms: 15_000,
-      has_outage: false,
-    }
-
-    _ = ask(edit a, edit studio, request)
+    _ = ask(edit a, edit studio, for_one_clip(is_time: true, percent: percent))
   }
 
   a.take_in(b.save())
-  for anchor in a.trusted_anchors() {
-    expect studio.true_ms.get(anchor.word) is some(true_ms)
-      and (anchor.time_ms - true_ms).abs() <= 1000
-  }
+  expect_right_anchors(studio, a)
 }

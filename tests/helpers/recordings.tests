@@ -61,3 +61,16 @@ pub fn studio_for(recording: Recording, seed: Seed) -> Studio {
 
   studio
 }
+
+// How many words into the book a quotation starts.
+pub type Depth = Int where 0 <= it <= 2000
+
+// The quotation is some minutes before the reading starts.
+pub fn opening_with_quotation(seed: Seed, depth: Depth) -> Studio {
+  var studio = Studio.new(story(seed, 6000), seed)
+  studio.has_lucky_mistakes = false
+  studio.quote(depth, depth + 60)
+  studio.talk(1000)
+  studio.read(0, 6000)
+  studio
+}

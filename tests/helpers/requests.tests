@@ -32,6 +32,10 @@ pub data Request {
   has_outage: Bool,
 }
 
+pub fn for_one_clip(is_time: Bool, percent: Percent) -> Request {
+  Request { is_time, percent, total_ms: 15_000, clip_ms: 15_000, has_outage: false }
+}
+
 // Small allowances leave the most matches waiting.
 pub fn brief(request: Request) -> Request {
   Request { ..request, total_ms: request.total_ms % 50_000, has_outage: false }

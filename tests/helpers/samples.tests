@@ -5,12 +5,25 @@ import ../../book { WordId }
 import ../../transcript { Transcript }
 import ../../words { weight }
 
-// A book of 9,000 words and an hour.
-pub fn an_hour_with(places: [(Size, Millis)]) -> Anchors {
-  var anchors = Anchors.new(9000, 3_600_000)
-  for (word, time_ms) in places { expect anchors.add(Anchor { word, time_ms }) }
+// Returns a run of `size` anchors from each start, at 400 ms a word.
+pub fn anchor_runs(
+  word_count: Size,
+  duration_ms: Millis,
+  starts: [(Size, Millis)],
+  size: Size = 1,
+) -> Anchors {
+  var anchors = Anchors.new(word_count, duration_ms)
+  for (word, time_ms) in starts {
+    for at in 0..size {
+      expect anchors.add(Anchor { word: word + at, time_ms: time_ms + 400 * at })
+    }
+  }
+
   anchors
 }
+
+// A book of 9,000 words and an hour.
+pub fn an_hour_with(places: [(Size, Millis)]) -> Anchors { anchor_runs(9000, 3_600_000, places) }
 
 // A transcript of words from a script that has spaces.
 pub fn transcript_of(take ids: List<WordId>, take times: List<Millis?>) -> Transcript {
