@@ -286,7 +286,8 @@ An `Err` from the transcriber closes the finder, and loses whatever wasn't saved
 ## Where things are
 | File | What it does |
 |-|-|
-| findmypage.stet | The calls that Rust sees, and the loop that spends the allowance |
+| findmypage.stet, rules/ | The calls that Rust sees, and the rules that they keep |
+| listen_for.stet, unpack.stet | Spend the allowance, and check saved data |
 | next_clip.stet, tries*.stet, goal.stet, pace.stet | Choose the next clip |
 | search.stet, clips.stet | Remember what has been heard |
 | words.stet, book.stet, transcript.stet | Turn the book and the transcripts into comparable words |
