@@ -199,8 +199,8 @@ true to the recording. So these are only tested:
 - The guesses, the choice of clips, and where a time or a word falls between two anchors.
 - That a search for a time finds the reading on either side of a break, and that any search finds a
   reading that fills a tenth of the recording.
-- Telling a quotation from the reading: which matches are doubted, what counts as in step, and that
-  a doubtful match waits for its witness.
+- Telling a quotation from the reading: which matches have to wait, what counts as in step, and that
+  such a match waits for its witness.
 - That a search gives up by itself, and that asking again then costs nothing. Only the allowance is
   proved to limit its cost.
 - That small allowances buy the clips that their total would, that a waiting match is kept and serves

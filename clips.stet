@@ -62,7 +62,7 @@ pub fn Clips.has_one_like(self, clip: Clip, guess_ms: Millis, duration_ms: Milli
   })
 }
 
-// Clips may overlap a good deal, since a word at the edge of one is often heard better in the
+// Clips may overlap a good deal, since a word at the end of one is often heard better in the
 // middle of another. Only a clip at the very start or end of the recording can hear what's there.
 fn is_much_the_same(earlier: Clip, clip: Clip, duration_ms: Millis) -> Bool {
   // A shorter clip may have had too few words to match.

@@ -14,7 +14,7 @@ import ./goal { Goal }
 import ./matching { Match }
 import ./next_clip { next_clip }
 import ./pace
-import ./search { Doubtful, Search, offers, offers_hold_for_fewer }
+import ./search { WaitingMatch, Search, offers, offers_hold_for_fewer }
 import ./transcript { Clip, HeardWord, Transcript, longest_clip_ms }
 import ./trust
 
@@ -96,21 +96,22 @@ pub data Answer { position: Position, ending: Ending, requested_ms: Millis }
 pub data TimeAnswer { place: Place, ending: Ending, requested_ms: Millis }
 
 // All that a finder has learned, and which words and length of recording it's for. The clips that
-// were `heard` are in order of start and then length, and the `doubtful` matches are newest first.
+// were `heard` are in order of start and then length, and `doubtful` has the waiting matches,
+// newest first.
 pub data Saved {
   fingerprint: Fingerprint,
   duration_ms: Millis,
   anchors: List<Anchor>,
   heard: List<Clip>,
-  doubtful: List<Doubtful>,
+  doubtful: List<WaitingMatch>,
 }
 
 // A book, and what's been learned about one recording of it.
 pub type Finder { book: Book, anchors: Anchors, search: Search }
   claim @anchors.word_count == @book.ids.size and @book.ids.size > 0 and @anchors.duration_ms > 0
   claim every clip in @search.heard.all { is_clip_in_bounds(clip, @anchors.duration_ms) }
-  claim every doubtful in @search.doubtful {
-    is_valid_waiting_match(doubtful, @anchors.all, @anchors.word_count, @anchors.duration_ms)
+  claim every waiting in @search.waiting {
+    is_valid_waiting_match(waiting, @anchors.all, @anchors.word_count, @anchors.duration_ms)
   }
   // **Memory.** No call loses an anchor or a heard clip, or swaps the book or the recording for
   // another.
@@ -127,7 +128,7 @@ export fn Finder.new(text: Str, duration_ms: Millis) -> Finder fails Problem {
     result.is_for(Book.new(text), duration_ms)
       and result.anchors.all.is_empty()
       and result.search.heard.all.is_empty()
-      and result.search.doubtful.is_empty()
+      and result.search.waiting.is_empty()
   }
 
   book = Book.new(text)
@@ -258,7 +259,7 @@ export fn Finder.save(self) -> Saved {
     duration_ms: @anchors.duration_ms,
     anchors: @anchors.all,
     heard: @search.heard.all,
-    doubtful: @search.doubtful,
+    doubtful: @search.waiting,
   }
 }
 

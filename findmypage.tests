@@ -84,7 +84,7 @@ test "saved clips that are out of order, or couldn't have been requested, are re
 test "saved matches that are out of order, or outside the book or the recording, are refused" {
   var saved = saved_with_an_anchor()
   anchors = List.filled_by(3, at => Anchor { word: 7 + at, time_ms: 60_000 + 400 * at })
-  saved.doubtful = List.filled(2, Doubtful { found: Match { anchors }, sought_word: 9 })
+  saved.doubtful = List.filled(2, WaitingMatch { found: Match { anchors }, sought_word: 9 })
   expect Finder.restore(ten_words, 90_000, saved).save() == saved
 
   // The last two are on the wrong side of the trusted anchor.
@@ -107,7 +107,7 @@ test "saved matches that are out of order, or outside the book or the recording,
 test "a new finder takes in matches as a restart does, even ones that a search would have trusted" {
   var saved = saved_with_an_anchor()
   anchors = List.filled_by(3, at => Anchor { word: 6 + at, time_ms: 50_400 + 400 * at })
-  saved.doubtful = List.filled(2, Doubtful { found: Match { anchors }, sought_word: 9 })
+  saved.doubtful = List.filled(2, WaitingMatch { found: Match { anchors }, sought_word: 9 })
   var finder = Finder.new(ten_words, 90_000)
   for _ in 0..2 {
     finder.take_in(saved)
@@ -115,9 +115,9 @@ test "a new finder takes in matches as a restart does, even ones that a search w
   }
 }
 
-fn waiting_for_witness(places: [(Size, Millis)]) -> Doubtful {
+fn waiting_for_witness(places: [(Size, Millis)]) -> WaitingMatch {
   anchors = places.map(((word, time_ms)) => Anchor { word, time_ms })
-  Doubtful { found: Match { anchors }, sought_word: 0 }
+  WaitingMatch { found: Match { anchors }, sought_word: 0 }
 }
 
 test "a match that was trusted doesn't wait again, though its ends gave way to other anchors" {

@@ -41,9 +41,9 @@ fn Finder.listen_for(edit self, goal: Goal, allowance: Allowance) -> Effort {
     invariant Transcriber.transcribe never returned :unavailable
     invariant every clip: Clip { @search.heard.all.has(clip) == was_heard(clip, old self) }
     invariant every clip in @search.heard.all { is_clip_in_bounds(clip, @anchors.duration_ms) }
-    invariant every doubtful in @search.doubtful { was_found(doubtful.found, old self) }
-    invariant every doubtful in @search.doubtful {
-      is_valid_waiting_match(doubtful, @anchors.all, @anchors.word_count, @anchors.duration_ms)
+    invariant every waiting in @search.waiting { was_found(waiting.found, old self) }
+    invariant every waiting in @search.waiting {
+      is_valid_waiting_match(waiting, @anchors.all, @anchors.word_count, @anchors.duration_ms)
     }
 
     invariant every anchor in @anchors.all {
@@ -77,11 +77,11 @@ fn Finder.listen_for(edit self, goal: Goal, allowance: Allowance) -> Effort {
     @search.hear(edit @anchors, @book, sought_word, clip, words)
 
     // The proof that the matches are still valid is quicker and steadier in two halves.
-    prove every doubtful in @search.doubtful {
-      are_in_order(doubtful.found.anchors, @anchors.word_count, @anchors.duration_ms)
+    prove every waiting in @search.waiting {
+      are_in_order(waiting.found.anchors, @anchors.word_count, @anchors.duration_ms)
     }
 
-    prove every doubtful in @search.doubtful { not trust.is_at_odds(doubtful.found, @anchors.all) }
+    prove every waiting in @search.waiting { not trust.is_at_odds(waiting.found, @anchors.all) }
   }
 
   Effort { ending, requested_ms: allowance.total_ms - left_ms }

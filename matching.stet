@@ -13,8 +13,9 @@ const least_fit = 8 * heard_right
 // A few dropped or added words move a chain this far, so places this close are one passage.
 const same_passage_words = 5
 
-// Another passage has to fit worse by more than a lucky mishearing would explain, or a small
-// difference in print. Two numbers in digits cost a copy 34, and a caption of four words costs 36.
+// A *lead* is how much better one place scores than another. The best has to lead any other passage
+// by more than a lucky mishearing would explain, or a small difference in print. Two numbers in
+// digits cost a copy 34, and a caption of four words costs 36.
 const least_lead = 4 * heard_right
 
 // A word or two can be paired by chance, so only the words of a longer run become anchors.

@@ -57,7 +57,7 @@ test "a repeated word is anchored if both copies were heard" {
   expect words.has(15) and words.has(17)
 }
 
-test "a word at a clip's edge isn't anchored if the book repeats it just beyond" {
+test "a word at either end of a clip isn't anchored if the book repeats it just beyond" {
   text = "{first_verse} no no {second_verse}"
   expect anchored(text, "{first_verse} no")?.last() == 14
   expect anchored(text, "no {second_verse}")?.first() == 17

@@ -6,7 +6,7 @@
 import ./anchors { Anchors, Millis }
 import ./clips { Clips }
 import ./goal { Goal }
-import ./search { Doubtful, Search }
+import ./search { WaitingMatch, Search }
 import ./transcript { Clip, longest_clip_ms }
 import ./tries_for_time { tries_for_time }
 import ./tries_for_word { tries_for_word }
@@ -29,7 +29,7 @@ pub fn next_clip(search: Search, anchors: Anchors, goal: Goal, length_ms: Millis
 
   // Another request's match that's some way off only gets a witness if the guesses fail.
   word = goal.sought_word(anchors)
-  followed = to_follow_up(search.doubtful, anchors, goal)
+  followed = to_follow_up(search.waiting, anchors, goal)
   close = followed.filter(waiting => {
     waiting.sought_word == word or goal.distance_to(waiting.found) == 0
   })
@@ -56,7 +56,7 @@ const most_followed_up = 8
 
 // Returns the matches to find witnesses for. Only one between the goal's nearest anchors could
 // narrow the search. Those of other words come last, since they may have been given up on long ago.
-fn to_follow_up(matches: [Doubtful], anchors: Anchors, goal: Goal) -> List<Doubtful> {
+fn to_follow_up(matches: [WaitingMatch], anchors: Anchors, goal: Goal) -> List<WaitingMatch> {
   require goal.is_inside(anchors)
 
   word = goal.sought_word(anchors)
@@ -72,7 +72,7 @@ fn to_follow_up(matches: [Doubtful], anchors: Anchors, goal: Goal) -> List<Doubt
   copy (own.last_items(most_followed_up) + others).first_items(most_followed_up)
 }
 
-fn witness_times(anchors: Anchors, matches: [Doubtful], length_ms: Millis) -> List<Millis> {
+fn witness_times(anchors: Anchors, matches: [WaitingMatch], length_ms: Millis) -> List<Millis> {
   require length_ms <= longest_clip_ms
 
   matches.flat_map(waiting => trust.witness_times(anchors, waiting.found, length_ms))

@@ -11,15 +11,22 @@ import ./matching { Match }
 import ./transcript { Clip, HeardWord, Transcript, longest_clip_ms }
 import ./trust
 
-// A match that isn't trusted unless a witness turns up, and the word whose request paid for it.
-// For a request with a time, that's the word that was then thought to be read there.
+// A match that's waiting for a witness, and the word whose request paid for it. For a request with
+// a time, that's the word that was then thought to be read there.
 pub data Doubtful { found: Match, sought_word: Size }
 
-// The `doubtful` matches are newest first.
-pub type Search { pub readonly heard: Clips, pub readonly doubtful: List<Doubtful> }
+// Rust callers know waiting matches as `Doubtful` and `Saved.doubtful`, so those two names stay.
+// Everything else says *waiting*.
+pub type WaitingMatch = Doubtful
 
-pub fn Search.new(take heard: Clips = Clips.new(), take doubtful: List<Doubtful> = []) -> Search {
-  Search { heard, doubtful }
+// The `waiting` matches are newest first.
+pub type Search { pub readonly heard: Clips, pub readonly waiting: List<WaitingMatch> }
+
+pub fn Search.new(
+  take heard: Clips = Clips.new(),
+  take waiting: List<WaitingMatch> = [],
+) -> Search {
+  Search { heard, waiting }
 }
 
 // Remembers a clip, and adds whatever anchors its transcript and the earlier ones can be trusted
@@ -40,29 +47,29 @@ pub fn Search.hear(
 
   // **No coin tosses.** A clip that isn't a match is neither an anchor nor a witness, now or later.
   claim if Match.find(Transcript.new(book, clip, words), book.ids) is none {
-    identical(anchors, old anchors) and identical(@doubtful, old @doubtful)
+    identical(anchors, old anchors) and identical(@waiting, old @waiting)
   }
 
-  // Each new anchor is from this clip's match or a doubtful one, which no earlier anchor
+  // Each new anchor is from this clip's match or a waiting one, which no earlier anchor
   // contradicts.
   spec latest = Match.find(Transcript.new(book, clip, words), book.ids)
-  claim every kept in @doubtful {
-    (old @doubtful).has(kept) or (latest == kept.found and kept.sought_word == sought_word)
+  claim every kept in @waiting {
+    (old @waiting).has(kept) or (latest == kept.found and kept.sought_word == sought_word)
   }
 
   claim if latest is not none {
-    every kept in @doubtful { not trust.contradicts(kept.found, anchors) }
+    every kept in @waiting { not trust.contradicts(kept.found, anchors) }
   }
 
   claim every anchor in anchors.all {
     (old anchors).all.has(anchor)
       or (latest is some(found) and offers(found, anchor, old anchors))
-      or any earlier in old @doubtful { offers(earlier.found, anchor, old anchors) }
+      or any earlier in old @waiting { offers(earlier.found, anchor, old anchors) }
   }
 
   @heard.add(clip)
   newest = Match.find(Transcript.new(book, clip, words), book.ids) else return
-  @doubtful.insert(0, Doubtful { found: newest, sought_word })
+  @waiting.insert(0, WaitingMatch { found: newest, sought_word })
   @settle(edit anchors, 1)
 }
 
@@ -84,16 +91,16 @@ pub fn Search.take_in(edit self, edit anchors: Anchors, other: Search, other_anc
   claim every anchor in anchors.all {
     (old anchors).all.has(anchor)
       or other_anchors.all.has(anchor)
-      or (any source in other.doubtful { offers(source.found, anchor, old anchors) })
-      or any source in old @doubtful { offers(source.found, anchor, old anchors) }
+      or (any source in other.waiting { offers(source.found, anchor, old anchors) })
+      or any source in old @waiting { offers(source.found, anchor, old anchors) }
   }
 
-  claim every kept in @doubtful { (old @doubtful).has(kept) or other.doubtful.has(kept) }
+  claim every kept in @waiting { (old @waiting).has(kept) or other.waiting.has(kept) }
   claim if (old self).agrees_with(old anchors) and other.agrees_with(other_anchors) {
     @agrees_with(anchors)
   }
 
-  claim @accounts_for(old @doubtful, anchors)
+  claim @accounts_for(old @waiting, anchors)
   claim @covers(anchors, other, other_anchors)
   claim if (old self).covers(old anchors, other, other_anchors) {
     identical(self, old self) and identical(anchors, old anchors)
@@ -101,8 +108,8 @@ pub fn Search.take_in(edit self, edit anchors: Anchors, other: Search, other_anc
     identical(self, other) and identical(anchors, other_anchors)
   }
 
-  waiting = Set.of(@doubtful)
-  arrivals = other.doubtful.filter(doubtful => not waiting.has(doubtful))
+  own = Set.of(@waiting)
+  arrivals = other.waiting.filter(waiting => not own.has(waiting))
 
   // Old data may still list a match that has been settled here, which mustn't be judged afresh.
   has_news = other_anchors.all.any(anchor => anchors.has_room_for(anchor))
@@ -119,13 +126,13 @@ pub fn Search.take_in(edit self, edit anchors: Anchors, other: Search, other_anc
 
   anchors.take_in(other_anchors)
   for clip in other.heard.all { @heard.add(clip) }
-  @doubtful = arrivals + @doubtful
+  @waiting = arrivals + @waiting
   proof offers_hold_for_fewer(anchors, old anchors)
   @settle(edit anchors, arrivals.size)
 }
 
 pub fn Search.is_blank(self, anchors: Anchors) -> Bool {
-  anchors.all.is_empty() and @heard.all.is_empty() and @doubtful.is_empty()
+  anchors.all.is_empty() and @heard.all.is_empty() and @waiting.is_empty()
 }
 
 fn could_add_to(anchors: Anchors, found: Match) -> Bool {
@@ -141,60 +148,58 @@ spec fn is_settled(found: Match, anchors: Anchors) -> Bool {
 }
 
 // Each of these matches is still waiting, or has been settled.
-pub spec fn Search.accounts_for(self, matches: [Doubtful], anchors: Anchors) -> Bool {
-  every doubtful in matches {
-    @doubtful.has(doubtful) or is_settled(doubtful.found, anchors)
-  }
+pub spec fn Search.accounts_for(self, matches: [WaitingMatch], anchors: Anchors) -> Bool {
+  every waiting in matches { @waiting.has(waiting) or is_settled(waiting.found, anchors) }
 }
 
 // Another finder has nothing to add to this one.
 pub spec fn Search.covers(self, anchors: Anchors, other: Search, other_anchors: Anchors) -> Bool {
   (every anchor in other_anchors.all { not anchors.has_room_for(anchor) })
     and (every clip in other.heard.all { @heard.all.has(clip) })
-    and @accounts_for(other.doubtful, anchors)
+    and @accounts_for(other.waiting, anchors)
 }
 
 pub spec fn Search.agrees_with(self, anchors: Anchors) -> Bool {
-  every doubtful in @doubtful { not trust.contradicts(doubtful.found, anchors) }
+  every waiting in @waiting { not trust.contradicts(waiting.found, anchors) }
 }
 
 // Trusts or drops each waiting match that it can. The first `new_count` of them have just come.
 fn Search.settle(edit self, edit anchors: Anchors, new_count: Size) {
-  require new_count <= @doubtful.size
+  require new_count <= @waiting.size
   claim anchors.keeps(old anchors) and identical(@heard, old @heard)
-  claim every kept in @doubtful { (old @doubtful).has(kept) }
-  claim @agrees_with(anchors) and @accounts_for(old @doubtful, anchors)
+  claim every kept in @waiting { (old @waiting).has(kept) }
+  claim @agrees_with(anchors) and @accounts_for(old @waiting, anchors)
   claim every anchor in anchors.all {
     (old anchors).all.has(anchor)
-      or any source in old @doubtful { offers(source.found, anchor, old anchors) }
+      or any source in old @waiting { offers(source.found, anchor, old anchors) }
   }
 
-  matches = @doubtful.map(doubtful => doubtful.found)
+  matches = @waiting.map(waiting => waiting.found)
   newest = matches[..new_count]
 
   // One match's anchors may settle another that has just been judged, and its clip won't be heard
   // again.
-  spec candidates = @doubtful
+  spec candidates = @waiting
   loop {
-    decreases @doubtful.size
+    decreases @waiting.size
     invariant anchors.keeps(old anchors)
     invariant @accounts_for(candidates, anchors)
-    invariant every kept in @doubtful { candidates.has(kept) }
+    invariant every kept in @waiting { candidates.has(kept) }
     invariant every anchor in anchors.all {
       (old anchors).all.has(anchor)
         or any source in candidates { offers(source.found, anchor, old anchors) }
     }
 
-    count = @doubtful.size
+    count = @waiting.size
     spec earlier = anchors
-    spec judged = @doubtful
-    waiting = replace(edit @doubtful, [])
-    for at, doubtful in take waiting {
+    spec judged = @waiting
+    unjudged = replace(edit @waiting, [])
+    for at, waiting in take unjudged {
       invariant anchors.keeps(old anchors) and anchors.keeps(earlier)
       invariant @accounts_for(judged[..at], anchors)
-      invariant every kept in @doubtful { candidates.has(kept) }
-      invariant if @doubtful.size == at {
-        every kept in @doubtful { not trust.contradicts(kept.found, anchors) }
+      invariant every kept in @waiting { candidates.has(kept) }
+      invariant if @waiting.size == at {
+        every kept in @waiting { not trust.contradicts(kept.found, anchors) }
       }
 
       invariant every anchor in anchors.all {
@@ -203,15 +208,15 @@ fn Search.settle(edit self, edit anchors: Anchors, new_count: Size) {
       }
 
       // There may be thousands of older matches, which have already failed to bear each other out.
-      witnesses = if newest.has(doubtful.found) { matches[..] } else { newest }
-      match trust.judge(anchors, doubtful.found, witnesses) {
-        :trusted => add_match(edit anchors, doubtful.found)
-        :doubtful => @doubtful.push(doubtful)
+      witnesses = if newest.has(waiting.found) { matches[..] } else { newest }
+      match trust.judge(anchors, waiting.found, witnesses) {
+        :trusted => add_match(edit anchors, waiting.found)
+        :waiting => @waiting.push(waiting)
         :contradicted => {}
       }
     }
 
-    if @doubtful.size == count { break }
+    if @waiting.size == count { break }
   }
 }
 

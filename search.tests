@@ -9,5 +9,5 @@ test "a match that an anchor contradicts is dropped, and no witness is paid for"
   var search = Search.new()
   search.hear(edit anchors, book, 10, clip, words)
   expect anchors.all.size == 1
-  expect search.doubtful.is_empty() == is_contradicted
+  expect search.waiting.is_empty() == is_contradicted
 }

@@ -4,14 +4,14 @@
 // would squeeze every earlier page into the introduction, for good, and a title that's announced on
 // every disc does as much harm. But a match that's out of place may also follow a preface that
 // wasn't read, or an interlude. The difference is that the real reading carries on, so such a match
-// needs a *witness*: another one, minutes away and in step.
+// *waits* for a *witness*: another one, minutes away and in step.
 
 import ./anchors { Anchor, Anchors, Millis }
 import ./matching { Match }
 import ./pace
 import ./transcript { longest_clip_ms }
 
-pub type Verdict = trusted | doubtful | contradicted
+pub type Verdict = trusted | waiting | contradicted
 
 // Quotations are taken to be shorter than this.
 const longest_quotation_ms = 180_000
@@ -44,7 +44,7 @@ pub fn judge(anchors: Anchors, found: Match, others: [Match]) -> Verdict {
     is_borne_out(found, anchors, others)
   }
 
-  claim if result is :doubtful {
+  claim if result is :waiting {
     may_be_quoted(anchors, found)
       and every other in others { not is_witness(other, found, anchors) }
   }
@@ -61,7 +61,7 @@ pub fn judge(anchors: Anchors, found: Match, others: [Match]) -> Verdict {
       and agrees(anchors, other)
   })
 
-  if has_witness { :trusted } else { :doubtful }
+  if has_witness { :trusted } else { :waiting }
 }
 
 // The match puts a word past the end of the recording, or over a second to the wrong side of an
@@ -92,7 +92,7 @@ spec fn is_witness(other: Match, found: Match, anchors: Anchors) -> Bool {
     and not contradicts(other, anchors)
 }
 
-// Returns where to listen for a doubtful match's witness, with the likelier side first.
+// Returns where to listen for a waiting match's witness, with the likelier side first.
 pub fn witness_times(anchors: Anchors, found: Match, length_ms: Millis) -> List<Millis> {
   require length_ms <= longest_clip_ms
 
@@ -138,14 +138,15 @@ const longest_introduction_ms = 1_800_000
 // An introduction may quote the first pages just when they could have been reached. So near either
 // end, it takes an anchor further out to show that this is the reading.
 fn may_be_outside_reading(anchors: Anchors, found: Match) -> Bool {
-  edge_ms = min(anchors.duration_ms / 10, longest_introduction_ms)
+  introduction_ms = min(anchors.duration_ms / 10, longest_introduction_ms)
 
   // A witness couldn't tell so short an introduction from the reading.
-  if edge_ms < longest_quotation_ms { return false }
+  if introduction_ms < longest_quotation_ms { return false }
 
   (first, last) = (found.first(), found.last())
-  (first.time_ms < edge_ms and anchors.around(first.word).lower is none)
-    or (anchors.duration_ms - last.time_ms < edge_ms and anchors.around(last.word).upper is none)
+  (first.time_ms < introduction_ms and anchors.around(first.word).lower is none)
+    or (anchors.duration_ms - last.time_ms < introduction_ms
+      and anchors.around(last.word).upper is none)
 }
 
 fn stretches_around(anchors: Anchors, found: Match) -> (Stretch, Stretch) {

@@ -21,29 +21,29 @@ test "a match that the narrator could have reached is trusted" {
 test "text is taken to be skipped past twice the pace and ten words more, on either side" {
   anchors = an_hour_with([])
   expect judge(anchors, match_at(3010, 600_000), []) is :trusted
-  expect judge(anchors, match_at(3011, 600_000), []) is :doubtful
+  expect judge(anchors, match_at(3011, 600_000), []) is :waiting
 
   // These end ten minutes before the recording does.
   expect judge(anchors, match_at(5961, 2_988_400), []) is :trusted
-  expect judge(anchors, match_at(5960, 2_988_400), []) is :doubtful
+  expect judge(anchors, match_at(5960, 2_988_400), []) is :waiting
 }
 
-test "a match is doubted if just one side takes twice its time and three minutes more" {
+test "a match waits if just one side takes twice its time and three minutes more" {
   anchors = an_hour_with([])
   expect judge(anchors, match_at(500, 580_000), []) is :trusted
-  expect judge(anchors, match_at(500, 580_001), []) is :doubtful
+  expect judge(anchors, match_at(500, 580_001), []) is :waiting
 
   // These end 500 words before the book does.
   expect judge(anchors, match_at(8471, 3_008_400), []) is :trusted
-  expect judge(anchors, match_at(8471, 3_008_399), []) is :doubtful
+  expect judge(anchors, match_at(8471, 3_008_399), []) is :waiting
 }
 
-test "a match in the first or last tenth is doubted, unless there's an anchor further out" {
+test "a match in the first or last tenth waits, unless there's an anchor further out" {
   anchors = an_hour_with([])
   expect judge(anchors, match_at(900, 360_000), []) is :trusted
-  expect judge(anchors, match_at(900, 359_999), []) is :doubtful
+  expect judge(anchors, match_at(900, 359_999), []) is :waiting
   expect judge(anchors, match_at(8071, 3_228_400), []) is :trusted
-  expect judge(anchors, match_at(8071, 3_228_401), []) is :doubtful
+  expect judge(anchors, match_at(8071, 3_228_401), []) is :waiting
 
   ends = an_hour_with([match_at(0, 0), match_at(8970, 3_588_000)])
   expect judge(ends, match_at(900, 359_999), []) is :trusted
@@ -65,12 +65,12 @@ test "a match on the wrong side of an anchor is contradicted" {
 test "a match that needs text to be skipped waits for a witness that's far off and in step" {
   anchors = an_hour_with([])
   early = match_at(3000, 20_000)
-  expect judge(anchors, early, [early]) is :doubtful
-  expect judge(anchors, early, [match_at(3100, 60_000)]) is :doubtful
-  expect judge(anchors, early, [match_at(300, 220_000)]) is :doubtful
+  expect judge(anchors, early, [early]) is :waiting
+  expect judge(anchors, early, [match_at(3100, 60_000)]) is :waiting
+  expect judge(anchors, early, [match_at(300, 220_000)]) is :waiting
   expect judge(anchors, early, [match_at(3500, 220_000)]) is :trusted
   expect judge(an_hour_with([match_at(3100, 60_000)]), early, []) is :trusted
-  expect judge(an_hour_with([match_at(8000, 2_020_000)]), early, []) is :doubtful
+  expect judge(an_hour_with([match_at(8000, 2_020_000)]), early, []) is :waiting
 }
 
 fn bears_out(words_later: Size, ms_later: Millis) -> Bool {
@@ -87,7 +87,7 @@ test "in a text that takes under twelve minutes, a witness is a quarter of that 
   anchors = Anchors.new(600, 3_600_000)
   found = match_at(100, 40_000)
   expect judge(anchors, found, [match_at(250, 100_000)]) is :trusted
-  expect judge(anchors, found, [match_at(250, 99_999)]) is :doubtful
+  expect judge(anchors, found, [match_at(250, 99_999)]) is :waiting
 }
 
 test "a witness is reached at a third of the pace to half as fast again, give or take a pause" {
@@ -101,13 +101,13 @@ test "a match that an anchor contradicts is no witness" {
   expect judge(an_hour_with([match_at(3600, 1_400_000)]), early, [witness]) is :trusted
   anchors = an_hour_with([match_at(3400, 1_400_000)])
   expect judge(anchors, witness, []) is :contradicted
-  expect judge(anchors, early, [witness]) is :doubtful
+  expect judge(anchors, early, [witness]) is :waiting
 }
 
 test "a witness may be on the far side of an interlude, but not of a long introduction" {
   early = match_at(3000, 20_000)
   expect judge(an_hour_with([]), early, [match_at(3250, 220_000)]) is :trusted
-  expect judge(an_hour_with([]), early, [match_at(3100, 220_000)]) is :doubtful
+  expect judge(an_hour_with([]), early, [match_at(3100, 220_000)]) is :waiting
 }
 
 test "a witness is looked for away from the skipped text first" {

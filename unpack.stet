@@ -17,7 +17,7 @@ fn unpack(saved: Saved, book: Book, duration_ms: Millis) -> (Anchors, Search) fa
       and anchors.duration_ms == duration_ms
       and anchors.all == saved.anchors
       and search.heard.all == saved.heard
-      and search.doubtful == saved.doubtful
+      and search.waiting == saved.doubtful
   }
 
   if book.fingerprint != saved.fingerprint { fail :other_text }
@@ -40,8 +40,8 @@ fn unpack(saved: Saved, book: Book, duration_ms: Millis) -> (Anchors, Search) fa
     heard.add(clip)
   }
 
-  for index, doubtful in saved.doubtful {
-    if not can_wait(doubtful, anchors) { fail :bad_match(index) }
+  for index, waiting in saved.doubtful {
+    if not can_wait(waiting, anchors) { fail :bad_match(index) }
   }
 
   (anchors, Search.new(heard, saved.doubtful))
@@ -52,16 +52,16 @@ fn can_be_requested(clip: Clip, duration_ms: Millis) -> Bool {
     and clip.start_ms <= duration_ms - clip.length_ms
 }
 
-fn can_wait(doubtful: Doubtful, anchors: Anchors) -> Bool {
+fn can_wait(waiting: WaitingMatch, anchors: Anchors) -> Bool {
   claim result
-    == is_valid_waiting_match(doubtful, anchors.all, anchors.word_count, anchors.duration_ms)
+    == is_valid_waiting_match(waiting, anchors.all, anchors.word_count, anchors.duration_ms)
 
-  words = doubtful.found.anchors
+  words = waiting.found.anchors
   for at in 1..words.size {
     if not words[at - 1].precedes(words[at]) { return false }
   }
 
-  doubtful.sought_word < anchors.word_count
+  waiting.sought_word < anchors.word_count
     and words.all(heard => heard.word < anchors.word_count and heard.time_ms < anchors.duration_ms)
-    and trust.agrees(anchors, doubtful.found)
+    and trust.agrees(anchors, waiting.found)
 }

@@ -26,7 +26,7 @@ spec fn learned_fairly(finder: Finder, earlier: Finder) -> Bool {
     and every anchor in finder.anchors.all {
       earlier.anchors.all.has(anchor) or was_matched(anchor, earlier)
     }
-    and every doubtful in finder.search.doubtful { was_found(doubtful.found, earlier) }
+    and every waiting in finder.search.waiting { was_found(waiting.found, earlier) }
     and every clip: Clip {
       finder.search.heard.all.has(clip) == was_heard(clip, earlier)
     }
@@ -38,14 +38,14 @@ spec fn was_heard(clip: Clip, earlier: Finder) -> Bool {
 }
 
 spec fn was_found(found: Match, earlier: Finder) -> Bool {
-  (any doubtful in earlier.search.doubtful { doubtful.found == found })
+  (any waiting in earlier.search.waiting { waiting.found == found })
     or any Transcriber.transcribe(clip) returned :heard(words) {
       Match.find(Transcript.new(earlier.book, clip, words), earlier.book.ids) == found
     }
 }
 
 spec fn was_matched(anchor: Anchor, earlier: Finder) -> Bool {
-  (any doubtful in earlier.search.doubtful { offers(doubtful.found, anchor, earlier.anchors) })
+  (any waiting in earlier.search.waiting { offers(waiting.found, anchor, earlier.anchors) })
     or any Transcriber.transcribe(clip) returned :heard(words) {
       Match.find(Transcript.new(earlier.book, clip, words), earlier.book.ids) is some(found)
         and offers(found, anchor, earlier.anchors)

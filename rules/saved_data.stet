@@ -14,8 +14,8 @@ spec fn can_be_restored(saved: Saved, word_count: Int, duration_ms: Int) -> Bool
     and are_in_order(saved.anchors, word_count, duration_ms)
     and every clip in saved.heard { is_clip_in_bounds(clip, duration_ms) }
     and every i in 1..saved.heard.size { saved.heard[i - 1].precedes(saved.heard[i]) }
-    and every doubtful in saved.doubtful {
-      is_valid_waiting_match(doubtful, saved.anchors, word_count, duration_ms)
+    and every waiting in saved.doubtful {
+      is_valid_waiting_match(waiting, saved.anchors, word_count, duration_ms)
     }
 }
 
@@ -25,15 +25,15 @@ spec fn is_clip_in_bounds(clip: Clip, duration_ms: Int) -> Bool {
 }
 
 spec fn is_valid_waiting_match(
-  doubtful: Doubtful,
+  waiting: WaitingMatch,
   known: [Anchor],
   word_count: Int,
   duration_ms: Int,
 ) -> Bool {
   opaque
-  doubtful.sought_word < word_count
-    and are_in_order(doubtful.found.anchors, word_count, duration_ms)
-    and not trust.is_at_odds(doubtful.found, known)
+  waiting.sought_word < word_count
+    and are_in_order(waiting.found.anchors, word_count, duration_ms)
+    and not trust.is_at_odds(waiting.found, known)
 }
 
 spec fn are_in_order(anchors: [Anchor], word_count: Int, duration_ms: Int) -> Bool {
@@ -64,15 +64,13 @@ spec fn gained_fairly(finder: Finder, earlier: Finder, saved: Saved) -> Bool {
     and every anchor in finder.anchors.all {
       earlier.anchors.all.has(anchor)
         or saved.anchors.has(anchor)
-        or (any doubtful in saved.doubtful { offers(doubtful.found, anchor, earlier.anchors) })
-        or any doubtful in earlier.search.doubtful {
-          offers(doubtful.found, anchor, earlier.anchors)
-        }
+        or (any waiting in saved.doubtful { offers(waiting.found, anchor, earlier.anchors) })
+        or any waiting in earlier.search.waiting { offers(waiting.found, anchor, earlier.anchors) }
     }
-    and every doubtful in finder.search.doubtful {
-      earlier.search.doubtful.has(doubtful) or saved.doubtful.has(doubtful)
+    and every waiting in finder.search.waiting {
+      earlier.search.waiting.has(waiting) or saved.doubtful.has(waiting)
     }
-    and finder.search.accounts_for(earlier.search.doubtful, finder.anchors)
+    and finder.search.accounts_for(earlier.search.waiting, finder.anchors)
 }
 
 spec fn Finder.has_all_of(self, saved: Saved) -> Bool {

@@ -77,7 +77,7 @@ test "data that was taken in changes nothing after later requests" (
 fn anchored_words(word_count: Size, own: Saved, other: Saved) -> List<Size> {
   var anchors = Anchors.new(word_count, own.duration_ms)
   for anchor in own.anchors + other.anchors { _ = anchors.add(anchor) }
-  matches = (other.doubtful + own.doubtful).map(doubtful => doubtful.found)
+  matches = (other.doubtful + own.doubtful).map(waiting => waiting.found)
   loop {
     count = anchors.all.size
     for found in matches {
@@ -105,10 +105,10 @@ test "a match is trusted just if the two finders have its witness, and otherwise
   var anchors = Anchors.new(finder.word_count(), studio.duration_ms)
   for anchor in finder.trusted_anchors() { expect anchors.add(anchor) }
   waited = saved.doubtful + other.doubtful
-  matches = waited.map(doubtful => doubtful.found)
-  for doubtful in waited {
-    expect finder.save().doubtful.has(doubtful)
-      == (trust.judge(anchors, doubtful.found, matches) is :doubtful)
+  matches = waited.map(waiting => waiting.found)
+  for waiting in waited {
+    expect finder.save().doubtful.has(waiting)
+      == (trust.judge(anchors, waiting.found, matches) is :waiting)
   }
 }
 
