@@ -1,7 +1,7 @@
 // Holds a book's words as numbers, which are quick to compare.
 
 import sha256 { Sha256 }
-import ./words { Weight }
+import ./words { Script }
 
 // Two words have the same id if they have the same key.
 pub type WordId = Int
@@ -20,7 +20,7 @@ pub type Book {
   pub readonly fingerprint: Fingerprint,
   starts: List<Size>,
   vocabulary: Map<Text, WordId>,
-  weights_by_id: List<Weight>,
+  scripts_by_id: List<Script>,
   text_size: Size,
 }
   claim @starts.size == @ids.size and every start in @starts { start <= @text_size }
@@ -39,8 +39,9 @@ pub fn Book.new(text: Str) -> Book {
     hash.add(end_of_key)
   }
 
-  weights_by_id = vocabulary.map((key, _) => words.weight(key))
-  Book { ids, fingerprint: hash.digest(), starts, vocabulary, weights_by_id, text_size: text.size }
+  // A Map keeps its keys in the order that they came, which is how the ids were given out.
+  scripts_by_id = vocabulary.map((key, _) => words.script_of(key))
+  Book { ids, fingerprint: hash.digest(), starts, vocabulary, scripts_by_id, text_size: text.size }
 }
 
 // Returns an id for each word of some other text, such as a transcript's.
@@ -48,8 +49,8 @@ pub fn Book.ids_of(self, text: Str) -> List<WordId> {
   words.split(text).map(word => @vocabulary.get(word.key) else unknown_word)
 }
 
-// A word that isn't in the book weighs nothing.
-pub fn Book.weight_of(self, id: WordId) -> Weight { @weights_by_id.get(id) else 0 }
+// Returns none for a word that isn't in the book.
+pub fn Book.script_of(self, id: WordId) -> Script? { @scripts_by_id.get(id) }
 
 // Returns the position of the first word that starts at or after a byte offset, or of the last word
 // if there's no such word. Returns none for an offset outside the text, or if it has no words.

@@ -6,6 +6,13 @@ test "a word has one id, however it's written" {
   expect book.ids_of("gone tide-table") == [2, 1, unknown_word]
 }
 
+test "each id has the script of its own word" {
+  book = Book.new("の tide 山 の TIDE 山 カ gone")
+  expect book.ids.filter_map(id => book.script_of(id))
+    == [:kana, :spaced, :han, :kana, :spaced, :han, :kana, :spaced]
+  expect book.script_of(unknown_word) is none
+}
+
 test "an offset leads to the word that a reader would read next" {
   book = Book.new("One. “Two” three.")
   expect [0, 1, 5, 8, 9].map(offset => book.word_from(offset)) == [0, 1, 1, 1, 2]

@@ -5,10 +5,28 @@ import ./book { Book, WordId }
 import ./fit { Pair, Printing, fit_at, heard_right, is_right_pair }
 import ./repeats
 import ./transcript { Clip, HeardWord, Transcript, was_said }
-import ./words { passage_weight }
+import ./words { Script }
 
-// Stock phrases of up to six or seven words turn up in introductions too.
-const least_fit = 8 * heard_right
+// Stock phrases of up to six or seven words turn up in introductions too, so a match needs this
+// many words. That's tested in two ways, and neither covers the other:
+// - Its *fit* counts mistakes against it, so right words that are scattered among wrong ones won't
+//   do. But it scores every word alike, and a stock phrase in Japanese has over eight characters.
+// - Its *weight* counts each right word by how much it says in its script, but ignores mistakes.
+const least_words = 8
+const least_fit = least_words * heard_right
+
+// How many words of each script say about as much.
+table least_words_in(script: Script) -> Int {
+  :spaced => least_words
+  :han    => 14
+  :kana   => 24
+}
+
+// It's the least number that 8, 14 and 24 all divide, so every word's weight is whole, and a mix of
+// scripts adds up exactly.
+const least_weight = 168
+
+claim every script: Script { least_weight % least_words_in(script) == 0 }
 
 // A few dropped or added words move a chain this far, so places this close are one passage.
 const same_passage_words = 5
@@ -27,15 +45,15 @@ pub data Match { anchors: List<Anchor> } where anchors.size >= least_run
 pub fn Match.first(self) -> Anchor { @anchors[0] }
 pub fn Match.last(self) -> Anchor { @anchors[@anchors.size - 1] }
 
-pub fn Match.find(heard: Transcript, book: [WordId]) -> Match? {
+pub fn Match.find(heard: Transcript, book: Book) -> Match? {
   // **No coin tosses.** The anchors are the words of a passage that stands out, at the times when
   // they were heard.
   claim if result is some(found) {
     any best: Size {
-      stands_out(heard.ids, book, best) and every anchor in found.anchors {
+      stands_out(heard.ids, book.ids, best) and every anchor in found.anchors {
         any at in 0..heard.ids.size {
           heard.times[at] == anchor.time_ms
-            and is_right_pair(Pair { heard: at, word: anchor.word }, heard.ids, book, best)
+            and is_right_pair(Pair { heard: at, word: anchor.word }, heard.ids, book.ids, best)
         }
       }
     }
@@ -45,13 +63,12 @@ pub fn Match.find(heard: Transcript, book: [WordId]) -> Match? {
     every at in 1..found.anchors.size { found.anchors[at - 1].precedes(found.anchors[at]) }
   }
 
-  place = try clear_winner(fit.fits(heard.ids, book))
-  pairs = fit.pairs_at(heard.ids, book, place)
+  place = try clear_winner(fit.fits(heard.ids, book.ids))
+  pairs = fit.pairs_at(heard.ids, book.ids, place)
+  scripts = pairs.filter_map(pair => book.script_of(heard.ids[pair.heard]))
+  if not has_least_weight(scripts) { return none }
 
-  // In Chinese or Japanese, even a stock phrase has enough words for the least fit.
-  if pairs.sum(pair => i128(heard.weights[pair.heard])) < passage_weight { return none }
-
-  anchors = solid_anchors(heard, book, pairs)
+  anchors = solid_anchors(heard, book.ids, pairs)
   if anchors.size < least_run { return none }
 
   // A transcript whose clock jumps back can't say which of its times are right.
@@ -72,26 +89,26 @@ spec fn stands_out(clip: [WordId], book: [WordId], place: Int) -> Bool {
 
 // **No coin tosses,** without the scores: a clip that's in the book twice, word for word, is
 // refused.
-pub proof fn a_repeat_never_matches(heard: Transcript, book: [WordId], one: Size, other: Size) {
+pub proof fn a_repeat_never_matches(heard: Transcript, book: Book, one: Size, other: Size) {
   require one != other, not heard.ids.is_empty()
-  require fit.is_at(heard.ids, book, one), fit.is_at(heard.ids, book, other)
+  require fit.is_at(heard.ids, book.ids, one), fit.is_at(heard.ids, book.ids, other)
   claim Match.find(heard, book) is none
 
-  fit.a_copy_fits_best(heard.ids, book, one)
-  fit.a_copy_fits_best(heard.ids, book, other)
+  fit.a_copy_fits_best(heard.ids, book.ids, one)
+  fit.a_copy_fits_best(heard.ids, book.ids, other)
 }
 
 // **Near copies.** Say that a clip is heard exactly, and is printed with two words changed, four
 // that aren't read, or one and two. Then it matches there or nowhere, whatever else the book has.
-pub proof fn a_near_copy_never_wins(heard: Transcript, book: [WordId], printing: Printing) {
+pub proof fn a_near_copy_never_wins(heard: Transcript, book: Book, printing: Printing) {
   spec size = heard.ids.size
   spec last_word = printing.start + printing.unread + size - 1
 
-  require printing.cut < size, last_word < book.size
-  require 2 * printing.changed(heard.ids, book, size) + printing.unread <= 4
+  require printing.cut < size, last_word < book.ids.size
+  require 2 * printing.changed(heard.ids, book.ids, size) + printing.unread <= 4
 
   claim every place: Int {
-    if stands_out(heard.ids, book, place) { (place - last_word).abs() <= 5 }
+    if stands_out(heard.ids, book.ids, place) { (place - last_word).abs() <= 5 }
   }
 
   claim if Match.find(heard, book) is some(found) {
@@ -100,13 +117,13 @@ pub proof fn a_near_copy_never_wins(heard: Transcript, book: [WordId], printing:
     }
   }
 
-  fit.a_near_copy_scores_nearly_in_full(heard.ids, book, printing, size, printing.unread)
-  prove fit_at(heard.ids, book, last_word) >= heard_right * size - 36
+  fit.a_near_copy_scores_nearly_in_full(heard.ids, book.ids, printing, size, printing.unread)
+  prove fit_at(heard.ids, book.ids, last_word) >= heard_right * size - 36
 }
 
 // **No invented anchors.** The transcriber said each anchor's very word, at its very time.
 pub proof fn anchors_were_said(book: Book, clip: Clip, words: [HeardWord]) {
-  claim if Match.find(Transcript.new(book, clip, words), book.ids) is some(found) {
+  claim if Match.find(Transcript.new(book, clip, words), book) is some(found) {
     every anchor in found.anchors {
       book.ids.get(anchor.word) is some(id) and was_said(id, anchor.time_ms, book, clip, words)
     }
@@ -124,6 +141,17 @@ fn clear_winner(fits: [Int]) -> Size? {
   }
 
   best
+}
+
+// Takes the script of each word that was heard right.
+fn has_least_weight(scripts: [Script]) -> Bool {
+  var weight = 0
+  for script in scripts {
+    weight += least_weight / least_words_in(script)
+    if weight >= least_weight { return true }
+  }
+
+  false
 }
 
 fn solid_anchors(heard: Transcript, book: [WordId], pairs: [Pair]) -> List<Anchor> {

@@ -1,6 +1,6 @@
 import ./anchors { Millis }
 import ./book { Book }
-import ./tests/helpers/samples { transcript_of }
+import ./tests/helpers/samples { numbered_book }
 import ./transcript { Clip, HeardWord }
 
 const refrain = "row on my friends row on for the tide will not wait for us"
@@ -14,7 +14,7 @@ fn anchored(text: Str, clip: Str) -> List<Size>? {
   said = clip.split(' ').list()
   heard = List.filled_by(said.size, at => HeardWord { text: said[at], offset_ms: 100 * at })
   transcript = Transcript.new(book, Clip { start_ms: 0, length_ms: 60_000 }, heard)
-  Match.find(transcript, book.ids).map(found => found.anchors.map(anchor => anchor.word))
+  Match.find(transcript, book).map(found => found.anchors.map(anchor => anchor.word))
 }
 
 test "a clip anchors the words that were heard right in runs" {
@@ -39,6 +39,11 @@ test "it takes 14 Chinese characters, 24 kana or a mix in proportion to match" {
   (one_less, _) = enough.cut_last(' ')
   expect anchored(text, enough)?.first() == 12
   expect anchored(text, one_less) is none
+}
+
+test "eight words heard right aren't enough if there's a mistake among them" {
+  expect anchored(song, "at dusk the old fairy left the north pier") is none
+  expect anchored(song, "at dusk the old fairy left the north pier with")?.size == 9
 }
 
 test "a polite formula matches nothing in Japanese or Chinese" {
@@ -97,15 +102,15 @@ test "a chant that overlaps its own repeats matches nothing" {
 test "a transcript whose clock jumps back matches nothing" {
   ids = List.filled_by(12, at => at)
   times: List<Millis?> = ids.map(at => some(100 * (at % 6)))
-  expect Match.find(transcript_of(ids, times), ids) is none
+  expect Match.find(Transcript { ids, times }, numbered_book(12)) is none
 }
 
 test "two stray words aren't anchored just because the word after the pause has no time" {
-  book = List.filled_by(12, at => at)
-  ids = book[..3] + [-1] + book[3..]
+  var ids = List.filled_by(12, at => at)
+  ids.insert(3, -1)
   var times: List<Millis?> = [0, 300, none, none]
   for at in 0..9 { times.push(3000 + 300 * at) }
-  expect Match.find(transcript_of(ids, times), book)?.first().word == 3
+  expect Match.find(Transcript { ids, times }, numbered_book(12))?.first().word == 3
 }
 
 type Slip = keep | keep_too | mishear | drop | add

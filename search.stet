@@ -46,13 +46,13 @@ pub fn Search.hear(
   }
 
   // **No coin tosses.** A clip that isn't a match is neither an anchor nor a witness, now or later.
-  claim if Match.find(Transcript.new(book, clip, words), book.ids) is none {
+  claim if Match.find(Transcript.new(book, clip, words), book) is none {
     identical(anchors, old anchors) and identical(@waiting, old @waiting)
   }
 
   // Each new anchor is from this clip's match or a waiting one, which no earlier anchor
   // contradicts.
-  spec latest = Match.find(Transcript.new(book, clip, words), book.ids)
+  spec latest = Match.find(Transcript.new(book, clip, words), book)
   claim every kept in @waiting {
     (old @waiting).has(kept) or (latest == kept.found and kept.sought_word == sought_word)
   }
@@ -68,7 +68,7 @@ pub fn Search.hear(
   }
 
   @heard.add(clip)
-  newest = Match.find(Transcript.new(book, clip, words), book.ids) else return
+  newest = Match.find(Transcript.new(book, clip, words), book) else return
   @waiting.insert(0, WaitingMatch { found: newest, sought_word })
   @settle(edit anchors, 1)
 }

@@ -1,7 +1,7 @@
-import ./tests/helpers/samples { an_hour_with }
+import ./tests/helpers/samples { an_hour_with, numbered_book }
 
 test "a match that an anchor contradicts is dropped, and no witness is paid for" {
-  book = Book.new(List.filled_by(9000, at => "w{at}").join(" "))
+  book = numbered_book(9000)
   words = List.filled_by(30, at => HeardWord { text: "w{3000 + at}", offset_ms: 400 * at })
   clip = Clip { start_ms: 20_000, length_ms: 15_000 }
   is_contradicted = each(false, true)

@@ -3,7 +3,6 @@
 
 import ./anchors { Millis }
 import ./book { Book, WordId }
-import ./words { Weight }
 
 // A part of the recording.
 pub data Clip { start_ms: Millis, length_ms: Millis }
@@ -20,11 +19,8 @@ pub const longest_clip_ms = 60_000
 pub data HeardWord { text: Text, offset_ms: Int }
 
 // A word's time is in the whole recording, and is none if it's unknown or can't be believed.
-pub data Transcript {
-  ids: List<WordId> = [],
-  times: List<Millis?> = [],
-  weights: List<Weight> = [],
-} where ids.size == times.size and ids.size == weights.size
+pub data Transcript { ids: List<WordId> = [], times: List<Millis?> = [] }
+  where ids.size == times.size
 
 // Nobody speaks faster than this, but a transcriber that's stuck in a loop may say so.
 const shortest_word_ms = 50
@@ -54,7 +50,7 @@ pub fn Transcript.new(book: Book, clip: Clip, heard: [HeardWord]) -> Transcript 
   }
 
   if ids.size > clip.length_ms / shortest_word_ms { return Transcript {} }
-  Transcript { ids, times, weights: ids.map(id => book.weight_of(id)) }
+  Transcript { ids, times }
 }
 
 // The transcriber gave this word at this time in the recording, which is inside the clip.

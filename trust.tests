@@ -1,11 +1,12 @@
-import ./tests/helpers/samples { transcript_of }
+import ./tests/helpers/samples { numbered_book }
+import ./transcript { Transcript }
 
 // A clip of 30 words at 400 ms each, from a book of 9,000 different words.
 fn match_at(word: Size, time_ms: Millis) -> Match {
   ids = List.filled_by(30, at => word + at)
   var times = List<Millis?>()
   for at in 0..30 { times.push(time_ms + 400 * at) }
-  Match.find(transcript_of(ids, times), List.filled_by(9000, at => at)) else panic("it's unique")
+  Match.find(Transcript { ids, times }, numbered_book(9000)) else panic("it's unique")
 }
 
 fn an_hour_with(known: [Match]) -> Anchors {

@@ -77,17 +77,16 @@ fn is_accent(char: Char) -> Bool {
     or (char is '\u{300}'..='\u{6ff}' and unicode.category(char) is :nonspacing_mark)
 }
 
-// Anything that weighs less than this may be an everyday phrase, which an announcer could say too.
-pub const passage_weight = 168
+// Each Chinese character (`han`) or kana is a word by itself. Any other script counts as `spaced`.
+pub type Script = spaced | han | kana
 
-pub type Weight = Int where 0 <= it <= passage_weight
-
-// It takes 14 Chinese characters, or 24 kana, to say about as much as 8 words of other scripts.
-pub fn weight(key: Str) -> Weight {
-  per_passage = match key.chars.first() {
-    some(char) if role(char) is :whole_word => if unicode.script(char) is :han { 14 } else { 24 }
-    else => 8
+pub fn script_of(key: Str) -> Script {
+  match key.chars.first() {
+    some(char) if role(char) is :whole_word => if unicode.script(char) is :han {
+      :han
+    } else {
+      :kana
+    }
+    else => :spaced
   }
-
-  passage_weight / per_passage
 }

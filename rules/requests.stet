@@ -40,14 +40,14 @@ spec fn was_heard(clip: Clip, earlier: Finder) -> Bool {
 spec fn was_found(found: Match, earlier: Finder) -> Bool {
   (any waiting in earlier.search.waiting { waiting.found == found })
     or any Transcriber.transcribe(clip) returned :heard(words) {
-      Match.find(Transcript.new(earlier.book, clip, words), earlier.book.ids) == found
+      Match.find(Transcript.new(earlier.book, clip, words), earlier.book) == found
     }
 }
 
 spec fn was_matched(anchor: Anchor, earlier: Finder) -> Bool {
   (any waiting in earlier.search.waiting { offers(waiting.found, anchor, earlier.anchors) })
     or any Transcriber.transcribe(clip) returned :heard(words) {
-      Match.find(Transcript.new(earlier.book, clip, words), earlier.book.ids) is some(found)
+      Match.find(Transcript.new(earlier.book, clip, words), earlier.book) is some(found)
         and offers(found, anchor, earlier.anchors)
     }
 }

@@ -1,9 +1,7 @@
-// Builds anchors and transcripts directly, for the tests of a single module.
+// Builds anchors and books directly, for the tests of a single module.
 
 import ../../anchors { Anchor, Anchors, Millis }
-import ../../book { WordId }
-import ../../transcript { Transcript }
-import ../../words { weight }
+import ../../book { Book }
 
 // Returns a run of `size` anchors from each start, at 400 ms a word.
 pub fn anchor_runs(
@@ -25,7 +23,5 @@ pub fn anchor_runs(
 // A book of 9,000 words and an hour.
 pub fn an_hour_with(places: [(Size, Millis)]) -> Anchors { anchor_runs(9000, 3_600_000, places) }
 
-// A transcript of words from a script that has spaces.
-pub fn transcript_of(take ids: List<WordId>, take times: List<Millis?>) -> Transcript {
-  Transcript { weights: List.filled(ids.size, weight("word")), ids, times }
-}
+// A book of different words, in which each word's id is its position.
+pub fn numbered_book(size: Size) -> Book { Book.new(List.filled_by(size, at => "w{at}").join(" ")) }
