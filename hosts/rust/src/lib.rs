@@ -1,6 +1,11 @@
 //! Stands in for a server's recording and its speech recognition, so that no audio is needed.
 use stet_findmypage::{stet::BoxError, Clip, HeardWord, Transcriber, TranscriberTranscribe};
 
+/// Lets `cargo test` run the program in README.md.
+#[cfg(doctest)]
+#[doc = include_str!("../../../README.md")]
+struct Readme;
+
 const OPENING_MUSIC_MS: i64 = 20_000;
 const INTRODUCTION: &str = "Welcome to another evening of stories from the members' library. \
     This one was recorded by a volunteer, who thanks you for listening. Settle in, and we'll begin.";
