@@ -99,7 +99,10 @@ pub proof fn a_near_copy_scores_nearly_in_full(
 
 // Returns how well a clip fits each place. The places run on past the end of the book, since a clip
 // may run on into the closing credits.
-pub fn fits(clip: [WordId], book: [WordId]) -> List<Int> {
+//
+// A search spends nearly all of its time here. Without `simd`, this is built into its caller, and
+// its speed then shifts with changes there.
+pub simd fn fits(clip: [WordId], book: [WordId]) -> List<Int> {
   claim result.size == book.size + clip.size
   claim every place in 0..result.size { result[place] == fit_at(clip, book, place) }
 
